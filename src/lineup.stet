@@ -1,0 +1,53 @@
+// Who sits where in one round.
+
+// A position in the tournament's list of players, which only grows.
+pub type PlayerId = Size
+
+pub type Side = first | second
+pub data Board { first: PlayerId, second: PlayerId }
+pub data Lineup { boards: List<Board>, bye: PlayerId? = none }
+
+// Boards are counted from 0.
+pub type Seat = at(board: Size, side: Side) | bye
+
+pub fn Board.player(self, side: Side) -> PlayerId {
+  match side {
+    :first => @first
+    :second => @second
+  }
+}
+
+pub table Side.opposite(self) -> Side {
+  :first  => :second
+  :second => :first
+}
+
+pub fn Lineup.seat_of(self, player: PlayerId) -> Seat? {
+  for at, board in @boards {
+    if board.first == player { return :at(at, :first) }
+    if board.second == player { return :at(at, :second) }
+  }
+
+  if @bye == player { :bye } else { none }
+}
+
+// Lists everyone in the round, once for each seat that they have.
+pub fn Lineup.players(self) -> List<PlayerId> {
+  var seated = @boards.map(board => board.first) + @boards.map(board => board.second)
+  if @bye is some(player) { seated.push(player) }
+  seated
+}
+
+// True if this seats each of `players` exactly once, and nobody else.
+pub fn Lineup.is_complete(self, players: [PlayerId]) -> Bool {
+  @players().sorted() == players.sorted()
+}
+
+test "a lineup is complete only with everyone in it once" {
+  lineup = Lineup { boards: [Board { first: 2, second: 0 }], bye: 5 }
+  expect lineup.is_complete([0, 2, 5])
+  expect not lineup.is_complete([0, 2]) and not lineup.is_complete([0, 2, 5, 6])
+  expect not Lineup { ..lineup, bye: 2 }.is_complete([0, 2])
+  expect lineup.seat_of(0) == :at(0, :second) and lineup.seat_of(5) == :bye
+  expect lineup.seat_of(1) is none
+}

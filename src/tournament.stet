@@ -1,0 +1,83 @@
+// The record of a tournament: its players, and the rounds that have been confirmed. Standings and
+// pairings are worked out from this, and from nothing else.
+import unicode
+import ./lineup { Lineup, PlayerId }
+
+pub type Outcome = first_won | draw | second_won
+
+pub data Player { name: Text, is_active: Bool = true }
+
+// `outcomes` has an item for each board, which is none until its result is entered.
+pub data Round { lineup: Lineup, outcomes: List<Outcome?> }
+
+pub type Tournament {
+  pub readonly players: List<Player> = [],
+  pub readonly rounds: List<Round> = [],
+}
+
+pub table NameError | message: Str {
+  blank             | "Type a name first."
+  unprintable       | "A name can't contain control characters."
+  taken             | "Someone already has that name. Add an initial to tell them apart."
+}
+
+pub fn Tournament.new() -> Tournament { Tournament {} }
+
+pub fn Tournament.active_players(self) -> List<PlayerId> {
+  var active = List<PlayerId>()
+  for id, player in @players {
+    if player.is_active { active.push(id) }
+  }
+
+  active
+}
+
+// A latecomer starts with no points, and is paired from the next round on.
+pub fn Tournament.add_player(edit self, typed: Str) -> PlayerId {
+  @players.push(Player { name: free_name(@players, typed, owner: none) })
+  @players.size - 1
+}
+
+pub fn Tournament.rename(edit self, id: PlayerId, typed: Str) {
+  require id < @players.size
+
+  name = free_name(@players, typed, owner: id)
+  @players[id].name = name
+}
+
+// Withdraws a player or brings one back. Rounds that are already confirmed keep their seats.
+pub fn Tournament.set_active(edit self, id: PlayerId, is_active: Bool) {
+  require id < @players.size
+
+  @players[id].is_active = is_active
+}
+
+pub fn Tournament.add_round(edit self, take lineup: Lineup) {
+  require lineup.is_complete(@active_players())
+
+  @rounds.push(Round { outcomes: List.filled(lineup.boards.size, none), lineup })
+}
+
+// Enters, corrects or clears the result on one board of any round.
+pub fn Tournament.record(edit self, round: Size, board: Size, outcome: Outcome?) {
+  require round < @rounds.size and board < @rounds[round].outcomes.size
+
+  @rounds[round].outcomes[board] = outcome
+}
+
+pub fn Round.missing_results(self) -> Size { @outcomes.count(outcome => outcome is none) }
+
+// Returns the name as it will be stored. Players find their boards by name, so no two may share
+// one.
+fn free_name(players: [Player], typed: Str, owner: PlayerId?) -> Text {
+  name = unicode.trim(typed)
+  if name.is_empty() { fail NameError.blank }
+  if name.char_list().any(char => char.is_unsafe_to_print()) { fail NameError.unprintable }
+
+  key = unicode.name_key(name)
+  for id, player in players {
+    if owner != id and unicode.name_key(player.name) == key { fail NameError.taken }
+  }
+
+  name
+}

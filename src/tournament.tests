@@ -1,0 +1,38 @@
+import ./helpers { club_of, lineup_of, play }
+
+test "a name is trimmed, and can't be blank, unprintable or someone else's" {
+  var club = club_of(2)
+  expect club.add_player("  Zoë ") == 2 and club.players[2].name == "Zoë"
+  expect club.add_player(" ") fails NameError.blank
+  expect club.add_player("a\x1b[2J") fails NameError.unprintable
+  expect club.add_player("ZOË") fails NameError.taken
+  expect club.rename(0, "bo") fails NameError.taken
+  expect club.players.map(player => player.name) == ["Ann", "Bo", "Zoë"]
+}
+
+test "a player can change the spelling of their own name" {
+  var club = club_of(2)
+  club.rename(0, "ANN")
+  expect club.players[0].name == "ANN"
+}
+
+test "a withdrawn player keeps the board they have, and can come back" {
+  var club = club_of(3)
+  play(edit club, [(0, 1, none)], bye: 2)
+  club.set_active(1, false)
+  expect club.active_players() == [0, 2] and club.rounds[0].lineup == lineup_of([(0, 1)], bye: 2)
+  club.set_active(1, true)
+  expect club.active_players() == [0, 1, 2]
+}
+
+test "a correction changes one result and no pairing" {
+  var club = club_of(4)
+  play(edit club, [(0, 1, :first_won), (2, 3, :draw)])
+  play(edit club, [(2, 0, :second_won), (1, 3, none)])
+  before = club.rounds.map(round => round.lineup)
+
+  club.record(0, 0, :second_won)
+  expect club.rounds.map(round => round.lineup) == before
+  expect club.rounds.map(round => round.outcomes) == [[:second_won, :draw], [:second_won, none]]
+  expect club.rounds.map(round => round.missing_results()) == [0, 1]
+}
