@@ -1,0 +1,53 @@
+// The rounds as one player saw them. Standings and pairings both read these.
+import ./lineup { PlayerId, Side }
+import ./tournament { Outcome, Round }
+
+// Scores are counted in half points, so that a draw is a whole number.
+pub type HalfPoints = Int
+
+pub table Verdict | score: HalfPoints {
+  won             | 2
+  drew            | 1
+  lost            | 0
+  pending         | 0
+}
+
+const bye_score: HalfPoints = 2
+
+// `round` is counted from 0.
+pub data Game { round: Size, opponent: PlayerId, side: Side, verdict: Verdict }
+pub data History { games: List<Game>, byes: Size }
+
+table verdict_for(side: Side, outcome: Outcome?) -> Verdict {
+  _       | none        => :pending
+  _       | :draw       => :drew
+  :first  | :first_won  => :won
+  :second | :second_won => :won
+  _       | _           => :lost
+}
+
+pub fn History.of(player: PlayerId, rounds: [Round]) -> History {
+  var games = List<Game>()
+  for number, round in rounds {
+    for at, board in round.lineup.boards {
+      if board.first != player and board.second != player { continue }
+      side: Side = if board.first == player { :first } else { :second }
+      games.push(Game {
+        round: number,
+        opponent: board.player(side.opposite()),
+        side,
+        verdict: verdict_for(side, round.outcomes[at]),
+      })
+    }
+  }
+
+  History { games, byes: rounds.count(round => round.lineup.bye == player) }
+}
+
+pub fn History.score(self) -> HalfPoints {
+  @games.sum(game => game.verdict.score) + @byes * bye_score
+}
+
+pub fn History.count_of(self, verdict: Verdict) -> Size {
+  @games.count(game => game.verdict == verdict)
+}

@@ -1,0 +1,52 @@
+import ./helpers { club_of, play }
+
+// Each row is the place, the name, the score, Buchholz and Sonneborn-Berger.
+fn table_of(club: Tournament) -> List<Text> {
+  rank(club).map(row => {
+    tiebreaks = "{points_text(row.buchholz)} {quarters_text(row.sonneborn_berger)}"
+    "{row.place} {club.players[row.player].name} {points_text(row.score)} {tiebreaks}"
+  })
+}
+
+test "before any game, everyone shares first place" {
+  expect table_of(club_of(0)).is_empty()
+  expect table_of(club_of(2)) == ["1 Ann 0 0 0", "1 Bo 0 0 0"]
+}
+
+test "a bye is a point, and a game with no result counts for nothing yet" {
+  var club = club_of(3)
+  play(edit club, [(0, 1, :draw)], bye: 2)
+  play(edit club, [(2, 0, none)], bye: 1)
+  expect table_of(club) == ["1 Bo 1½ ½ ¼", "2 Cy 1 0 0", "3 Ann ½ 1½ ¾"]
+}
+
+test "Buchholz breaks a tie on points" {
+  var club = club_of(6)
+  play(edit club, [(0, 1, :first_won), (2, 3, :first_won), (4, 5, :draw)])
+  play(edit club, [(2, 0, :draw), (3, 4, :first_won), (5, 1, :first_won)])
+  expect table_of(club)[..3] == ["1 Cy 1½ 2½ 1¾", "2 Ann 1½ 1½ ¾", "3 Flo 1½ ½ ¼"]
+}
+
+test "Sonneborn-Berger breaks a tie on Buchholz" {
+  var club = club_of(4)
+  play(edit club, [(0, 1, :second_won), (2, 3, :second_won)])
+  play(edit club, [(2, 0, :second_won), (1, 3, :second_won)])
+  play(edit club, [(0, 3, :first_won), (1, 2, :second_won)])
+  expect table_of(club) == ["1 Ann 2 4 3", "2 Di 2 4 2", "3 Bo 1 5 2", "4 Cy 1 5 1"]
+}
+
+test "a game won counts for more than a bye when all else is level" {
+  var club = club_of(3)
+  play(edit club, [(1, 2, :first_won)], bye: 0)
+  expect table_of(club) == ["1 Bo 1 0 0", "2 Ann 1 0 0", "3 Cy 0 1 0"]
+}
+
+test "correcting an old result moves the scores and the tiebreaks" {
+  var club = club_of(4)
+  play(edit club, [(0, 1, :first_won), (2, 3, :first_won)])
+  play(edit club, [(2, 0, :second_won), (1, 3, :draw)])
+  expect table_of(club) == ["1 Ann 2 1½ 1½", "2 Cy 1 2½ ½", "3 Bo ½ 2½ ¼", "4 Di ½ 1½ ¼"]
+
+  club.record(0, 0, :second_won)
+  expect table_of(club) == ["1 Bo 1½ 1½ 1¼", "2 Ann 1 2½ 1", "3 Cy 1 1½ ½", "4 Di ½ 2½ ¾"]
+}
