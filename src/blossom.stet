@@ -9,6 +9,10 @@
 // Prices are counted in halves of a cost, which keeps them whole.
 pub data Edge { from: Size, to: Size }
 
+// `holds` and `node_prices` have an item for each row of the costs.
+pub data Group { holds: List<Bool>, price: Int }
+pub data Prices { node_prices: List<Int>, groups: List<Group> }
+
 // The tree's levels alternate, and its root is outer. An inner blossom is matched to its one child.
 type Label = outer | inner | unreached
 
@@ -43,9 +47,10 @@ type Search {
   nearest: List<Size?>,
 }
 
-// Returns the matched edges, in the order of `nodes`. `costs[a][b]` is the cost of matching a with
-// b. It has to equal `costs[b][a]`, and can't be negative.
-pub fn solve(nodes: [Size], costs: [List<Int>]) -> List<Edge> {
+// Returns the matched edges, in the order of `nodes`, and the prices that they ended with.
+// `costs[a][b]` is the cost of matching a with b. It has to equal `costs[b][a]`, and can't be
+// negative.
+pub fn solve(nodes: [Size], costs: [List<Int>]) -> (List<Edge>, Prices) {
   require nodes.size % 2 == 0
 
   var search = Search {
@@ -62,7 +67,19 @@ pub fn solve(nodes: [Size], costs: [List<Int>]) -> List<Edge> {
     if search.mates[node] is none { search.match_one_more(node) }
   }
 
-  search.matched_edges()
+  (search.matched_edges(), search.prices())
+}
+
+fn Search.prices(self) -> Prices {
+  var groups = List<Group>()
+  for blossom in @blossoms[@costs.size..] {
+    if blossom.price == 0 { continue }
+    var holds = List.filled(@costs.size, false)
+    for member in blossom.members { holds[member] = true }
+    groups.push(Group { holds, price: blossom.price })
+  }
+
+  Prices { node_prices: @blossoms[..@costs.size].map(node => node.price), groups }
 }
 
 fn Search.matched_edges(self) -> List<Edge> {

@@ -1,4 +1,5 @@
 import random
+import ./helpers { random_costs }
 
 // Tries every way to match the nodes.
 fn least_total(nodes: [Size], costs: [List<Int>]) -> Int {
@@ -10,21 +11,9 @@ fn least_total(nodes: [Size], costs: [List<Int>]) -> Int {
   totals.min() else panic("the count is even")
 }
 
-fn random_costs(count: Size, spread: Int, edit rng: random.Rng) -> List<List<Int>> {
-  var costs = List.filled(count, List.filled(count, 0))
-  for a in 0..count {
-    for b in 0..a {
-      costs[a][b] = rng.below(spread)
-      costs[b][a] = costs[a][b]
-    }
-  }
-
-  costs
-}
-
 test "it doesn't take the cheapest edge when that strands the rest" {
   costs: List<List<Int>> = [[0, 2, 9, 9], [2, 0, 0, 9], [9, 0, 0, 2], [9, 9, 2, 0]]
-  expect solve([1, 2, 0, 3], costs) == [Edge { from: 1, to: 0 }, Edge { from: 2, to: 3 }]
+  expect solve([1, 2, 0, 3], costs).0 == [Edge { from: 1, to: 0 }, Edge { from: 2, to: 3 }]
 }
 
 test "it's as cheap as trying every matching, with many ties or few" {
@@ -35,7 +24,7 @@ test "it's as cheap as trying every matching, with many ties or few" {
     rng.shuffle(edit nodes)
     nodes.truncate(2 * rng.below(6))
 
-    edges = solve(nodes, costs)
+    (edges, _) = solve(nodes, costs)
     expect (edges.map(edge => edge.from) + edges.map(edge => edge.to)).sorted() == nodes.sorted()
     expect edges.sum(edge => costs[edge.from][edge.to]) == least_total(nodes, costs)
   }

@@ -1,4 +1,5 @@
 // Shorthand for setting up tournaments in tests.
+import random
 import ./lineup { Board, Lineup, PlayerId }
 import ./tournament { Outcome, Tournament }
 
@@ -22,4 +23,17 @@ pub fn lineup_of(boards: [(PlayerId, PlayerId)], bye: PlayerId? = none) -> Lineu
 pub fn play(edit club: Tournament, games: [(PlayerId, PlayerId, Outcome?)], bye: PlayerId? = none) {
   club.add_round(lineup_of(games.map(((first, second, _)) => (first, second)), bye))
   for board, (_, _, outcome) in games { club.record(club.rounds.size - 1, board, outcome) }
+}
+
+// Returns a symmetric table of costs below `spread`.
+pub fn random_costs(count: Size, spread: Int, edit rng: random.Rng) -> List<List<Int>> {
+  var costs = List.filled(count, List.filled(count, 0))
+  for a in 0..count {
+    for b in 0..a {
+      costs[a][b] = rng.below(spread)
+      costs[b][a] = costs[a][b]
+    }
+  }
+
+  costs
 }
