@@ -1,0 +1,48 @@
+// What pairing needs to know about the players before a round.
+import ./history { HalfPoints, History }
+import ./lineup { Board, Lineup, PlayerId, Side }
+import ./standings
+import ./tournament { Tournament }
+
+pub data Entrant { history: History, score: HalfPoints }
+
+pub data Field {
+  // Those who are to be paired, from the leader down.
+  players: List<PlayerId>,
+  // Has an item for every id, including those of withdrawn players.
+  entrants: List<Entrant>,
+}
+
+pub fn Field.for_next_round(tournament: Tournament) -> Field {
+  var places = List.filled(tournament.players.size, 0)
+  for row in standings.rank(tournament) { places[row.player] = row.place }
+
+  histories = List.filled_by(tournament.players.size, id => History.of(id, tournament.rounds))
+  Field {
+    players: tournament.active_players().sorted_by(id => places[id]),
+    entrants: histories.map(history => Entrant { history, score: history.score() }),
+  }
+}
+
+pub fn Field.meetings(self, board: Board) -> Size {
+  @entrants[board.first].history.games.count(game => game.opponent == board.second)
+}
+
+pub fn Field.is_rematch(self, board: Board) -> Bool { @meetings(board) > 0 }
+
+pub fn Field.rematches(self, lineup: Lineup) -> Size {
+  lineup.boards.count(board => @is_rematch(board))
+}
+
+pub fn Field.byes_of(self, player: PlayerId) -> Size { @entrants[player].history.byes }
+
+// How many byes the player who sits this lineup out has had already, or 0 if nobody does.
+pub fn Field.earlier_byes(self, lineup: Lineup) -> Size {
+  if lineup.bye is some(player) { @byes_of(player) } else { 0 }
+}
+
+pub fn Entrant.times_on(self, side: Side) -> Size {
+  @history.games.count(game => game.side == side)
+}
+
+pub fn Entrant.last_side(self) -> Side? { @history.games.last()?.side }

@@ -1,0 +1,71 @@
+// The penalties that make one pairing better than another. The rules on rematches and byes come
+// before all of these, and are in pairing.stet.
+import ./field { Entrant, Field }
+import ./lineup { Board, Lineup, PlayerId, Side }
+
+// Two boards that are each half a point apart cost 200. That's more than two players going one
+// game further out of balance (160), and less than one going from two games out to three (260).
+pub table Factor | weight: Int | title: Str           | unit: Str {
+  score_gap      | 100         | "Score gap"          | "× (gap in half points)²"
+  uneven_sides   | 60          | "Uneven sides"       | "× (surplus of games on that side)²"
+  same_side      | 20          | "Same side again"    | "for repeating the last game's side"
+  met_before     | 2000        | "Met before"         | "× earlier meetings"
+  bye_score      | 100         | "Bye above the tail" | "× (half points above the lowest)²"
+  bye_unplayed   | 2000        | "Bye before a game"  | "for someone who hasn't played yet"
+}
+
+pub data Charge { factor: Factor, units: Int }
+
+pub fn Charge.penalty(self) -> Int { @factor.weight * @units }
+
+pub fn board_charges(field: Field, board: Board) -> [Charge; 4] {
+  first = field.entrants[board.first]
+  second = field.entrants[board.second]
+  uneven = surplus(first, :first).pow(2) + surplus(second, :second).pow(2)
+  repeated = Int(first.last_side() == :first) + Int(second.last_side() == :second)
+  [
+    Charge { factor: :score_gap, units: (first.score - second.score).pow(2) },
+    Charge { factor: :uneven_sides, units: uneven },
+    Charge { factor: :same_side, units: repeated },
+    Charge { factor: :met_before, units: field.meetings(board) },
+  ]
+}
+
+pub fn bye_charges(field: Field, player: PlayerId) -> [Charge; 2] {
+  entrant = field.entrants[player]
+  lowest = field.players.map(id => field.entrants[id].score).min() else panic("there are players")
+  [
+    Charge { factor: :bye_score, units: (entrant.score - lowest).pow(2) },
+    Charge { factor: :bye_unplayed, units: Int(entrant.history.games.is_empty()) },
+  ]
+}
+
+// How many more games the player has had on this side than on the other, if any.
+fn surplus(entrant: Entrant, side: Side) -> Int {
+  max(entrant.times_on(side) - entrant.times_on(side.opposite()), 0)
+}
+
+pub fn board_penalty(field: Field, board: Board) -> Int {
+  board_charges(field, board).sum(charge => charge.penalty())
+}
+
+pub fn bye_penalty(field: Field, player: PlayerId) -> Int {
+  bye_charges(field, player).sum(charge => charge.penalty())
+}
+
+pub fn lineup_penalty(field: Field, lineup: Lineup) -> Int {
+  games = lineup.boards.sum(board => board_penalty(field, board))
+  if lineup.bye is some(player) { games + bye_penalty(field, player) } else { games }
+}
+
+// Seats two players the cheaper way round. If it's a tie, the one who is given as first changes
+// sides from their last game.
+pub fn with_best_sides(field: Field, board: Board) -> Board {
+  turned = Board { first: board.second, second: board.first }
+  saving = board_penalty(field, board) - board_penalty(field, turned)
+  if saving > 0 or (saving == 0 and field.entrants[board.first].last_side() == :first) {
+    turned
+  } else {
+    board
+  }
+}
