@@ -37,3 +37,63 @@ pub fn random_costs(count: Size, spread: Int, edit rng: random.Rng) -> List<List
 
   costs
 }
+
+// Ann, Bo and Cy are left. Bo has had a bye and the others haven't, but he has played them both.
+pub fn club_with_forced_bye() -> Tournament {
+  var club = club_of(5)
+  play(edit club, [(0, 1, :draw), (2, 3, :draw)], bye: 4)
+  play(edit club, [(4, 0, :draw), (1, 2, :draw)], bye: 3)
+  play(edit club, [(0, 3, :draw), (4, 2, :draw)], bye: 1)
+  club.set_active(3, false)
+  club.set_active(4, false)
+  club
+}
+
+// Up to seven players, who come and go over up to six rounds that are paired at random.
+pub fn random_club(edit rng: random.Rng) -> Tournament {
+  var club = club_of(2 + rng.below(6))
+  for _ in 0..rng.below(7) {
+    var waiting = club.active_players(), games = List<(PlayerId, PlayerId, Outcome?)>()
+    rng.shuffle(edit waiting)
+    for at in 0..waiting.size / 2 {
+      games.push((waiting[2 * at], waiting[2 * at + 1], Outcome.all.get(rng.below(4))))
+    }
+
+    play(edit club, games, bye: waiting.get(2 * games.size))
+    for id in 0..club.players.size { club.set_active(id, rng.below(6) > 0) }
+  }
+
+  club
+}
+
+// The rest is a slow model of the spec's words, which reads the rounds for itself.
+
+// Lists every complete lineup, with its boards in order of their lowest ids.
+pub fn every_lineup(players: [PlayerId]) -> List<Lineup> {
+  first = players.first() else return [lineup_of([])]
+  var lineups = List<Lineup>()
+  if players.size % 2 == 1 {
+    for rest in every_lineup(players[1..]) { lineups.push(Lineup { ..rest, bye: first }) }
+  }
+
+  for mate in players[1..] {
+    for rest in every_lineup(players[1..].filter(player => player != mate)) {
+      for board in lineup_of([(first, mate), (mate, first)]).boards {
+        lineups.push(Lineup { ..rest, boards: [board] + rest.boards })
+      }
+    }
+  }
+
+  lineups
+}
+
+pub fn repeated_games(club: Tournament, lineup: Lineup) -> Int {
+  lineup.boards.count(board => club.rounds.any(round => {
+    round.lineup.boards.has(board)
+      or round.lineup.boards.has(Board { first: board.second, second: board.first })
+  }))
+}
+
+pub fn byes_taken(club: Tournament, lineup: Lineup) -> Int {
+  club.rounds.count(round => lineup.bye is not none and round.lineup.bye == lineup.bye)
+}

@@ -33,6 +33,21 @@ pub fn cheapest(nodes: [Size], costs: [List<Int>]) -> List<Board> {
   boards
 }
 
+// Returns costs that rank matchings as `costs` does, and by `tiebreak` where those are level. One
+// unit of `costs` outweighs all that `tiebreak` can add up to.
+pub fn break_ties(costs: [List<Int>], tiebreak: [List<Int>]) -> List<List<Int>> {
+  var highest = 0
+  for row in tiebreak {
+    for cost in row { highest = max(highest, cost) }
+  }
+
+  scale = highest * costs.size + 1
+  List.filled_by(
+    costs.size,
+    a => List.filled_by(costs.size, b => costs[a][b] * scale + tiebreak[a][b]),
+  )
+}
+
 // Any perfect matching pays each node's price, and each odd group's price at least once, since one
 // member of the group has to play outside it. So if no board costs less than the prices that it
 // pays, their sum is a floor under every matching, and one that costs just that is the cheapest.

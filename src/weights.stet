@@ -33,7 +33,9 @@ pub fn board_charges(field: Field, board: Board) -> [Charge; 4] {
 
 pub fn bye_charges(field: Field, player: PlayerId) -> [Charge; 2] {
   entrant = field.entrants[player]
-  lowest = field.players.map(id => field.entrants[id].score).min() else panic("there are players")
+  var lowest = entrant.score
+  for id in field.players { lowest = min(lowest, field.entrants[id].score) }
+
   [
     Charge { factor: :bye_score, units: (entrant.score - lowest).pow(2) },
     Charge { factor: :bye_unplayed, units: Int(entrant.history.games.is_empty()) },

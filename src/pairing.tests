@@ -1,0 +1,105 @@
+import random
+import ./helpers { byes_taken, club_of, every_lineup, lineup_of, play, random_club, repeated_games }
+import ./tournament { Tournament }
+
+fn next_lineup(club: Tournament) -> Lineup { propose(Field.for_next_round(club)) }
+
+test "the first round goes by the order of entry, and the last to arrive has the bye" {
+  expect next_lineup(club_of(5)) == lineup_of([(0, 1), (2, 3)], bye: 4)
+  expect next_lineup(club_of(1)) == lineup_of([], bye: 0)
+  expect next_lineup(club_of(0)) == lineup_of([])
+}
+
+test "winners meet winners, and everyone changes sides" {
+  var club = club_of(4)
+  play(edit club, [(0, 1, :first_won), (2, 3, :second_won)])
+  expect next_lineup(club) == lineup_of([(3, 0), (1, 2)])
+}
+
+test "the leaders are kept apart if their game would force a rematch further down" {
+  var club = club_of(4)
+  play(edit club, [(0, 2, :first_won), (3, 1, :second_won)])
+  club.set_active(0, false)
+  club.set_active(1, false)
+  play(edit club, [(2, 3, :draw)])
+  club.set_active(0, true)
+  club.set_active(1, true)
+  expect next_lineup(club) == lineup_of([(3, 0), (1, 2)])
+}
+
+test "a field that has all gone home has an empty lineup" {
+  var club = club_of(1)
+  club.set_active(0, false)
+  expect next_lineup(club) == lineup_of([])
+}
+
+test "a latecomer plays, and a withdrawn player doesn't" {
+  var club = club_of(5)
+  play(edit club, [(0, 1, :first_won), (2, 3, :first_won)], bye: 4)
+  club.set_active(0, false)
+  _ = club.add_player("Flo")
+  lineup = next_lineup(club)
+  expect lineup.is_complete([1, 2, 3, 4, 5]) and lineup.seat_of(5) is some(:at(_, _))
+}
+
+test "a second bye is given when a first one would force a rematch" {
+  expect next_lineup(helpers.club_with_forced_bye()) == lineup_of([(2, 0)], bye: 1)
+}
+
+test "once a rematch is certain, nobody gets a second bye to save another" {
+  var club = club_of(5)
+  play(edit club, [(0, 1, :draw), (2, 3, :draw)], bye: 4)
+  play(edit club, [(0, 2, :draw), (1, 4, :draw)], bye: 3)
+  play(edit club, [(0, 4, :draw), (1, 3, :draw)], bye: 2)
+  play(edit club, [(0, 3, :draw), (2, 4, :draw)], bye: 1)
+  play(edit club, [(1, 2, :draw), (3, 4, :draw)], bye: 0)
+  club.set_active(4, false)
+  expect next_lineup(club).bye is none
+  expect club.add_player("Flo") == 5 and next_lineup(club).bye == 5
+}
+
+test "the proposal is the best of all the lineups, by the spec's rules and then the penalties" {
+  var rng = random.new(3), forced_rematches = 0, forced_byes = 0
+  for _ in 0..600 {
+    club = random_club(edit rng)
+    field = Field.for_next_round(club)
+    all = every_lineup(club.active_players())
+    fresh = all.filter(lineup => repeated_games(club, lineup) == 0)
+    allowed = if fresh.is_empty() { all } else { fresh }
+    ranks = allowed.map(lineup => rank_of(club, field, lineup))
+
+    proposal = propose(field)
+    expect allowed.has(Lineup { ..proposal, boards: in_id_order(proposal.boards) })
+    expect rank_of(club, field, proposal) == ranks.min()
+
+    forced_rematches += Int(fresh.is_empty())
+    forced_byes += Int(all.any(lineup => byes_taken(club, lineup) < byes_taken(club, proposal)))
+  }
+
+  // The rare cases have to come up, or this would pass without trying them.
+  expect forced_rematches >= 20 and forced_byes >= 3
+}
+
+fn rank_of(club: Tournament, field: Field, lineup: Lineup) -> (Int, Int, Int) {
+  (byes_taken(club, lineup), repeated_games(club, lineup), weights.lineup_penalty(field, lineup))
+}
+
+fn in_id_order(boards: [Board]) -> List<Board> {
+  boards.sorted_by(board => min(board.first, board.second))
+}
+
+test "over nine rounds of forty players, nobody is more than two games out of balance" {
+  var club = club_of(40), rng = random.new(4)
+  for round in 0..9 {
+    lineup = next_lineup(club)
+    expect repeated_games(club, lineup) == 0
+    club.add_round(lineup)
+    for board in 0..20 {
+      club.record(round, board, rng.choice(tournament.Outcome.all))
+    }
+
+    for entrant in Field.for_next_round(club).entrants {
+      expect (entrant.times_on(:first) - entrant.times_on(:second)).abs() <= 2
+    }
+  }
+}
