@@ -31,6 +31,28 @@ pub fn Lineup.seat_of(self, player: PlayerId) -> Seat? {
   if @bye == player { :bye } else { none }
 }
 
+pub fn Lineup.player_at(self, seat: Seat) -> PlayerId {
+  match seat {
+    :at(board, side) => @boards[board].player(side)
+    :bye => @bye else panic("this lineup has a bye")
+  }
+}
+
+// Gives each of two players the other's seat. If they share a board, they change sides.
+pub fn Lineup.swapped(self, a: PlayerId, b: PlayerId) -> Lineup {
+  Lineup {
+    boards: @boards.map(board => Board {
+      first: exchanged(board.first, a, b),
+      second: exchanged(board.second, a, b),
+    }),
+    bye: @bye.map(player => exchanged(player, a, b)),
+  }
+}
+
+fn exchanged(player: PlayerId, a: PlayerId, b: PlayerId) -> PlayerId {
+  if player == a { b } else if player == b { a } else { player }
+}
+
 // Lists everyone in the round, once for each seat that they have.
 pub fn Lineup.players(self) -> List<PlayerId> {
   var seated = @boards.map(board => board.first) + @boards.map(board => board.second)
