@@ -1,5 +1,6 @@
 // The record of a tournament: its players, and the rounds that have been confirmed. Standings and
 // pairings are worked out from this, and from nothing else.
+import json { Json }
 import unicode
 import ./lineup { Lineup, PlayerId }
 
@@ -14,6 +15,8 @@ pub type Tournament {
   pub readonly players: List<Player> = [],
   pub readonly rounds: List<Round> = [],
 }
+
+pub Tournament is Json { is_saved = true }
 
 pub table NameError | message: Str {
   blank             | "Type a name first."
@@ -63,6 +66,26 @@ pub fn Tournament.record(edit self, round: Size, board: Size, outcome: Outcome?)
   require round < @rounds.size and board < @rounds[round].outcomes.size
 
   @rounds[round].outcomes[board] = outcome
+}
+
+// Says what's wrong with a tournament that was read from a file, which someone may have edited.
+pub fn Tournament.damage(self) -> Text? {
+  for id, player in @players {
+    _ = free_name(@players[..id], player.name, owner: none) catch _ {
+      return "player {id} has a blank, unprintable or repeated name"
+    }
+  }
+
+  for at, round in @rounds {
+    seated = round.lineup.players()
+    if seated.any(id => id >= @players.size) { return "round {at + 1} seats an unknown player" }
+    if Set.of(seated).size < seated.size { return "round {at + 1} seats a player twice" }
+    if round.outcomes.size != round.lineup.boards.size {
+      return "round {at + 1} doesn't have one outcome for each board"
+    }
+  }
+
+  none
 }
 
 pub fn Round.missing_results(self) -> Size { @outcomes.count(outcome => outcome is none) }

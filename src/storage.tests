@@ -1,0 +1,44 @@
+import system { FakeDisk, FakeLog }
+import ./helpers { club_of, play }
+
+with Fs, Disk, FileInfo, FileControl = FakeDisk.new(), Log = FakeLog.new()
+
+fn played_club() -> Tournament {
+  var club = club_of(5)
+  play(edit club, [(0, 1, :first_won), (2, 3, none)], bye: 4)
+  club.set_active(1, false)
+  club
+}
+
+test "a tournament reads back as it was saved" {
+  expect load("club.json") == Tournament.new()
+  save("club.json", Tournament.new(), played_club())
+  expect load("club.json") == played_club()
+}
+
+test "a save doesn't erase what another desk has saved" {
+  save("club.json", Tournament.new(), played_club())
+  expect save("club.json", Tournament.new(), club_of(1)) fails Overtaken { found: played_club() }
+  expect load("club.json") == played_club()
+}
+
+test "a file that isn't a sound tournament is refused, and never overwritten" {
+  good = json.encode(played_club())
+  (text, reason) = each(
+    ("shopping list", "JSON"),
+    (`{"name":"some other file"}`, "isn't known"),
+    (good.replace(`"bye":4`, `"bye":5`), "unknown player"),
+    (good.replace(`"bye":4`, `"bye":0`), "twice"),
+    (good.replace(`,null]`, `]`), "one outcome for each board"),
+    (good.replace("Bo", "ann"), "repeated name"),
+  )
+  Fs.files["club.json"] = copy text.bytes
+  _ = load("club.json") catch Damaged(e) {
+    expect e.reason.contains(reason)
+    expect save("club.json", Tournament.new(), club_of(1)) fails Damaged { .. }
+    expect Fs.files["club.json"] == text
+    return
+  }
+
+  panic("it was read")
+}
