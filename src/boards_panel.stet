@@ -1,0 +1,68 @@
+// The left of the screen: who sits where in one round.
+import extra/term_ui as ui
+import extra/tui { Style }
+import ./app { App }
+import ./lineup { Lineup, Side }
+import ./styles
+import ./tournament { Outcome }
+
+pub const name = "boards"
+
+const columns = [
+  ui.TableColumn { title: "#", width: :fit, align: :right },
+  ui.TableColumn { title: "First" },
+  ui.TableColumn { title: "Result", width: :fixed(6), align: :center },
+  ui.TableColumn { title: "Second" },
+]
+
+table outcome_text(outcome: Outcome?) -> Str {
+  :first_won  => "1–0"
+  :draw       => "½–½"
+  :second_won => "0–1"
+  none        => "·"
+}
+
+pub fn show(edit desk: App) {
+  lineup = desk.lineup() else return welcome()
+  ui.panel("Round {desk.round + 1}", width: :weighted(11), () => {
+    rows = lineup.boards.size + Int(lineup.bye is not none)
+    desk.row = ui.table_list(name, columns, rows, desk.row, (row, column) => {
+      if row < lineup.boards.size {
+        board_cell(desk, lineup, row, column)
+      } else {
+        bye_cell(desk, lineup, column)
+      }
+    })
+  })
+}
+
+fn welcome() {
+  ui.panel("Welcome", width: :weighted(11), height: :fill, padding: (1, 1), () => {
+    ui.text("No round has been paired yet.")
+  })
+}
+
+fn board_cell(desk: App, lineup: Lineup, row: Size, column: Size) {
+  outcome = desk.tournament.rounds[desk.round].outcomes[row]
+  board = lineup.boards[row]
+  match column {
+    0 => ui.label("{row + 1}", align: :right)
+    1 => ui.label(desk.name_of(board.first), style: name_style(:first, outcome))
+    2 => ui.label(outcome_text(outcome), align: :center)
+    else => ui.label(desk.name_of(board.second), style: name_style(:second, outcome))
+  }
+}
+
+table name_style(side: Side, outcome: Outcome?) -> Style {
+  :first  | :first_won  => styles.good
+  :second | :second_won => styles.good
+  _       | _           => styles.plain
+}
+
+fn bye_cell(desk: App, lineup: Lineup, column: Size) {
+  match column {
+    1 => ui.label(desk.name_of(lineup.player_at(:bye)))
+    2 => ui.label("bye", align: :center)
+    else => ui.label("")
+  }
+}

@@ -1,0 +1,46 @@
+// The right of the screen: everyone's place, score and tiebreaks.
+import extra/term_ui as ui
+import ./app { App }
+import ./standings { Standing, points_text, quarters_text }
+import ./styles
+
+pub const name = "standings"
+
+const columns = [
+  ui.TableColumn { title: "#", width: :fit, align: :right },
+  ui.TableColumn { title: "Player" },
+  ui.TableColumn { title: "Pts", width: :fit, align: :right },
+  ui.TableColumn { title: "Buch", width: :fit, align: :right },
+  ui.TableColumn { title: "SB", width: :fit, align: :right },
+  ui.TableColumn { title: "W", width: :fit, align: :right },
+]
+
+pub fn show(edit desk: App) {
+  ui.panel("Standings", width: :weighted(10), () => {
+    rows = desk.standings
+    at = rows.find_where(row => row.player == desk.player) else 0
+    selected = ui.table_list(name, columns, rows.size, at, (row, column) => {
+      cell(desk, rows[row], column)
+    })
+
+    if rows.get(selected) is some(row) { desk.player = row.player }
+  })
+}
+
+fn cell(desk: App, row: Standing, column: Size) {
+  player = desk.tournament.players[row.player]
+  style = if player.is_active { styles.plain } else { styles.muted }
+  match column {
+    0 => ui.label("{row.place}", style: style, align: :right)
+    1 => ui.label(if player.is_active { player.name } else { "(out) {player.name}" }, style: style)
+    2 => ui.label(aligned(points_text(row.score)), style: styles.strong, align: :right)
+    3 => ui.label(aligned(points_text(row.buchholz)), style: style, align: :right)
+    4 => ui.label(aligned(quarters_text(row.sonneborn_berger)), style: style, align: :right)
+    else => ui.label("{row.history.count_of(:won)}", style: style, align: :right)
+  }
+}
+
+// Leaves room for a fraction after a whole number, so that the digits line up.
+fn aligned(points: Str) -> Text {
+  if points.is_ascii() { "{points} " } else { points }
+}
