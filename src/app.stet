@@ -1,9 +1,15 @@
 // The state of the desk, and what the organizer can do at it. This module doesn't draw anything.
-import ./lineup { Lineup, PlayerId, Seat }
+import io
+import ./lineup { Board, Lineup, PlayerId }
 import ./standings { Standing }
-import ./tournament { Tournament }
+import ./storage
+import ./tournament { Outcome, Tournament }
+
+pub type Dialog = not_saved(reason: Text)
 
 pub type App {
+  path: Path,
+  // This is always what the file holds, so nothing is shown before it's saved.
   pub readonly tournament: Tournament,
   // These follow the tournament. They're kept because the screen is drawn several times per key.
   pub readonly standings: List<Standing>,
@@ -13,10 +19,13 @@ pub type App {
   pub row: Size = 0,
   // The selection in the standings, which stays with the player as they move up or down.
   pub player: PlayerId = 0,
+  pub dialog: Dialog? = none,
+  // What the last key did, until the next one.
+  pub notice: Text = "",
 }
 
-pub fn App.new(tournament: Tournament) -> App {
-  var app = App { tournament, standings: standings.rank(tournament) }
+pub fn App.new(path: Path, tournament: Tournament) -> App {
+  var app = App { path, tournament, standings: standings.rank(tournament) }
   app.player = app.standings.first()?.player else 0
   app.show_round(app.last_round())
   app
@@ -40,4 +49,53 @@ pub fn App.show_earlier_round(edit self) {
 
 pub fn App.show_later_round(edit self) {
   if @round < @last_round() { @show_round(@round + 1) }
+}
+
+// Every change to the tournament goes through here. Returns false, having told the organizer, if
+// it couldn't be saved.
+fn App.commit(edit self, take changed: Tournament) -> Bool {
+  storage.save(@path, @tournament, changed) catch e {
+    reason = match e {
+      io.Error(problem) => "{problem}. Put that right, and then enter it again."
+      storage.Damaged(damage) => "The file no longer holds a tournament: {damage.reason}."
+      storage.Overtaken(other) => {
+        self = App.new(@path, other.found)
+        "The file had changed since this desk last saved it. The desk now shows what's in it."
+      }
+    }
+
+    @dialog = :not_saved(reason)
+    return false
+  }
+
+  @tournament = changed
+  @standings = standings.rank(@tournament)
+  true
+}
+
+// The selected game, or none if the bye is selected.
+pub fn App.board(self) -> Board? { (try @lineup()).boards.get(@row) }
+
+// Enters, corrects or clears the selected board's result.
+pub fn App.record(edit self, outcome: Outcome?) {
+  board = @board() else return @notice.add("A bye is worth a point, and needs no result.")
+  previous = @tournament.rounds[@round].outcomes[@row]
+  var changed = @tournament
+  changed.record(@round, @row, outcome)
+  if not @commit(changed) { return }
+
+  @notice = "Saved: {@describe(board, outcome)}."
+  if previous is not none and previous != outcome {
+    @notice.add(" Before: {@describe(board, previous)}.")
+  }
+}
+
+fn App.describe(self, board: Board, outcome: Outcome?) -> Text {
+  (first, second) = (@name_of(board.first), @name_of(board.second))
+  match outcome {
+    :first_won => "{first} beat {second}"
+    :second_won => "{second} beat {first}"
+    :draw => "{first} drew with {second}"
+    none => "no result for {first} and {second}"
+  }
 }

@@ -3,7 +3,7 @@ import extra/term_ui as ui
 import extra/tui { Style }
 import ./app { App }
 import ./lineup { Lineup, Side }
-import ./styles
+import ./styles { Hint, hint }
 import ./tournament { Outcome }
 
 pub const name = "boards"
@@ -33,7 +33,23 @@ pub fn show(edit desk: App) {
         bye_cell(desk, lineup, column)
       }
     })
+
+    if ui.is_pressed(:char('1')) { desk.record(:first_won) }
+    if ui.is_pressed(:char('2')) { desk.record(:second_won) }
+    if ui.is_pressed(:char('d')) { desk.record(:draw) }
+    if ui.is_pressed(:char('0')) { desk.record(none) }
   })
+}
+
+// The keys name the players, so that the organizer needn't work out who went first.
+pub fn row_hints(desk: App) -> List<Hint> {
+  board = desk.board() else return []
+  [
+    hint("1", "{desk.name_of(board.first)} won"),
+    hint("2", "{desk.name_of(board.second)} won"),
+    hint("d", "draw"),
+    hint("0", "no result"),
+  ]
 }
 
 fn welcome() {

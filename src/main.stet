@@ -43,7 +43,7 @@ fn main() -> u8 {
     }
   }
 
-  var app = App.new(saved)
+  var app = App.new(path, saved)
   ending = run_on_screen(edit app) catch e {
     return io.report(1, "pairing-desk: can't use the terminal: {e}")
   }

@@ -2,22 +2,31 @@
 import extra/term_ui as ui
 import ./app { App }
 import ./boards_panel
+import ./dialogs
 import ./standings_panel
 import ./styles { hint, hints }
 
 // This runs again after every key, so the state only changes inside a handler.
 pub fn show(edit desk: App) {
+  ui.intercept_keys(_ => {
+    desk.notice.clear()
+    false
+  })
+
   title_bar(desk)
   ui.row(height: :fill, () => {
     boards_panel.show(edit desk)
     standings_panel.show(edit desk)
   })
 
+  ui.text(if desk.notice.is_empty() { " " } else { desk.notice }, style: styles.strong)
+  hints(if ui.has_focus(boards_panel.name) { boards_panel.row_hints(desk) } else { [] })
   hints([hint("←→", "round"), hint("Tab", "other side"), hint("q", "quit")])
 
   if ui.is_pressed(:left) { desk.show_earlier_round() }
   if ui.is_pressed(:right) { desk.show_later_round() }
   if ui.is_pressed(:char('q')) { ui.quit() }
+  dialogs.show(edit desk)
 }
 
 fn title_bar(desk: App) {

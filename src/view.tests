@@ -1,7 +1,12 @@
 // These tests type into the view, with no terminal.
+import system { FakeDisk, FakeLog }
 import ./helpers { club_of, play }
+import ./storage
 import ./tournament { Tournament }
 
+with Fs, Disk, FileInfo, FileControl = FakeDisk.new(), Log = FakeLog.new()
+
+const escape = "\x1b"
 const down = "\x1b[B"
 const right = "\x1b[C"
 const left = "\x1b[D"
@@ -9,7 +14,8 @@ const left = "\x1b[D"
 type Bench { desk: App, session: ui.Session }
 
 fn Bench.new(club: Tournament, size: (Int, Int) = (80, 24)) -> Bench {
-  Bench { desk: App.new(club), session: ui.Session.new(size) }
+  storage.save("club.json", Tournament.new(), club)
+  Bench { desk: App.new("club.json", club), session: ui.Session.new(size) }
 }
 
 // Types the keys, and returns the screen with each run of spaces squeezed to one.
@@ -46,4 +52,52 @@ test "the arrows go through the rounds, and stop at each end" {
 test "a screen of any size can be drawn" (columns: u8, rows: u8) {
   var bench = Bench.new(two_rounds_in(), (Int(columns), Int(rows)))
   _ = bench.press(down)
+}
+
+test "one key enters a result, and it's saved" {
+  (key, outcome, notice) = each(
+    ("1", tournament.Outcome.first_won, "Saved: Bo beat Cy."),
+    ("2", tournament.Outcome.second_won, "Saved: Cy beat Bo."),
+    ("d", tournament.Outcome.draw, "Saved: Bo drew with Cy."),
+  )
+  var bench = Bench.new(two_rounds_in())
+  expect bench.press(down).contains("1 Bo won 2 Cy won d draw")
+  screen = bench.press(key)
+  expect screen.contains(notice) and screen.contains("all results in")
+  expect storage.load("club.json").rounds[1].outcomes == [:second_won, outcome]
+  expect not bench.press(down).contains("Saved")
+}
+
+test "correcting an old result updates the standings, and says what it replaced" {
+  var bench = Bench.new(two_rounds_in())
+  screen = bench.press(left + "2")
+  expect screen.contains("Saved: Bo beat Ann. Before: Ann beat Bo.")
+    and screen.contains("Bo 1 1 1 1")
+  expect storage.load("club.json").rounds[1] == two_rounds_in().rounds[1]
+  expect bench.press("0").contains("Round 1 of 2: 1 result to come")
+}
+
+test "the bye takes no result" {
+  var bench = Bench.new(two_rounds_in())
+  expect bench.press(down + down + "1").contains("needs no result")
+  expect storage.load("club.json") == two_rounds_in()
+}
+
+test "a result that can't be saved isn't shown, and the warning outlasts further typing" {
+  var bench = Bench.new(two_rounds_in())
+  room = Fs.free_bytes
+  Fs.free_bytes = 0
+  expect bench.press(down + "1" + down + "2\r").contains("That change wasn't saved.")
+  expect bench.press(escape).contains("2 Bo · Cy")
+
+  Fs.free_bytes = room
+  expect bench.press("1").contains("2 Bo 1–0 Cy")
+}
+
+test "a desk that's behind its file catches up, and overwrites nothing" {
+  var bench = Bench.new(two_rounds_in()), elsewhere = two_rounds_in()
+  elsewhere.record(1, 1, :draw)
+  storage.save("club.json", two_rounds_in(), elsewhere)
+  expect bench.press("1").contains("The file had changed")
+  expect bench.press(escape).contains("2 Bo ½–½ Cy") and storage.load("club.json") == elsewhere
 }
