@@ -5,7 +5,7 @@ import ./standings { Standing }
 import ./storage
 import ./tournament { Outcome, Tournament }
 
-pub type Dialog = not_saved(reason: Text)
+pub type Dialog = add_player | rename | not_saved(reason: Text)
 
 pub type App {
   path: Path,
@@ -20,6 +20,8 @@ pub type App {
   // The selection in the standings, which stays with the player as they move up or down.
   pub player: PlayerId = 0,
   pub dialog: Dialog? = none,
+  // The name that's being typed in a dialog.
+  pub typed: Text = "",
   // What the last key did, until the next one.
   pub notice: Text = "",
 }
@@ -98,4 +100,47 @@ fn App.describe(self, board: Board, outcome: Outcome?) -> Text {
     :draw => "{first} drew with {second}"
     none => "no result for {first} and {second}"
   }
+}
+
+pub fn App.start_adding(edit self) {
+  @typed.clear()
+  @dialog = :add_player
+}
+
+// The dialog stays open for the next name, until one is left empty.
+pub fn App.add_player(edit self) {
+  if @typed.is_empty() {
+    @dialog = none
+    return
+  }
+
+  var changed = @tournament
+  player = changed.add_player(@typed) catch problem { return @notice.add(problem.message) }
+  if not @commit(changed) { return }
+
+  @typed.clear()
+  @player = player
+  @notice = "Saved: {@name_of(player)} plays from round {@tournament.rounds.size + 1}."
+}
+
+pub fn App.start_renaming(edit self) {
+  @typed = @name_of(@player)
+  @dialog = :rename
+}
+
+pub fn App.rename(edit self) {
+  var changed = @tournament
+  changed.rename(@player, @typed) catch problem { return @notice.add(problem.message) }
+  if @commit(changed) { @dialog = none }
+}
+
+// Withdraws the selected player, or brings them back.
+pub fn App.toggle_withdrawn(edit self) {
+  is_returning = not @tournament.players[@player].is_active
+  var changed = @tournament
+  changed.set_active(@player, is_returning)
+  if not @commit(changed) { return }
+
+  change = if is_returning { "is back" } else { "is withdrawn" }
+  @notice = "Saved: {@name_of(@player)} {change} from round {@tournament.rounds.size + 1}."
 }

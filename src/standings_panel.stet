@@ -2,7 +2,7 @@
 import extra/term_ui as ui
 import ./app { App }
 import ./standings { Standing, points_text, quarters_text }
-import ./styles
+import ./styles { Hint, hint }
 
 pub const name = "standings"
 
@@ -23,8 +23,18 @@ pub fn show(edit desk: App) {
       cell(desk, rows[row], column)
     })
 
-    if rows.get(selected) is some(row) { desk.player = row.player }
+    if rows.get(selected) is some(row) {
+      desk.player = row.player
+      if ui.is_pressed(:char('x')) { desk.toggle_withdrawn() }
+      if ui.is_pressed(:char('n')) { desk.start_renaming() }
+    }
   })
+}
+
+pub fn row_hints(desk: App) -> List<Hint> {
+  player = desk.tournament.players.get(desk.player) else return []
+  action = if player.is_active { "withdraw" } else { "bring back" }
+  [hint("x", "{action} {player.name}"), hint("n", "change the name")]
 }
 
 fn cell(desk: App, row: Standing, column: Size) {

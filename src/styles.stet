@@ -25,3 +25,8 @@ pub fn hints(items: [Hint]) {
 
   ui.styled_text(runs)
 }
+
+// This keeps its row while it's empty, so that the screen doesn't jump.
+pub fn notice_line(notice: Str) {
+  ui.text(if notice.is_empty() { " " } else { notice }, style: strong)
+}

@@ -4,7 +4,7 @@ import ./app { App }
 import ./boards_panel
 import ./dialogs
 import ./standings_panel
-import ./styles { hint, hints }
+import ./styles { hint, hints, notice_line }
 
 // This runs again after every key, so the state only changes inside a handler.
 pub fn show(edit desk: App) {
@@ -19,14 +19,31 @@ pub fn show(edit desk: App) {
     standings_panel.show(edit desk)
   })
 
-  ui.text(if desk.notice.is_empty() { " " } else { desk.notice }, style: styles.strong)
-  hints(if ui.has_focus(boards_panel.name) { boards_panel.row_hints(desk) } else { [] })
-  hints([hint("←→", "round"), hint("Tab", "other side"), hint("q", "quit")])
+  footer(desk)
 
   if ui.is_pressed(:left) { desk.show_earlier_round() }
   if ui.is_pressed(:right) { desk.show_later_round() }
+  if ui.is_pressed(:char('a')) { desk.start_adding() }
+  if not desk.standings.is_empty() and ui.is_pressed(:char('x')) {
+    ui.focus(standings_panel.name)
+    desk.notice = "Choose the player in the standings, and press x again."
+  }
+
   if ui.is_pressed(:char('q')) { ui.quit() }
   dialogs.show(edit desk)
+}
+
+fn footer(desk: App) {
+  notice_line(if desk.dialog is none { desk.notice } else { "" })
+  is_on_boards = ui.has_focus(boards_panel.name)
+  hints(if is_on_boards { boards_panel.row_hints(desk) } else { standings_panel.row_hints(desk) })
+  hints([
+    hint("a", "add"),
+    hint("x", "withdraw"),
+    hint("←→", "round"),
+    hint("Tab", if is_on_boards { "standings" } else { "boards" }),
+    hint("q", "quit"),
+  ])
 }
 
 fn title_bar(desk: App) {
