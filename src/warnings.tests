@@ -1,0 +1,47 @@
+import ./helpers { club_of, club_with_forced_bye, play }
+
+fn warnings_for(club: Tournament) -> List<Text> { about(Draft.new(club), club) }
+
+test "a round with nothing wrong has no warnings" {
+  var club = club_of(5)
+  play(edit club, [(0, 1, :first_won), (2, 3, :draw)], bye: 4)
+  expect warnings_for(club).is_empty()
+}
+
+test "it says when a rematch can't be avoided, and when swaps add another" {
+  var club = club_of(4)
+  play(edit club, [(0, 1, :draw), (2, 3, :draw)])
+  play(edit club, [(0, 2, :draw), (1, 3, :draw)])
+  club.set_active(3, false)
+  play(edit club, [(1, 2, :draw)], bye: 0)
+  club.set_active(3, true)
+
+  var draft = Draft.new(club)
+  expect about(draft, club) == ["No complete pairing without a rematch exists. Rematch on board 2."]
+  draft.swap(3, 1)
+  expect about(draft, club)[0].ends_with("Rematches on boards 1, 2. Your swaps added 1.")
+}
+
+test "it says why someone has another bye" {
+  club = club_with_forced_bye()
+  expect warnings_for(club)
+    == ["Bo has had 1 bye already. Giving this one to anyone with fewer would force a rematch."]
+
+  var trio = club_of(3)
+  play(edit trio, [(0, 1, :draw)], bye: 2)
+  play(edit trio, [(2, 0, :draw)], bye: 1)
+  play(edit trio, [(1, 2, :draw)], bye: 0)
+  expect warnings_for(trio)[1].ends_with("has had 1 bye already. Nobody has had fewer.")
+}
+
+test "it says which rule a swap has broken, and which results are missing" {
+  var club = club_of(3)
+  play(edit club, [(0, 1, none)], bye: 2)
+  var draft = Draft.new(club)
+  draft.swap(2, draft.lineup.player_at(:bye))
+  expect about(draft, club) == [
+    "Rematch on board 1. A pairing without one exists, so swap again.",
+    "Cy has had 1 bye already. Someone with fewer can take this one, so swap again.",
+    "Results are missing (1 in round 1). Those games counted for nothing in this pairing.",
+  ]
+}
