@@ -1,11 +1,12 @@
 // The state of the desk, and what the organizer can do at it. This module doesn't draw anything.
 import io
-import ./lineup { Board, Lineup, PlayerId }
+import ./draft { Draft, Objection }
+import ./lineup { Board, Lineup, PlayerId, Side }
 import ./standings { Standing }
 import ./storage
 import ./tournament { Outcome, Tournament }
 
-pub type Dialog = add_player | rename | not_saved(reason: Text)
+pub type Dialog = add_player | rename | confirm | not_saved(reason: Text)
 
 pub type App {
   path: Path,
@@ -13,7 +14,11 @@ pub type App {
   pub readonly tournament: Tournament,
   // These follow the tournament. They're kept because the screen is drawn several times per key.
   pub readonly standings: List<Standing>,
-  // The round on the screen, counted from 0.
+  // The next round, from when it's paired until it's confirmed. It isn't saved.
+  pub readonly draft: Draft? = none,
+  // The first of two players to be swapped in the draft.
+  pub picked: PlayerId? = none,
+  // The round on the screen, counted from 0. The draft comes after the confirmed ones.
   pub readonly round: Size = 0,
   // The selected row of that round. The bye comes after the boards.
   pub row: Size = 0,
@@ -35,14 +40,24 @@ pub fn App.new(path: Path, tournament: Tournament) -> App {
 
 pub fn App.name_of(self, player: PlayerId) -> Str { @tournament.players[player].name }
 
-fn App.last_round(self) -> Size { max(@tournament.rounds.size - 1, 0) }
+fn App.last_round(self) -> Size {
+  max(@tournament.rounds.size + Int(@draft is not none) - 1, 0)
+}
+
+// The draft, if that's the round on the screen.
+pub fn App.shown_draft(self) -> read Draft? {
+  if @round == @tournament.rounds.size and @draft is some(draft) { draft } else { none }
+}
 
 // The lineup on the screen, or none before the first round.
-pub fn App.lineup(self) -> Lineup? { @tournament.rounds.get(@round)?.lineup }
+pub fn App.lineup(self) -> Lineup? {
+  if @shown_draft() is some(draft) { draft.lineup } else { @tournament.rounds.get(@round)?.lineup }
+}
 
 fn App.show_round(edit self, round: Size) {
   @round = round
   @row = 0
+  @picked = none
 }
 
 pub fn App.show_earlier_round(edit self) {
@@ -53,9 +68,9 @@ pub fn App.show_later_round(edit self) {
   if @round < @last_round() { @show_round(@round + 1) }
 }
 
-// Every change to the tournament goes through here. Returns false, having told the organizer, if
-// it couldn't be saved.
-fn App.commit(edit self, take changed: Tournament) -> Bool {
+// Every change to the tournament goes through here. It shows `news` once the change is saved. If
+// it can't be, it says why and returns false.
+fn App.commit(edit self, take changed: Tournament, news: Str) -> Bool {
   storage.save(@path, @tournament, changed) catch e {
     reason = match e {
       io.Error(problem) => "{problem}. Put that right, and then enter it again."
@@ -70,9 +85,23 @@ fn App.commit(edit self, take changed: Tournament) -> Bool {
     return false
   }
 
+  if changed.rounds.size > @tournament.rounds.size { @draft = none }
   @tournament = changed
   @standings = standings.rank(@tournament)
+  @notice = "Saved: {news}"
+  @update_draft()
   true
+}
+
+fn App.update_draft(edit self) {
+  draft = @draft else return
+  if draft.is_current(@tournament) { return }
+  if not @can_pair() { return @discard_draft() }
+
+  undone = if draft.lineup == draft.proposal { "" } else { ", without your swaps" }
+  @notice.add(" Round {@tournament.rounds.size + 1} is paired afresh{undone}.")
+  @draft = Draft.new(@tournament)
+  @picked = none
 }
 
 // The selected game, or none if the bye is selected.
@@ -84,12 +113,13 @@ pub fn App.record(edit self, outcome: Outcome?) {
   previous = @tournament.rounds[@round].outcomes[@row]
   var changed = @tournament
   changed.record(@round, @row, outcome)
-  if not @commit(changed) { return }
 
-  @notice = "Saved: {@describe(board, outcome)}."
+  var news = "{@describe(board, outcome)}."
   if previous is not none and previous != outcome {
-    @notice.add(" Before: {@describe(board, previous)}.")
+    news.add(" Before: {@describe(board, previous)}.")
   }
+
+  _ = @commit(changed, news)
 }
 
 fn App.describe(self, board: Board, outcome: Outcome?) -> Text {
@@ -116,11 +146,11 @@ pub fn App.add_player(edit self) {
 
   var changed = @tournament
   player = changed.add_player(@typed) catch problem { return @notice.add(problem.message) }
-  if not @commit(changed) { return }
+  news = "{changed.players[player].name} plays from round {@tournament.rounds.size + 1}."
+  if not @commit(changed, news) { return }
 
   @typed.clear()
   @player = player
-  @notice = "Saved: {@name_of(player)} plays from round {@tournament.rounds.size + 1}."
 }
 
 pub fn App.start_renaming(edit self) {
@@ -131,7 +161,8 @@ pub fn App.start_renaming(edit self) {
 pub fn App.rename(edit self) {
   var changed = @tournament
   changed.rename(@player, @typed) catch problem { return @notice.add(problem.message) }
-  if @commit(changed) { @dialog = none }
+  news = "{@name_of(@player)} is now {changed.players[@player].name}."
+  if @commit(changed, news) { @dialog = none }
 }
 
 // Withdraws the selected player, or brings them back.
@@ -139,8 +170,63 @@ pub fn App.toggle_withdrawn(edit self) {
   is_returning = not @tournament.players[@player].is_active
   var changed = @tournament
   changed.set_active(@player, is_returning)
-  if not @commit(changed) { return }
-
   change = if is_returning { "is back" } else { "is withdrawn" }
-  @notice = "Saved: {@name_of(@player)} {change} from round {@tournament.rounds.size + 1}."
+  _ = @commit(changed, "{@name_of(@player)} {change} from round {@tournament.rounds.size + 1}.")
+}
+
+fn App.can_pair(self) -> Bool { @tournament.active_players().size >= 2 }
+
+// Pairs the next round, or starts it over. From an earlier round, it goes back to the draft as it
+// is.
+pub fn App.pair(edit self) {
+  if not @can_pair() {
+    return @notice.add("Pairing needs at least two active players.")
+  }
+
+  if @draft is none or @shown_draft() is not none { @draft = Draft.new(@tournament) }
+  @show_round(@last_round())
+}
+
+pub fn App.discard_draft(edit self) {
+  @draft = none
+  if @round > @last_round() { @show_round(@last_round()) }
+}
+
+// Picks a player in the selected row of the draft. Picking a second one swaps the two.
+pub fn App.pick(edit self, side: Side) {
+  edit draft = @draft else return
+  player =
+    draft.lineup.player_at(if @row < draft.lineup.boards.size { :at(@row, side) } else { :bye })
+  earlier = @picked.take() else {
+    @picked = player
+    return
+  }
+
+  if earlier == player { return }
+  draft.swap(earlier, player)
+  @notice = "Swapped {@name_of(earlier)} and {@name_of(player)}."
+}
+
+pub fn App.ask_to_confirm(edit self) {
+  draft = @draft else return
+  @picked = none
+  if draft.objection() is some(objection) { @refuse(objection) } else { @dialog = :confirm }
+}
+
+fn App.refuse(edit self, objection: Objection) {
+  fault = match objection {
+    :avoidable_rematch => "a rematch"
+    :avoidable_bye => "a repeated bye"
+  }
+
+  @notice = "Can't confirm {fault} that can be avoided. Press p to undo your swaps."
+}
+
+// The draft stays until its round is saved, so a failed save doesn't lose the swaps.
+pub fn App.confirm(edit self) {
+  @dialog = none
+  draft = @draft else return
+  var changed = @tournament
+  draft.confirm(edit changed) catch objection { return @refuse(objection) }
+  if @commit(changed, "round {changed.rounds.size} is confirmed.") { @show_round(@last_round()) }
 }

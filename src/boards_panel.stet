@@ -55,7 +55,7 @@ pub fn row_hints(desk: App) -> List<Hint> {
 fn welcome() {
   ui.panel("Welcome", width: :weighted(11), height: :fill, padding: (1, 1), () => {
     ui.text("No round has been paired yet.")
-    ui.text("Press a to add the players.")
+    ui.text("Press a to add the players, and then p to pair them.")
   })
 }
 

@@ -2,12 +2,14 @@
 import extra/term_ui as ui
 import ./app { App }
 import ./styles { hint, hints, notice_line }
+import ./warnings
 
 pub fn show(edit desk: App) {
   dialog = desk.dialog else return
   match dialog {
     :add_player => if ask_name(edit desk, "Add players", "add") { desk.add_player() }
     :rename => if ask_name(edit desk, "Change a name", "save") { desk.rename() }
+    :confirm => confirm(edit desk)
     :not_saved(reason) => not_saved(edit desk, reason)
   }
 }
@@ -23,6 +25,28 @@ fn ask_name(edit desk: App, title: Str, action: Str) -> Bool {
   })
 
   is_entered
+}
+
+fn confirm(edit desk: App) {
+  draft = desk.draft else panic("only a draft is confirmed")
+  round = desk.tournament.rounds.size + 1
+  ui.dialog("confirm", "Confirm round {round}?", width: :fixed(64), gap: 1, () => {
+    for warning in warnings.about(draft, desk.tournament) {
+      ui.text(warning, style: styles.caution)
+    }
+
+    bye = if draft.lineup.bye is some(player) {
+      ", and a bye for {desk.name_of(player)}"
+    } else {
+      ""
+    }
+
+    boards = draft.lineup.boards.size.with_noun("board", "boards")
+    ui.text("{boards}{bye}. Once it's confirmed, this pairing can't be changed.")
+    hints([hint("Enter", "confirm"), hint("Esc", "go back")])
+    if ui.is_pressed(:enter) { desk.confirm() }
+    if ui.is_pressed(:escape) { desk.dialog = none }
+  })
 }
 
 // Only Esc closes this, so that someone who is typing results quickly can't miss it.

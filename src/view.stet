@@ -3,8 +3,10 @@ import extra/term_ui as ui
 import ./app { App }
 import ./boards_panel
 import ./dialogs
+import ./draft_panel
 import ./standings_panel
 import ./styles { hint, hints, notice_line }
+import ./warnings
 
 // This runs again after every key, so the state only changes inside a handler.
 pub fn show(edit desk: App) {
@@ -15,7 +17,12 @@ pub fn show(edit desk: App) {
 
   title_bar(desk)
   ui.row(height: :fill, () => {
-    boards_panel.show(edit desk)
+    if desk.shown_draft() is none {
+      boards_panel.show(edit desk)
+    } else {
+      draft_panel.show(edit desk)
+    }
+
     standings_panel.show(edit desk)
   })
 
@@ -23,6 +30,12 @@ pub fn show(edit desk: App) {
 
   if ui.is_pressed(:left) { desk.show_earlier_round() }
   if ui.is_pressed(:right) { desk.show_later_round() }
+  if ui.is_pressed(:char('p')) {
+    desk.pair()
+    ui.focus(boards_panel.name)
+  }
+
+  if desk.shown_draft() is not none and ui.is_pressed(:char('c')) { desk.ask_to_confirm() }
   if ui.is_pressed(:char('a')) { desk.start_adding() }
   if not desk.standings.is_empty() and ui.is_pressed(:char('x')) {
     ui.focus(standings_panel.name)
@@ -34,10 +47,29 @@ pub fn show(edit desk: App) {
 }
 
 fn footer(desk: App) {
-  notice_line(if desk.dialog is none { desk.notice } else { "" })
+  if desk.shown_draft() is some(draft) {
+    style = if draft.objection() is none { styles.caution } else { styles.bad }
+    for warning in warnings.about(draft, desk.tournament) { ui.text(warning, style: style) }
+  }
+
+  // A dialog has its own keys. These rows stay, so that the screen behind it doesn't jump.
+  if desk.dialog is not none {
+    return ui.column(height: :fixed(3), () => {})
+  }
+
+  notice_line(desk.notice)
   is_on_boards = ui.has_focus(boards_panel.name)
-  hints(if is_on_boards { boards_panel.row_hints(desk) } else { standings_panel.row_hints(desk) })
+  hints(
+    if not is_on_boards {
+      standings_panel.row_hints(desk)
+    } else if desk.shown_draft() is some(draft) {
+      draft_panel.row_hints(desk, draft)
+    } else {
+      boards_panel.row_hints(desk)
+    }
+  )
   hints([
+    if desk.shown_draft() is none { hint("p", "pair") } else { hint("c", "confirm") },
     hint("a", "add"),
     hint("x", "withdraw"),
     hint("←→", "round"),
@@ -55,6 +87,7 @@ fn title_bar(desk: App) {
 }
 
 fn progress(desk: App) -> Text {
+  if desk.shown_draft() is not none { return "Round {desk.round + 1}: not confirmed yet" }
   rounds = desk.tournament.rounds
   round = rounds.get(desk.round) else return ""
   missing = round.missing_results()

@@ -1,6 +1,6 @@
 // These tests type into the view, with no terminal.
 import system { FakeDisk, FakeLog }
-import ./helpers { club_of, play }
+import ./helpers { club_of, lineup_of, play }
 import ./storage
 import ./tournament { Tournament }
 
@@ -104,7 +104,7 @@ test "a desk that's behind its file catches up, and overwrites nothing" {
 
 test "players are added one after another, and a name's letters aren't commands" {
   var bench = Bench.new(club_of(0))
-  expect bench.press("xn1").contains("Press a to add the players.")
+  expect bench.press("xn1").contains("Press a to add the players")
   expect bench.press("aQuinn 1\rxaq\r").contains("Saved: xaq plays from round 1.")
   expect bench.press("XAQ\r").contains("Someone already has that name.")
   expect bench.press(escape).contains("2 players")
@@ -131,4 +131,73 @@ test "a misspelled name can be changed" {
   var bench = Bench.new(two_rounds_in())
   expect bench.press("\tnabel\r").contains("1 Ed 0–1 Annabel")
   expect storage.load("club.json").players[0].name == "Annabel"
+}
+
+test "p pairs a round, which is saved only when it's confirmed" {
+  var bench = Bench.new(club_of(0))
+  expect bench.press("aAnn\r\rp").contains("at least two active players")
+  screen = bench.press("aBo\rCy\r\rp")
+  expect screen.contains("Round 1: not confirmed yet") and screen.contains("1 Ann 0 v 0 Bo")
+  expect bench.press("c").contains("1 board, and a bye for Cy.")
+  expect bench.press(escape + "0").contains("No round has been paired")
+  expect storage.load("club.json").rounds.is_empty()
+
+  expect bench.press("pc\r").contains("Saved: round 1 is confirmed.")
+  expect bench.press("2").contains("1 Ann 0–1 Bo")
+  expect storage.load("club.json").rounds[0].lineup == lineup_of([(0, 1)], bye: 2)
+}
+
+test "picking two players swaps them, and p starts over" {
+  var bench = Bench.new(club_of(5))
+  expect bench.press("p2").contains("Ann 0 v 0 ▸Bo")
+  expect bench.press(down + down + "1").contains("Swapped Bo and Ed.")
+  expect bench.press("p").contains("Ann 0 v 0 Bo")
+  _ = bench.press("1" + escape + "22" + "12" + down + "1" + down + "2c\r")
+  expect storage.load("club.json").rounds[0].lineup == lineup_of([(1, 0), (4, 3)], bye: 2)
+}
+
+test "a swap into a rematch is flagged, and can't be confirmed" {
+  var club = club_of(4)
+  play(edit club, [(0, 1, :first_won), (2, 3, :second_won)])
+  var bench = Bench.new(club)
+  screen = bench.press("p1" + down + "1c")
+  expect screen.contains("Bo rematch Ann") and screen.contains("Can't confirm a rematch")
+  _ = bench.press("\r")
+  expect storage.load("club.json") == club
+}
+
+test "a rematch that can't be avoided is announced before the round is confirmed" {
+  var club = club_of(2)
+  play(edit club, [(0, 1, :draw)])
+  var bench = Bench.new(club)
+  expect bench.press("p").contains("No complete pairing without a rematch exists.")
+  expect bench.press("c").count("No complete pairing without a rematch exists.") == 2
+  _ = bench.press("\r")
+  expect storage.load("club.json").rounds[1].lineup == lineup_of([(1, 0)])
+}
+
+test "the draft follows a latecomer, a withdrawal or a correction" {
+  var bench = Bench.new(two_rounds_in())
+  expect bench.press("p12aFlo\r").contains("without your swaps.")
+  expect bench.press("\rxx").contains("Flo is withdrawn from round 3. Round 3 is paired afresh.")
+  expect bench.press("\t" + left + down + "1").contains("Bo beat Cy. Round 3 is paired afresh.")
+  _ = bench.press("pc\r")
+  expect storage.load("club.json").rounds[2].lineup.is_complete([0, 1, 2, 3, 4])
+}
+
+test "the draft goes when too few players are left for it" {
+  var bench = Bench.new(club_of(2))
+  expect bench.press("pxx").contains("No round has been paired")
+}
+
+test "swaps survive a look at an earlier round, and a failed save" {
+  var bench = Bench.new(two_rounds_in())
+  _ = bench.press("p12")
+  swapped = bench.desk.lineup()
+  room = Fs.free_bytes
+  Fs.free_bytes = 0
+  expect bench.press(left + "pc\r").contains("wasn't saved")
+  Fs.free_bytes = room
+  _ = bench.press(escape + "c\r")
+  expect storage.load("club.json").rounds[2].lineup == swapped
 }

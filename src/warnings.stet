@@ -47,5 +47,5 @@ fn results_warning(tournament: Tournament) -> Text? {
   }
 
   if gaps.is_empty() { return none }
-  "Results are missing ({gaps.join(", ")}). Those games counted for nothing in this pairing."
+  "Results are missing ({gaps.join(", ")}). Those games score nothing for now."
 }

@@ -42,6 +42,6 @@ test "it says which rule a swap has broken, and which results are missing" {
   expect about(draft, club) == [
     "Rematch on board 1. A pairing without one exists, so swap again.",
     "Cy has had 1 bye already. Someone with fewer can take this one, so swap again.",
-    "Results are missing (1 in round 1). Those games counted for nothing in this pairing.",
+    "Results are missing (1 in round 1). Those games score nothing for now.",
   ]
 }
