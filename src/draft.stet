@@ -45,5 +45,5 @@ pub fn Draft.confirm(self, edit tournament: Tournament) {
   require @is_current(tournament)
 
   if @objection() is some(objection) { fail objection }
-  tournament.add_round(@lineup)
+  tournament.add_round(@lineup, proposal: if @lineup == @proposal { none } else { @proposal })
 }

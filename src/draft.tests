@@ -70,3 +70,16 @@ test "after any swaps, a round is confirmed exactly when it keeps the spec's rul
     expect club.rounds.size == played + Int(is_fair)
   }
 }
+
+test "a confirmed round remembers the scores and the proposal behind it" {
+  var club = after_one_round(), draft = Draft.new(club)
+  board = draft.lineup.boards[0]
+  draft.swap(board.first, board.second)
+  draft.confirm(edit club)
+  club.record(0, 0, :second_won)
+  _ = club.add_player("Flo")
+
+  field = Field.for_past_round(club, 1)
+  expect field.entrants.map(entrant => entrant.score) == [2, 0, 2, 0, 2]
+  expect field.players == [0, 2, 4, 1, 3] and club.rounds[1].proposal == draft.proposal
+}

@@ -24,6 +24,18 @@ pub fn Field.for_next_round(tournament: Tournament) -> Field {
   }
 }
 
+// The field as it was when a confirmed round was paired, except that ties are in order of entry.
+pub fn Field.for_past_round(tournament: Tournament, number: Size) -> Field {
+  round = tournament.rounds[number]
+  Field {
+    players: round.lineup.players().sorted_by(id => (-round.scores[id], id)),
+    entrants: List.filled_by(round.scores.size, id => Entrant {
+      history: History.of(id, tournament.rounds[..number]),
+      score: round.scores[id],
+    }),
+  }
+}
+
 pub fn Field.meetings(self, board: Board) -> Size {
   @entrants[board.first].history.games.count(game => game.opponent == board.second)
 }

@@ -30,6 +30,9 @@ test "a file that isn't a sound tournament is refused, and never overwritten" {
     (good.replace(`"bye":4`, `"bye":5`), "unknown player"),
     (good.replace(`"bye":4`, `"bye":0`), "twice"),
     (good.replace(`,null]`, `]`), "one outcome for each board"),
+    (good.replace(`[0,0,0,0,0]`, `[0,0,0,0]`), "missing or impossible score"),
+    (good.replace(`[0,0,0,0,0]`, `[0,0,0,0,1]`), "missing or impossible score"),
+    (good.replace(`"scores"`, `"proposal":{"boards":[]},"scores"`), "other players"),
     (good.replace("Bo", "ann"), "repeated name"),
   )
   Fs.files["club.json"] = copy text.bytes

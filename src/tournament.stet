@@ -2,14 +2,23 @@
 // pairings are worked out from this, and from nothing else.
 import json { Json }
 import unicode
+import ./history { HalfPoints, History }
 import ./lineup { Lineup, PlayerId }
 
 pub type Outcome = first_won | draw | second_won
 
 pub data Player { name: Text, is_active: Bool = true }
 
-// `outcomes` has an item for each board, which is none until its result is entered.
-pub data Round { lineup: Lineup, outcomes: List<Outcome?> }
+pub data Round {
+  lineup: Lineup,
+  // Has an item for each board, which is none until its result is entered.
+  outcomes: List<Outcome?>,
+  // Each player's score when the round was paired. A later correction doesn't change these, so the
+  // desk can still give the reasons that it had.
+  scores: List<HalfPoints>,
+  // The desk's own lineup, if the organizer changed it.
+  proposal: Lineup? = none,
+}
 
 pub type Tournament {
   pub readonly players: List<Player> = [],
@@ -55,10 +64,12 @@ pub fn Tournament.set_active(edit self, id: PlayerId, is_active: Bool) {
   @players[id].is_active = is_active
 }
 
-pub fn Tournament.add_round(edit self, take lineup: Lineup) {
+pub fn Tournament.add_round(edit self, take lineup: Lineup, take proposal: Lineup? = none) {
   require lineup.is_complete(@active_players())
 
-  @rounds.push(Round { outcomes: List.filled(lineup.boards.size, none), lineup })
+  scores = List.filled_by(@players.size, id => History.of(id, @rounds).score())
+  outcomes = List<Outcome?>.filled(lineup.boards.size, none)
+  @rounds.push(Round { lineup, outcomes, scores, proposal })
 }
 
 // Enters, corrects or clears the result on one board of any round.
@@ -82,6 +93,15 @@ pub fn Tournament.damage(self) -> Text? {
     if Set.of(seated).size < seated.size { return "round {at + 1} seats a player twice" }
     if round.outcomes.size != round.lineup.boards.size {
       return "round {at + 1} doesn't have one outcome for each board"
+    }
+
+    has_scores = round.scores.size <= @players.size and seated.all(id => id < round.scores.size)
+    if not has_scores or round.scores.any(score => not 0 <= score <= 2 * at) {
+      return "round {at + 1} has a missing or impossible score"
+    }
+
+    if round.proposal is some(proposal) and not proposal.is_complete(seated) {
+      return "round {at + 1} was proposed for other players"
     }
   }
 
