@@ -1,0 +1,177 @@
+// Puts into words why two players were matched, or why one has the bye.
+import ./draft { Draft }
+import ./field { Field }
+import ./lineup { Board, Lineup, PlayerId }
+import ./standings { points_text }
+import ./tournament { Player, Tournament }
+import ./weights { Charge }
+
+const alternatives_shown = 3
+
+pub data Section { heading: Text, lines: List<Text> }
+pub data Explanation { title: Text, sections: List<Section> }
+
+type Case { players: [Player], field: Field, proposal: Lineup, lineup: Lineup }
+
+// `row` is a board, or the row after the last board for the bye.
+pub fn in_draft(tournament: Tournament, draft: Draft, row: Size) -> Explanation {
+  case = Case {
+    players: tournament.players,
+    field: draft.field,
+    proposal: draft.proposal,
+    lineup: draft.lineup,
+  }
+
+  case.explain(row)
+}
+
+pub fn in_round(tournament: Tournament, number: Size, row: Size) -> Explanation {
+  round = tournament.rounds[number]
+  case = Case {
+    players: tournament.players,
+    field: Field.for_past_round(tournament, number),
+    proposal: round.proposal else round.lineup,
+    lineup: round.lineup,
+  }
+
+  case.explain(row)
+}
+
+fn Case.explain(self, row: Size) -> Explanation {
+  if @lineup.boards.get(row) is some(board) { @board(board) } else { @bye(@lineup.player_at(:bye)) }
+}
+
+fn Case.name(self, player: PlayerId) -> Str { @players[player].name }
+fn Case.score(self, player: PlayerId) -> Int { @field.entrants[player].score }
+
+fn Case.board(self, board: Board) -> Explanation {
+  facts: List<Text> = [
+    @record(board.first),
+    @record(board.second),
+    @meeting(board),
+    @penalty(weights.board_charges(@field, board)),
+  ]
+  Explanation {
+    title: "Why {@name(board.first)} and {@name(board.second)}?",
+    sections: [
+      Section { heading: @origin(board), lines: facts },
+      @other_opponents(board.first, board.second),
+      @other_opponents(board.second, board.first),
+    ],
+  }
+}
+
+fn Case.bye(self, player: PlayerId) -> Explanation {
+  heading = if @proposal.bye == player {
+    "This bye is part of the best pairing of the whole field."
+  } else {
+    "You gave this bye by swapping. The desk had {@as_proposed(player)}."
+  }
+
+  byes = @field.byes_of(player)
+  facts: List<Text> = [
+    @record(player),
+    if byes == 0 { "It's their first bye." } else { "They'd had {byes.with_noun("bye", "byes")}." },
+    @penalty(weights.bye_charges(@field, player)),
+  ]
+  others = @field.players.filter(id => id != player).sorted_by(id => (@score(id), id))
+  Explanation {
+    title: "Why does {@name(player)} have the bye?",
+    sections: [
+      Section { heading, lines: facts },
+      Section { heading: "Why not the lowest of the others?", lines: @swaps(player, others) },
+    ],
+  }
+}
+
+fn Case.origin(self, board: Board) -> Text {
+  if @proposal.boards.has(board) {
+    "This board is part of the best pairing of the whole field."
+  } else if @proposal.boards.has(Board { first: board.second, second: board.first }) {
+    "The desk matched these two, and you swapped their sides."
+  } else {
+    proposed = "{@as_proposed(board.first)}, and {@as_proposed(board.second)}"
+    "You made this board by swapping. The desk had {proposed}."
+  }
+}
+
+fn Case.as_proposed(self, player: PlayerId) -> Text {
+  match @proposal.seat_of(player) else panic("a swap keeps the same players") {
+    :at(board, side) =>
+      "{@name(player)} with {@name(@proposal.boards[board].player(side.opposite()))}"
+    :bye => "{@name(player)} on the bye"
+  }
+}
+
+fn Case.record(self, player: PlayerId) -> Text {
+  entrant = @field.entrants[player]
+  start = "{@name(player)} had {points_text(entrant.score)}"
+  last = entrant.last_side() else return "{start}, and hadn't played."
+  counts = "{entrant.times_on(:first)} first, {entrant.times_on(:second)} second"
+  "{start}. Sides: {counts}, and {last.name} last time."
+}
+
+fn Case.last_met(self, board: Board) -> Size? {
+  game =
+    try @field.entrants[board.first].history.games.last_where(game => game.opponent == board.second)
+  game.round + 1
+}
+
+fn Case.meeting(self, board: Board) -> Text {
+  round = @last_met(board) else return "They hadn't met."
+  if @field.rematches(@proposal) == 0 {
+    return "They met in round {round}, and needn't meet again."
+  }
+
+  "They met in round {round}, but no complete pairing was free of rematches."
+}
+
+fn Case.penalty(self, charges: [Charge]) -> Text {
+  parts = charges
+    .filter(charge => charge.units > 0)
+    .map(charge => { "{charge.factor.title.lower_ascii()} {charge.penalty()}" })
+  if parts.is_empty() { return "No penalty, so it couldn't be better." }
+  total = charges.sum(charge => charge.penalty())
+  "Penalty {total} of the round's {weights.lineup_penalty(@field, @lineup)}: {parts.join(", ")}."
+}
+
+fn Case.other_opponents(self, player: PlayerId, opponent: PlayerId) -> Section {
+  others = @field.players.filter(id => id != player and id != opponent)
+  nearest = others.sorted_by(id => ((@score(id) - @score(player)).abs(), id))
+  Section { heading: "Why didn't {@name(player)} get…", lines: @swaps(opponent, nearest) }
+}
+
+// Says what would come of putting each of the first few candidates in this player's seat.
+fn Case.swaps(self, player: PlayerId, candidates: [PlayerId]) -> List<Text> {
+  if candidates.is_empty() { return ["There was nobody else."] }
+  candidates.first_items(alternatives_shown).map(other => {
+    "{@name(other)} ({points_text(@score(other))}): {@effect_of_swap(player, other)}."
+  })
+}
+
+fn Case.effect_of_swap(self, a: PlayerId, b: PlayerId) -> Text {
+  var swapped = @lineup.swapped(a, b)
+
+  // The board that `b` moves to comes first, since that's the one that was asked about.
+  for player in [b, a] {
+    some(:at(at, _)) = swapped.seat_of(player) else continue
+    board = swapped.boards[at]
+    if @last_met(board) is some(round) {
+      if player == b { return "rematch from round {round}" }
+      return "leaves {@name(board.first)} and {@name(board.second)} a rematch"
+    }
+
+    swapped.boards[at] = weights.with_best_sides(@field, board)
+  }
+
+  if @field.earlier_byes(swapped) > @field.earlier_byes(@lineup) {
+    return "gives {@name(swapped.player_at(:bye))} another bye"
+  }
+
+  change = weights.lineup_penalty(@field, swapped) - weights.lineup_penalty(@field, @lineup)
+  match change.sign() {
+    1 => "that swap adds at least {change} to the penalty"
+    0 => "just as good, so it was a tie"
+    else => "that swap could save {-change}"
+  }
+}

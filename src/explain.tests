@@ -1,0 +1,89 @@
+import random
+import ./helpers { club_of, club_with_forced_bye, play, random_club }
+
+fn lines_of(explanation: Explanation) -> List<Text> {
+  [explanation.title] + explanation.sections.flat_map(section => [section.heading] + section.lines)
+}
+
+// The desk pairs Ed with Ann and Bo with Cy, and gives Di the bye.
+fn after_one_round() -> Tournament {
+  var club = club_of(5)
+  play(edit club, [(0, 1, :first_won), (2, 3, :draw)], bye: 4)
+  club
+}
+
+test "a board's reasons cover scores, sides, the penalty and the nearest alternatives" {
+  club = after_one_round()
+  expect lines_of(in_draft(club, Draft.new(club), 1)) == [
+    "Why Bo and Cy?",
+    "This board is part of the best pairing of the whole field.",
+    "Bo had 0. Sides: 0 first, 1 second, and second last time.",
+    "Cy had ½. Sides: 1 first, 0 second, and first last time.",
+    "They hadn't met.",
+    "Penalty 100 of the round's 200: score gap 100.",
+    "Why didn't Bo get…",
+    "Di (½): that swap adds at least 80 to the penalty.",
+    "Ann (1): rematch from round 1.",
+    "Ed (1): that swap adds at least 480 to the penalty.",
+    "Why didn't Cy get…",
+    "Di (½): rematch from round 1.",
+    "Ann (1): that swap adds at least 480 to the penalty.",
+    "Ed (1): leaves Bo and Ann a rematch.",
+  ]
+}
+
+test "a bye's reasons say why the others didn't take it" {
+  club = club_with_forced_bye()
+  expect lines_of(in_draft(club, Draft.new(club), 1)) == [
+    "Why does Bo have the bye?",
+    "This bye is part of the best pairing of the whole field.",
+    "Bo had 2. Sides: 1 first, 1 second, and first last time.",
+    "They'd had 1 bye.",
+    "Penalty 100 of the round's 100: bye above the tail 100.",
+    "Why not the lowest of the others?",
+    "Ann (1½): leaves Cy and Bo a rematch.",
+    "Cy (1½): leaves Bo and Ann a rematch.",
+  ]
+}
+
+test "the desk doesn't take the credit for a swap" {
+  var club = club_of(5), draft = Draft.new(club)
+  draft.swap(0, 1)
+  draft.swap(3, 4)
+  draft.confirm(edit club)
+  expect [0, 1, 2].map(row => in_round(club, 0, Size(row)).sections[0].heading) == [
+    "The desk matched these two, and you swapped their sides.",
+    "You made this board by swapping. The desk had Cy with Di, and Ed on the bye.",
+    "You gave this bye by swapping. The desk had Di with Cy.",
+  ]
+}
+
+test "a forced rematch is explained as one" {
+  var club = club_of(2)
+  play(edit club, [(0, 1, :draw)])
+  lines = lines_of(in_draft(club, Draft.new(club), 0))
+  expect lines.has("They met in round 1, but no complete pairing was free of rematches.")
+  expect lines.has("There was nobody else.")
+}
+
+test "the reasons stay as they were, whatever is corrected afterward" {
+  var rng = random.new(6)
+  for _ in 0..300 {
+    var club = random_club(edit rng)
+    draft = Draft.new(club)
+    rows = draft.field.players.size.ceil_div(2)
+    before = List.filled_by(rows, row => in_draft(club, draft, row))
+
+    // The desk's own pairing can't be improved by a swap.
+    expect not before.any(why => lines_of(why).any(line => line.contains("could save")))
+
+    draft.confirm(edit club)
+    for round in 0..club.rounds.size {
+      for board in 0..club.rounds[round].outcomes.size { club.record(round, board, :second_won) }
+    }
+
+    club.set_active(0, false)
+    _ = club.add_player("Latecomer")
+    expect List.filled_by(rows, row => in_round(club, club.rounds.size - 1, row)) == before
+  }
+}
