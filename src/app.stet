@@ -1,12 +1,13 @@
 // The state of the desk, and what the organizer can do at it. This module doesn't draw anything.
 import io
 import ./draft { Draft, Objection }
+import ./explain { Explanation }
 import ./lineup { Board, Lineup, PlayerId, Side }
 import ./standings { Standing }
 import ./storage
 import ./tournament { Outcome, Tournament }
 
-pub type Dialog = add_player | rename | confirm | not_saved(reason: Text)
+pub type Dialog = add_player | rename | confirm | why(Explanation) | not_saved(reason: Text)
 
 pub type App {
   path: Path,
@@ -229,4 +230,16 @@ pub fn App.confirm(edit self) {
   var changed = @tournament
   draft.confirm(edit changed) catch objection { return @refuse(objection) }
   if @commit(changed, "round {changed.rounds.size} is confirmed.") { @show_round(@last_round()) }
+}
+
+pub fn App.ask_why(edit self) {
+  lineup = @lineup() else return
+  if @row >= lineup.row_count() { return }
+  @dialog = :why(
+    if @shown_draft() is some(draft) {
+      explain.in_draft(@tournament, draft, @row)
+    } else {
+      explain.in_round(@tournament, @round, @row)
+    }
+  )
 }

@@ -25,8 +25,7 @@ table outcome_text(outcome: Outcome?) -> Str {
 pub fn show(edit desk: App) {
   lineup = desk.lineup() else return welcome()
   ui.panel("Round {desk.round + 1}", width: :weighted(11), () => {
-    rows = lineup.boards.size + Int(lineup.bye is not none)
-    desk.row = ui.table_list(name, columns, rows, desk.row, (row, column) => {
+    desk.row = ui.table_list(name, columns, lineup.row_count(), desk.row, (row, column) => {
       if row < lineup.boards.size {
         board_cell(desk, lineup, row, column)
       } else {

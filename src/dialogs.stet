@@ -1,6 +1,7 @@
 // The boxes that open over the desk. While one is open, it takes every key.
 import extra/term_ui as ui
 import ./app { App }
+import ./explain { Explanation }
 import ./styles { hint, hints, notice_line }
 import ./warnings
 
@@ -10,6 +11,7 @@ pub fn show(edit desk: App) {
     :add_player => if ask_name(edit desk, "Add players", "add") { desk.add_player() }
     :rename => if ask_name(edit desk, "Change a name", "save") { desk.rename() }
     :confirm => confirm(edit desk)
+    :why(explanation) => why(edit desk, explanation)
     :not_saved(reason) => not_saved(edit desk, reason)
   }
 }
@@ -46,6 +48,20 @@ fn confirm(edit desk: App) {
     hints([hint("Enter", "confirm"), hint("Esc", "go back")])
     if ui.is_pressed(:enter) { desk.confirm() }
     if ui.is_pressed(:escape) { desk.dialog = none }
+  })
+}
+
+fn why(edit desk: App, explanation: Explanation) {
+  ui.dialog("why", explanation.title, width: :fixed(76), gap: 1, () => {
+    for section in explanation.sections {
+      ui.column(() => {
+        ui.text(section.heading, style: styles.strong)
+        for line in section.lines { ui.text(line) }
+      })
+    }
+
+    hints([hint("Esc", "close")])
+    if ui.is_pressed(:escape) or ui.is_pressed(:char('w')) { desk.dialog = none }
   })
 }
 

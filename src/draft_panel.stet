@@ -18,7 +18,7 @@ const columns = [
 pub fn show(edit desk: App) {
   draft = copy (desk.shown_draft() else return)
   ui.panel("Round {desk.round + 1}, proposed", width: :weighted(11), () => {
-    rows = draft.lineup.boards.size + Int(draft.lineup.bye is not none)
+    rows = draft.lineup.row_count()
     desk.row = ui.table_list(boards_panel.name, columns, rows, desk.row, (row, column) => {
       if row < draft.lineup.boards.size {
         board_cell(desk, draft, row, column)

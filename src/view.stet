@@ -36,6 +36,7 @@ pub fn show(edit desk: App) {
   }
 
   if desk.shown_draft() is not none and ui.is_pressed(:char('c')) { desk.ask_to_confirm() }
+  if ui.is_pressed(:char('w')) { desk.ask_why() }
   if ui.is_pressed(:char('a')) { desk.start_adding() }
   if not desk.standings.is_empty() and ui.is_pressed(:char('x')) {
     ui.focus(standings_panel.name)
@@ -70,6 +71,7 @@ fn footer(desk: App) {
   )
   hints([
     if desk.shown_draft() is none { hint("p", "pair") } else { hint("c", "confirm") },
+    hint("w", "why"),
     hint("a", "add"),
     hint("x", "withdraw"),
     hint("←→", "round"),

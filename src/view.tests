@@ -201,3 +201,11 @@ test "swaps survive a look at an earlier round, and a failed save" {
   _ = bench.press(escape + "c\r")
   expect storage.load("club.json").rounds[2].lineup == swapped
 }
+
+test "w explains the selected board or bye, in a played round or a draft" {
+  var bench = Bench.new(two_rounds_in())
+  expect bench.press("w").contains("Why Ed and Ann?") and bench.press("").contains("Ann had 1.")
+  expect bench.press(escape + down + down + "w").contains("Why does Di have the bye?")
+  expect bench.press(escape + "pw").contains("Ann had 2.")
+  expect not bench.press("w").contains("Why")
+}
