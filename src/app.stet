@@ -7,7 +7,13 @@ import ./standings { Standing }
 import ./storage
 import ./tournament { Outcome, Tournament }
 
-pub type Dialog = add_player | rename | confirm | why(Explanation) | not_saved(reason: Text)
+pub type Dialog =
+  | add_player
+  | rename
+  | confirm
+  | why(Explanation)
+  | guide(page: Size)
+  | not_saved(reason: Text)
 
 pub type App {
   path: Path,

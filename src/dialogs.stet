@@ -2,6 +2,7 @@
 import extra/term_ui as ui
 import ./app { App }
 import ./explain { Explanation }
+import ./guide
 import ./styles { hint, hints, notice_line }
 import ./warnings
 
@@ -12,6 +13,7 @@ pub fn show(edit desk: App) {
     :rename => if ask_name(edit desk, "Change a name", "save") { desk.rename() }
     :confirm => confirm(edit desk)
     :why(explanation) => why(edit desk, explanation)
+    :guide(page) => guide_pages(edit desk, page)
     :not_saved(reason) => not_saved(edit desk, reason)
   }
 }
@@ -62,6 +64,17 @@ fn why(edit desk: App, explanation: Explanation) {
 
     hints([hint("Esc", "close")])
     if ui.is_pressed(:escape) or ui.is_pressed(:char('w')) { desk.dialog = none }
+  })
+}
+
+fn guide_pages(edit desk: App, shown: Size) {
+  ui.dialog("guide", "How the desk works", width: :fixed(76), gap: 1, () => {
+    var page = shown
+    ui.tabs("page", guide.titles, edit page)
+    desk.dialog = :guide(page)
+    guide.show(page)
+    hints([hint("←→", "page"), hint("Esc", "close")])
+    if ui.is_pressed(:escape) or ui.is_pressed(:char('?')) { desk.dialog = none }
   })
 }
 

@@ -37,6 +37,7 @@ pub fn show(edit desk: App) {
 
   if desk.shown_draft() is not none and ui.is_pressed(:char('c')) { desk.ask_to_confirm() }
   if ui.is_pressed(:char('w')) { desk.ask_why() }
+  if ui.is_pressed(:char('?')) { desk.dialog = :guide(0) }
   if ui.is_pressed(:char('a')) { desk.start_adding() }
   if not desk.standings.is_empty() and ui.is_pressed(:char('x')) {
     ui.focus(standings_panel.name)
@@ -75,7 +76,8 @@ fn footer(desk: App) {
     hint("a", "add"),
     hint("x", "withdraw"),
     hint("←→", "round"),
-    hint("Tab", if is_on_boards { "standings" } else { "boards" }),
+    hint("Tab", "list"),
+    hint("?", "guide"),
     hint("q", "quit"),
   ])
 }

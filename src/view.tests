@@ -209,3 +209,14 @@ test "w explains the selected board or bye, in a played round or a draft" {
   expect bench.press(escape + "pw").contains("Ann had 2.")
   expect not bench.press("w").contains("Why")
 }
+
+test "? explains the weights, the tiebreaks and the keys, and each page fits 80 by 24" {
+  var bench = Bench.new(club_of(0))
+  pairing = bench.press("?")
+  expect pairing.contains("Score gap 100 × (gap in half points)²") and pairing.contains("Esc close")
+  standings = bench.press(right)
+  expect standings.contains("Buchholz: the sum") and standings.contains("Esc close")
+  keys = bench.press(right)
+  expect keys.contains("q Quit.") and keys.contains("Esc close")
+  expect not bench.press(escape).contains("How the desk works")
+}

@@ -1,0 +1,74 @@
+// The pages that explain the desk. The weights come from the table that pairing uses.
+import extra/term_ui as ui
+import ./styles
+import ./weights { Factor }
+
+pub const titles: [Str; 3] = ["Pairing", "Standings", "Keys"]
+
+const keys = [
+  ("↑ ↓ Tab", "Choose a board or a player, and move between the two lists"),
+  ("← →", "Go to an earlier or a later round, as to correct a result"),
+  ("1 2 d 0", "First player won, second player won, draw, no result"),
+  ("w", "Ask why the players on this board were matched"),
+  ("a", "Add players, at the start or later"),
+  ("x n", "Withdraw or bring back the chosen player, or change the name"),
+  ("p", "Pair the next round. Then, until it's confirmed:"),
+  ("  1 2", "Pick this board's first or second player. Pick two to swap"),
+  ("  c p 0", "Confirm the round, start it over, or discard it"),
+  ("q", "Quit. Everything but an unconfirmed round is already saved"),
+]
+
+pub fn show(page: Size) {
+  match page {
+    0 => pairing()
+    1 => standings()
+    else => ui.column(() => {
+      for (key, action) in keys { entry(key, action, indent: 9) }
+    })
+  }
+}
+
+fn pairing() {
+  ui.column(() => {
+    ui.text("The desk weighs the whole field at once. In this order, it wants:")
+    entry("1.", "No rematch, if any complete pairing avoids one.", indent: 3)
+    entry("2.", "The bye for someone who has had the fewest.", indent: 3)
+    entry("3.", "As few rematches as it can, if there have to be some.", indent: 3)
+    entry("4.", "The lowest total of the penalties below.", indent: 3)
+  })
+
+  ui.column(() => {
+    for factor in Factor.all {
+      entry(factor.title, "{"{factor.weight}".pad_start(4)} {factor.unit}", indent: 20)
+    }
+  })
+
+  ui.text(
+    "The leaders take the top boards. Nothing is drawn by lot, so round 1 goes by the order of entry."
+  )
+}
+
+fn standings() {
+  ui.text("Players are ranked by these, in order. If all four are level, they share a place.")
+  ui.column(() => {
+    entry("Pts", "1 for a win or a bye, and ½ for a draw.", indent: 6)
+    entry("Buch", "Buchholz: the sum of the opponents' points.", indent: 6)
+    entry(
+      "SB",
+      "Sonneborn-Berger: the points of each opponent beaten, plus half those of each one drawn.",
+      indent: 6,
+    )
+    entry("W", "Games won.", indent: 6)
+  })
+
+  ui.text(
+    "A bye, a missed round or a game with no result adds nothing to a tiebreak. A latecomer starts at 0. A withdrawn player keeps their points, and is marked (out)."
+  )
+}
+
+fn entry(term: Str, meaning: Str, indent: Size) {
+  ui.row(() => {
+    ui.label(term, style: styles.strong, width: :fixed(indent))
+    ui.text(meaning, width: :fill)
+  })
+}
