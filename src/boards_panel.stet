@@ -52,9 +52,10 @@ pub fn row_hints(desk: App) -> List<Hint> {
 }
 
 fn welcome() {
-  ui.panel("Welcome", width: :weighted(11), height: :fill, padding: (1, 1), () => {
+  ui.panel("Welcome", width: :weighted(11), height: :fill, gap: 1, padding: (1, 1), () => {
     ui.text("No round has been paired yet.")
     ui.text("Press a to add the players, and then p to pair them.")
+    ui.text("To try a made-up club instead, start the desk with --demo.", style: styles.muted)
   })
 }
 

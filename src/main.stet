@@ -1,4 +1,4 @@
-// pairing-desk FILE
+// pairing-desk [--demo] FILE
 //
 // Pairs the rounds of a club tournament and takes their results, on a full screen.
 import cli
@@ -7,12 +7,16 @@ import screen_io { ScreenIo }
 import terminal
 import extra/term_ui as ui
 import ./app { App }
+import ./demo
 import ./storage
 import ./view
 
 // Pairs a club tournament and takes its results. The tournament is kept in FILE, which is created
 // if it isn't there.
-data Options { file: cli.File }
+data Options {
+  file: cli.File,
+  demo: Bool,  // start a new FILE with a made-up club
+}
 
 Options is cli.Cli { file as "FILE" }
 
@@ -38,6 +42,17 @@ fn run_on_screen(edit app: App) -> ui.Ending {
 fn main() -> u8 {
   options = cli.read<Options>("pairing-desk") catch e { return cli.report(e) }
   path = options.file.path()
+  if options.demo {
+    club = demo.club() catch _ { panic("the made-up club keeps the rules") }
+    storage.create(path, club) catch e {
+      if e.reason is :exists {
+        return io.report(1, "pairing-desk: {e}. Leave out --demo to open it.")
+      }
+
+      return io.report(1, "pairing-desk: {e}")
+    }
+  }
+
   saved = storage.load(path) catch e {
     return match e {
       storage.Damaged(damage) =>

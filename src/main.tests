@@ -43,3 +43,15 @@ test "a file that isn't a tournament is reported, and left alone" {
   expect main() == 1 and Fs.files["club.json"] == "shopping list"
   expect Log.lines.any(line => line.contains("isn't a tournament file"))
 }
+
+test "--demo starts a made-up club, and never replaces a file" {
+  run_as_written()
+  Env.arguments = ["--demo", "club.json"]
+  Stdin.after(1s, "1q")
+  expect main() == 0 and Stdout.out.contains("Mara Quill")
+  saved = Fs.files["club.json"]
+  expect storage.load("club.json").rounds[2].outcomes[0] == :first_won
+
+  expect main() == 1 and Fs.files["club.json"] == saved
+  expect Log.lines.any(line => line.contains("Leave out --demo"))
+}

@@ -26,6 +26,9 @@ pub fn save(path: Path, before: Tournament, after: Tournament) {
   })
 }
 
+// Fails if the file is already there.
+pub fn create(path: Path, tournament: Tournament) { io.save_new(path, encode(tournament)) }
+
 fn encode(tournament: Tournament) -> List<u8> {
   concat([json.pretty(json.encode(tournament)), "\n"])
 }
