@@ -1,6 +1,4 @@
 // Types into the built program, PROGRAM, on a terminal of its own, and checks what it draws.
-//
-// Keep this to starting, a key or two and quitting. Test whole screens with a ui.Session.
 import exec
 import net
 import settings
@@ -28,7 +26,11 @@ fn main() {
   :started(child) = exec.start("{program} club.json", options) else panic("it didn't start")
   terminal = Exec.stream(child, :input) else panic("it has no terminal")
   var screen = tui.Pane.new(80, 24, 0)
-  wait_for(terminal, edit screen, "Standings")
+  wait_for(terminal, edit screen, "Welcome")
+  terminal.add("aAnn\rBo\r\rpc\r".bytes)
+  wait_for(terminal, edit screen, "1 result to come")
+  terminal.add("1".bytes)
+  wait_for(terminal, edit screen, "Saved: Ann beat Bo.")
   terminal.add("q".bytes)
 
   // Read to the end, since it can't end while the terminal's buffer is full.
