@@ -1,4 +1,5 @@
 // Who sits where in one round.
+import ./rules
 
 // A position in the tournament's list of players, which only grows.
 pub type PlayerId = Size
@@ -65,6 +66,8 @@ pub fn Lineup.players(self) -> List<PlayerId> {
 
 // True if this seats each of `players` exactly once, and nobody else.
 pub fn Lineup.is_complete(self, players: [PlayerId]) -> Bool {
+  claim if result { rules.is_complete(self, players) }
+
   @players().sorted() == players.sorted()
 }
 

@@ -4,6 +4,7 @@ import json { Json }
 import unicode
 import ./history { HalfPoints, History }
 import ./lineup { Lineup, PlayerId }
+import ./rules
 
 pub type Outcome = first_won | draw | second_won
 
@@ -24,6 +25,14 @@ pub type Tournament {
   pub readonly players: List<Player> = [],
   pub readonly rounds: List<Round> = [],
 }
+  // Nothing removes a confirmed round, or changes who sat where or what they were paired from.
+  claim every method {
+    @rounds.size >= (old @rounds).size and every at, was in old @rounds {
+      @rounds[at].lineup == was.lineup
+        and @rounds[at].scores == was.scores
+        and @rounds[at].proposal == was.proposal
+    }
+  }
 
 pub Tournament is Json { is_saved = true }
 
@@ -36,8 +45,16 @@ pub table NameError | message: Str {
 pub fn Tournament.new() -> Tournament { Tournament {} }
 
 pub fn Tournament.active_players(self) -> List<PlayerId> {
+  claim every id: PlayerId {
+    result.count_of(id) == Int(id < @players.size and @players[id].is_active)
+  }
+
   var active = List<PlayerId>()
   for id, player in @players {
+    invariant every other: PlayerId {
+      active.count_of(other) == Int(other < id and @players[other].is_active)
+    }
+
     if player.is_active { active.push(id) }
   }
 
@@ -66,6 +83,12 @@ pub fn Tournament.set_active(edit self, id: PlayerId, is_active: Bool) {
 
 pub fn Tournament.add_round(edit self, take lineup: Lineup, take proposal: Lineup? = none) {
   require lineup.is_complete(@active_players())
+  claim @rounds.size == (old @rounds).size + 1 and @rounds[@rounds.size - 1].lineup == old lineup
+
+  // Every active player appears exactly once, and nobody else does.
+  claim every id: PlayerId {
+    rules.seated(old lineup).count_of(id) == Int(id < @players.size and @players[id].is_active)
+  }
 
   scores = List.filled_by(@players.size, id => History.of(id, @rounds).score())
   outcomes = List<Outcome?>.filled(lineup.boards.size, none)
@@ -75,6 +98,8 @@ pub fn Tournament.add_round(edit self, take lineup: Lineup, take proposal: Lineu
 // Enters, corrects or clears the result on one board of any round.
 pub fn Tournament.record(edit self, round: Size, board: Size, outcome: Outcome?) {
   require round < @rounds.size and board < @rounds[round].outcomes.size
+  claim @rounds[round].outcomes == (old @rounds)[round].outcomes.with_item_at(board, outcome)
+  claim every at, was in old @rounds { at == round or @rounds[at] == was }
 
   @rounds[round].outcomes[board] = outcome
 }

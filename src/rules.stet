@@ -1,0 +1,47 @@
+// The spec's rules on pairing, stated over the confirmed rounds. Only claims use these, and they
+// share no code with the pairing that they judge.
+import ./lineup { Board, Lineup, PlayerId }
+import ./tournament { Round }
+
+pub spec fn seated(lineup: Lineup) -> [PlayerId] {
+  games = lineup.boards.map(board => board.first) + lineup.boards.map(board => board.second)
+  if lineup.bye is some(player) { games + [player] } else { games }
+}
+
+// The lineup has each of the players once, and nobody else.
+pub spec fn is_complete(lineup: Lineup, players: [PlayerId]) -> Bool {
+  is_permutation(seated(lineup), players)
+}
+
+pub spec fn joins(board: Board, a: PlayerId, b: PlayerId) -> Bool {
+  (board.first == a and board.second == b) or (board.first == b and board.second == a)
+}
+
+pub spec fn have_met(rounds: [Round], a: PlayerId, b: PlayerId) -> Bool {
+  rounds.any(round => round.lineup.boards.any(board => joins(board, a, b)))
+}
+
+pub spec fn has_rematch(rounds: [Round], lineup: Lineup) -> Bool {
+  lineup.boards.any(board => have_met(rounds, board.first, board.second))
+}
+
+pub spec fn byes_of(rounds: [Round], player: PlayerId) -> Int {
+  rounds.count(round => round.lineup.bye == player)
+}
+
+pub spec fn earlier_byes(rounds: [Round], lineup: Lineup) -> Int {
+  if lineup.bye is some(player) { byes_of(rounds, player) } else { 0 }
+}
+
+// The lineup has no rematch if any complete one has none. And no complete one gives the bye to
+// someone who has had fewer, unless it has a rematch where this has none.
+pub spec fn is_fair(rounds: [Round], players: [PlayerId], lineup: Lineup) -> Bool {
+  every other: Lineup {
+    if is_complete(other, players) { is_as_fair(rounds, lineup, other) }
+  }
+}
+
+pub spec fn is_as_fair(rounds: [Round], lineup: Lineup, other: Lineup) -> Bool {
+  if has_rematch(rounds, lineup) != has_rematch(rounds, other) { return has_rematch(rounds, other) }
+  earlier_byes(rounds, lineup) <= earlier_byes(rounds, other)
+}
