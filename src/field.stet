@@ -1,8 +1,9 @@
 // What pairing needs to know about the players before a round.
 import ./history { HalfPoints, History }
 import ./lineup { Board, Lineup, PlayerId, Side }
+import ./rules
 import ./standings
-import ./tournament { Tournament }
+import ./tournament { Round, Tournament }
 
 pub data Entrant { history: History, score: HalfPoints }
 
@@ -13,7 +14,19 @@ pub data Field {
   entrants: List<Entrant>,
 }
 
+// The field knows who met whom in these rounds, and who had the byes.
+pub spec fn Field.follows(self, rounds: [Round]) -> Bool {
+  (every id in @players { id < @entrants.size }) and every id, entrant in @entrants {
+    entrant.history.byes == rules.byes_of(rounds, id) and every other: PlayerId {
+      entrant.history.has_met(other) == rules.have_met(rounds, id, other)
+    }
+  }
+}
+
 pub fn Field.for_next_round(tournament: Tournament) -> Field {
+  claim result.follows(tournament.rounds)
+  claim is_permutation(result.players, tournament.active_players())
+
   var places = List.filled(tournament.players.size, 0)
   for row in standings.rank(tournament) { places[row.player] = row.place }
 

@@ -1,5 +1,6 @@
 // The rounds as one player saw them. Standings and pairings both read these.
 import ./lineup { PlayerId, Side }
+import ./rules
 import ./tournament { Outcome, Round }
 
 // Scores are counted in half points, so that a draw is a whole number.
@@ -27,9 +28,25 @@ table verdict_for(side: Side, outcome: Outcome?) -> Verdict {
 }
 
 pub fn History.of(player: PlayerId, rounds: [Round]) -> History {
+  claim every other: PlayerId {
+    result.has_met(other) == rules.have_met(rounds, player, other)
+  }
+
+  claim result.byes == rules.byes_of(rounds, player)
+
   var games = List<Game>()
   for number, round in rounds {
+    invariant every other: PlayerId {
+      games.any(game => game.opponent == other) == rules.have_met(rounds[..number], player, other)
+    }
+
     for at, board in round.lineup.boards {
+      invariant every other: PlayerId {
+        games.any(game => game.opponent == other)
+          == (rules.have_met(rounds[..number], player, other)
+            or round.lineup.boards[..at].any(earlier => rules.joins(earlier, player, other)))
+      }
+
       if board.first != player and board.second != player { continue }
       side: Side = if board.first == player { :first } else { :second }
       games.push(Game {
@@ -42,6 +59,10 @@ pub fn History.of(player: PlayerId, rounds: [Round]) -> History {
   }
 
   History { games, byes: rounds.count(round => round.lineup.bye == player) }
+}
+
+pub spec fn History.has_met(self, other: PlayerId) -> Bool {
+  @games.any(game => game.opponent == other)
 }
 
 pub fn History.score(self) -> HalfPoints {

@@ -19,6 +19,11 @@ pub spec fn is_perfect(boards: [Board], nodes: [Size]) -> Bool {
   is_permutation(boards.map(board => board.first) + boards.map(board => board.second), nodes)
 }
 
+// True if a table of this size has a cost for each board, and no fewer rows than there are boards.
+pub spec fn fits(boards: [Board], size: Int) -> Bool {
+  boards.size <= size and every board in boards { board.first < size and board.second < size }
+}
+
 // The nodes have to be distinct and even in number, and the costs symmetric and not negative. The
 // boards come in the order of `nodes`, with the earlier node first.
 pub fn cheapest(nodes: [Size], costs: [List<Int>]) -> List<Board> {
@@ -33,19 +38,64 @@ pub fn cheapest(nodes: [Size], costs: [List<Int>]) -> List<Board> {
   boards
 }
 
+pub fn total(costs: [List<Int>], boards: [Board]) -> Int {
+  claim result == total_cost(costs, boards)
+
+  boards.sum(board => costs[board.first][board.second])
+}
+
 // Returns costs that rank matchings as `costs` does, and by `tiebreak` where those are level. One
 // unit of `costs` outweighs all that `tiebreak` can add up to.
 pub fn break_ties(costs: [List<Int>], tiebreak: [List<Int>]) -> List<List<Int>> {
-  var highest = 0
-  for row in tiebreak {
-    for cost in row { highest = max(highest, cost) }
+  claim result.size == costs.size
+  claim every a: List<Board>, b: List<Board> {
+    if fits(a, costs.size)
+        and fits(b, costs.size)
+        and total_cost(result, a) <= total_cost(result, b) {
+      total_cost(costs, a) < total_cost(costs, b)
+        or (total_cost(costs, a) == total_cost(costs, b)
+          and total_cost(tiebreak, a) <= total_cost(tiebreak, b))
+    }
   }
 
+  highest = highest_cost(tiebreak)
   scale = highest * costs.size + 1
-  List.filled_by(
+  combined = List.filled_by(
     costs.size,
     a => List.filled_by(costs.size, b => costs[a][b] * scale + tiebreak[a][b]),
   )
+  prove every boards: List<Board> {
+    if fits(boards, costs.size) {
+      total_cost(combined, boards)
+          == total_cost(costs, boards) * scale + total_cost(tiebreak, boards)
+        and 0 <= total_cost(tiebreak, boards) < scale
+    }
+  } by {
+    totals_combine(combined, costs, tiebreak, highest, scale, boards)
+  }
+
+  combined
+}
+
+fn highest_cost(costs: [List<Int>]) -> Int {
+  claim result >= 0 and every board: Board { 0 <= cost_of(costs, board) <= result }
+
+  var highest = 0
+  for done, row in costs {
+    invariant highest >= 0
+      and every earlier in costs[..done] { earlier.all(cost => 0 <= cost <= highest) }
+
+    for at, cost in row {
+      invariant highest >= 0
+        and every earlier in costs[..done] { earlier.all(seen => 0 <= seen <= highest) }
+      invariant row[..at].all(seen => 0 <= seen <= highest)
+
+      if cost < 0 { panic("a cost can't be negative") }
+      highest = max(highest, cost)
+    }
+  }
+
+  highest
 }
 
 // Any perfect matching pays each node's price, and each odd group's price at least once, since one
@@ -69,7 +119,7 @@ fn is_certified(boards: [Board], prices: Prices, nodes: [Size], costs: [List<Int
   }
 
   floor = nodes.sum(node => prices.node_prices[node]) + prices.groups.sum(group => group.price)
-  2 * boards.sum(board => costs[board.first][board.second]) <= floor
+  2 * total(costs, boards) <= floor
 }
 
 fn are_valid(prices: Prices, nodes: [Size], costs: [List<Int>]) -> Bool {
@@ -100,7 +150,7 @@ fn covers(costs: [List<Int>], prices: Prices, board: Board) -> Bool {
   price <= 2 * costs[board.first][board.second]
 }
 
-// The rest of this file is the proof of that argument.
+// The rest of this file is proof.
 
 spec fn node_price(prices: Prices, node: Size) -> Int { prices.node_prices.get(node) else 0 }
 spec fn is_in(group: Group, node: Size) -> Bool { group.holds.get(node) else false }
@@ -202,4 +252,22 @@ proof fn all_groups_pay(groups: [Group], boards: [Board]) {
     group => boards.sum(board => toll(group, board)),
     board => tolls(groups, board),
   )
+}
+
+proof fn totals_combine(
+  combined: [List<Int>],
+  costs: [List<Int>],
+  tiebreak: [List<Int>],
+  highest: Int,
+  scale: Int,
+  boards: [Board],
+) {
+  require every board in boards {
+    cost_of(combined, board) == cost_of(costs, board) * scale + cost_of(tiebreak, board)
+      and 0 <= cost_of(tiebreak, board) <= highest
+  }
+
+  claim total_cost(combined, boards)
+    == total_cost(costs, boards) * scale + total_cost(tiebreak, boards)
+  claim 0 <= total_cost(tiebreak, boards) <= highest * boards.size
 }
