@@ -53,9 +53,15 @@ pub fn Field.meetings(self, board: Board) -> Size {
   @entrants[board.first].history.games.count(game => game.opponent == board.second)
 }
 
-pub fn Field.is_rematch(self, board: Board) -> Bool { @meetings(board) > 0 }
+pub fn Field.is_rematch(self, board: Board) -> Bool {
+  claim result == @has_met(board)
+
+  @meetings(board) > 0
+}
 
 pub fn Field.rematches(self, lineup: Lineup) -> Size {
+  claim result == @rematch_count(lineup)
+
   lineup.boards.count(board => @is_rematch(board))
 }
 
@@ -63,6 +69,8 @@ pub fn Field.byes_of(self, player: PlayerId) -> Size { @entrants[player].history
 
 // How many byes the player who sits this lineup out has had already, or 0 if nobody does.
 pub fn Field.earlier_byes(self, lineup: Lineup) -> Size {
+  claim result == @bye_count(lineup)
+
   if lineup.bye is some(player) { @byes_of(player) } else { 0 }
 }
 
@@ -71,3 +79,30 @@ pub fn Entrant.times_on(self, side: Side) -> Size {
 }
 
 pub fn Entrant.last_side(self) -> Side? { @history.games.last()?.side }
+
+// For claims, these have an answer even for an id that the field doesn't know.
+
+pub spec fn Field.has_met(self, board: Board) -> Bool {
+  @entrants.get(board.first) is some(entrant) and entrant.history.has_met(board.second)
+}
+
+pub spec fn Field.rematch_count(self, lineup: Lineup) -> Int {
+  lineup.boards.count(board => @has_met(board))
+}
+
+pub spec fn Field.bye_count(self, lineup: Lineup) -> Int {
+  if lineup.bye is some(player) and @entrants.get(player) is some(entrant) {
+    entrant.history.byes
+  } else {
+    0
+  }
+}
+
+// This is `rules.is_as_fair`, by what the field knows.
+pub spec fn Field.is_as_fair(self, lineup: Lineup, other: Lineup) -> Bool {
+  if (@rematch_count(lineup) > 0) != (@rematch_count(other) > 0) {
+    return @rematch_count(other) > 0
+  }
+
+  @bye_count(lineup) <= @bye_count(other)
+}
