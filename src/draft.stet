@@ -4,7 +4,8 @@
 import ./field { Field }
 import ./lineup { Lineup, PlayerId }
 import ./pairing
-import ./tournament { Tournament }
+import ./rules { is_complete }
+import ./tournament { Round, Tournament }
 
 pub type Draft {
   pub readonly field: Field,
@@ -12,6 +13,10 @@ pub type Draft {
   pub readonly proposal: Lineup,
   pub readonly lineup: Lineup,
 }
+  claim is_complete(@proposal, @field.players) and is_complete(@lineup, @field.players)
+  claim every other: Lineup {
+    if is_complete(other, @field.players) { @field.is_as_fair(@proposal, other) }
+  }
 
 pub type Objection = avoidable_rematch | avoidable_bye
 
@@ -30,6 +35,7 @@ pub fn Draft.swap(edit self, a: PlayerId, b: PlayerId) {
   require @field.players.has(a) and @field.players.has(b)
 
   @lineup = @lineup.swapped(a, b)
+  if not @lineup.is_complete(@field.players) { panic("a swap keeps the same players") }
 }
 
 // True if every complete lineup has a rematch.
@@ -43,7 +49,49 @@ pub fn Draft.objection(self) -> Objection? {
 
 pub fn Draft.confirm(self, edit tournament: Tournament) {
   require @is_current(tournament)
+  claim if fails { identical(tournament, old tournament) }
+  claim if succeeds {
+    tournament.rounds.size == (old tournament).rounds.size + 1
+      and tournament.rounds[tournament.rounds.size - 1].lineup == @lineup
+  }
 
+  // A round is confirmed exactly when it keeps the rules on rematches and byes.
+  claim succeeds
+    == rules.is_fair((old tournament).rounds, (old tournament).active_players(), @lineup)
+
+  // The desk calls a rematch unavoidable exactly when it is.
+  claim @needs_rematch() == every other: Lineup {
+    if is_complete(other, (old tournament).active_players()) {
+      rules.has_rematch((old tournament).rounds, other)
+    }
+  }
+
+  prove every other: Lineup {
+    is_complete(other, @field.players) == is_complete(other, tournament.active_players())
+  }
+
+  prove every other: Lineup {
+    if is_complete(other, @field.players) { agrees(@field, tournament.rounds, other) }
+  } by {
+    field_agrees(@field, tournament.rounds, other)
+  }
+
+  prove agrees(@field, tournament.rounds, @proposal) and agrees(@field, tournament.rounds, @lineup)
   if @objection() is some(objection) { fail objection }
   tournament.add_round(@lineup, proposal: if @lineup == @proposal { none } else { @proposal })
+}
+
+spec fn agrees(field: Field, rounds: [Round], lineup: Lineup) -> Bool {
+  (field.rematch_count(lineup) > 0) == rules.has_rematch(rounds, lineup)
+    and field.bye_count(lineup) == rules.earlier_byes(rounds, lineup)
+}
+
+proof fn field_agrees(field: Field, rounds: [Round], lineup: Lineup) {
+  require field.follows(rounds), is_complete(lineup, field.players)
+  claim agrees(field, rounds, lineup)
+
+  permutation_all(rules.seated(lineup), field.players, id => id < field.entrants.size)
+  prove every board in lineup.boards {
+    field.has_met(board) == rules.have_met(rounds, board.first, board.second)
+  }
 }
