@@ -30,7 +30,7 @@ pub fn show(edit desk: App) {
     if ui.is_pressed(:char('1')) { desk.pick(:first) }
     if ui.is_pressed(:char('2')) { desk.pick(:second) }
     if ui.is_pressed(:escape) { desk.picked = none }
-    if ui.is_pressed(:char('0')) { desk.discard_draft() }
+    if ui.is_pressed(:char('u')) { desk.discard_draft() }
   })
 }
 
@@ -48,7 +48,7 @@ pub fn row_hints(desk: App, draft: Draft) -> List<Hint> {
   }
 
   if desk.picked is some(player) { return items + [hint("Esc", "leave {desk.name_of(player)}")] }
-  items + [hint("p", "start over"), hint("0", "discard")]
+  items + [hint("p", "start over"), hint("u", "unpair")]
 }
 
 fn board_cell(desk: App, draft: Draft, row: Size, column: Size) {

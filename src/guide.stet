@@ -14,7 +14,7 @@ const keys = [
   ("x n", "Withdraw or bring back the chosen player, or change the name"),
   ("p", "Pair the next round. Then, until it's confirmed:"),
   ("  1 2", "Pick this board's first or second player. Pick two to swap"),
-  ("  c p 0", "Confirm the round, start it over, or discard it"),
+  ("  c p u", "Confirm the round, start it over, or unpair it"),
   ("q", "Quit. Everything but an unconfirmed round is already saved"),
 ]
 

@@ -139,7 +139,7 @@ test "p pairs a round, which is saved only when it's confirmed" {
   screen = bench.press("aBo\rCy\r\rp")
   expect screen.contains("Round 1: not confirmed yet") and screen.contains("1 Ann 0 v 0 Bo")
   expect bench.press("c").contains("1 board, and a bye for Cy.")
-  expect bench.press(escape + "0").contains("No round has been paired")
+  expect bench.press(escape + "u").contains("No round has been paired")
   expect storage.load("club.json").rounds.is_empty()
 
   expect bench.press("pc\r").contains("Saved: round 1 is confirmed.")
@@ -219,4 +219,10 @@ test "? explains the weights, the tiebreaks and the keys, and each page fits 80 
   keys = bench.press(right)
   expect keys.contains("q Quit.") and keys.contains("Esc close")
   expect not bench.press(escape).contains("How the desk works")
+}
+
+test "a key that bounces while unpairing doesn't touch the round before" {
+  var bench = Bench.new(two_rounds_in())
+  expect bench.press("puu").contains("Round 2 of 2")
+  expect storage.load("club.json") == two_rounds_in()
 }
