@@ -1,6 +1,9 @@
 // These tests type into the view, with no terminal.
+import random
 import system { FakeDisk, FakeLog }
-import ./helpers { club_of, lineup_of, play }
+import ./helpers { byes_taken, club_of, every_lineup, lineup_of, play, repeated_games }
+import ./lineup { Lineup }
+import ./standings
 import ./storage
 import ./tournament { Tournament }
 
@@ -225,4 +228,36 @@ test "a key that bounces while unpairing doesn't touch the round before" {
   var bench = Bench.new(two_rounds_in())
   expect bench.press("puu").contains("Round 2 of 2")
   expect storage.load("club.json") == two_rounds_in()
+}
+
+const key_groups =
+  "1 2 d 0 p p c c\r c\r \r u w ? x \t n aZed\r\x1b \x1b \x1b \x1b[A \x1b[B \x1b[C \x1b[D \x1b[F"
+
+// The model tries every lineup, so latecomers stop at this many players.
+const most_players = 7
+
+fn expect_fair(club: Tournament, lineup: Lineup) {
+  expect lineup.players().sorted() == club.active_players()
+  all = every_lineup(club.active_players())
+  fresh = all.filter(other => repeated_games(club, other) == 0)
+  expect fresh.is_empty() or repeated_games(club, lineup) == 0
+  for other in if fresh.is_empty() { all } else { fresh } {
+    expect byes_taken(club, lineup) <= byes_taken(club, other)
+  }
+}
+
+test "the rules hold through a long evening of random keys" {
+  groups = key_groups.split(' ').list()
+  var rng = random.new(each(0..12)), bench = Bench.new(club_of(5))
+  for _ in 0..400 {
+    before = bench.desk.tournament
+    keys = rng.choice(groups) else panic("there are keys")
+    if keys.starts_with("a") and before.players.size == most_players { continue }
+    _ = bench.press(keys)
+
+    after = storage.load("club.json")
+    expect bench.desk.tournament == after and bench.desk.standings == standings.rank(after)
+    for at, round in before.rounds { expect after.rounds[at].lineup == round.lineup }
+    for round in after.rounds[before.rounds.size..] { expect_fair(before, round.lineup) }
+  }
 }
