@@ -11,3 +11,19 @@
 4. A result that the screen shows is already saved.
 5. Correcting an old result updates the standings, and never changes who played whom.
 6. The reasons that the desk gives for a pairing are the ones it had at the time.
+
+## Other rules
+- A round can be paired while results are missing. The desk warns before it's confirmed, and those games score nothing until they're entered.
+- Two players count as having met once their round is confirmed, whether or not it has a result. There's no forfeit, so a no-show is entered as a loss or left with no result.
+- A confirmed round can't be taken back.
+- Pairing needs at least two active players. There's no set number of rounds.
+- The bye rule goes on past the second: nobody gets a third while someone else could take a second.
+- When a rematch can't be avoided, swaps may move it or add more. The desk says how many they added.
+- A swap exchanges the two players' seats as they are, and doesn't choose sides again.
+- An unconfirmed round isn't saved. A new result, a latecomer or a withdrawal pairs it afresh, which undoes any swaps, and the desk says so.
+- A withdrawn player keeps any board that's already confirmed, and can come back later. Missed rounds score nothing.
+- Names can't be blank or contain control characters, and have to differ by more than case. A player can be renamed or withdrawn, but not deleted.
+- A change that can't be saved isn't made, and a dialog says so until Esc is pressed.
+- If something else has changed the file, the desk's next change is refused, and it shows what the file now holds.
+- A file that isn't a sound tournament is never overwritten, and `--demo` refuses any file that exists.
+- The exit code is 0 after `q`, 130 after Ctrl-C, 1 if the file or the terminal can't be used, and 2 for a wrong command line.
