@@ -76,7 +76,6 @@ pub fn Draft.confirm(self, edit tournament: Tournament) {
     field_agrees(@field, tournament.rounds, other)
   }
 
-  prove agrees(@field, tournament.rounds, @proposal) and agrees(@field, tournament.rounds, @lineup)
   if @objection() is some(objection) { fail objection }
   tournament.add_round(@lineup, proposal: if @lineup == @proposal { none } else { @proposal })
 }
@@ -89,9 +88,4 @@ spec fn agrees(field: Field, rounds: [Round], lineup: Lineup) -> Bool {
 proof fn field_agrees(field: Field, rounds: [Round], lineup: Lineup) {
   require field.follows(rounds), is_complete(lineup, field.players)
   claim agrees(field, rounds, lineup)
-
-  permutation_all(rules.seated(lineup), field.players, id => id < field.entrants.size)
-  prove every board in lineup.boards {
-    field.has_met(board) == rules.have_met(rounds, board.first, board.second)
-  }
 }

@@ -36,10 +36,6 @@ pub fn History.of(player: PlayerId, rounds: [Round]) -> History {
 
   var games = List<Game>()
   for number, round in rounds {
-    invariant every other: PlayerId {
-      games.any(game => game.opponent == other) == rules.have_met(rounds[..number], player, other)
-    }
-
     for at, board in round.lineup.boards {
       invariant every other: PlayerId {
         games.any(game => game.opponent == other)

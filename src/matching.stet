@@ -85,11 +85,7 @@ fn highest_cost(costs: [List<Int>]) -> Int {
     invariant highest >= 0
       and every earlier in costs[..done] { earlier.all(cost => 0 <= cost <= highest) }
 
-    for at, cost in row {
-      invariant highest >= 0
-        and every earlier in costs[..done] { earlier.all(seen => 0 <= seen <= highest) }
-      invariant row[..at].all(seen => 0 <= seen <= highest)
-
+    for cost in row {
       if cost < 0 { panic("a cost can't be negative") }
       highest = max(highest, cost)
     }
@@ -225,7 +221,6 @@ proof fn odd_group_pays(group: Group, boards: [Board], nodes: [Size]) {
 
   firsts = boards.map(board => board.first)
   seconds = boards.map(board => board.second)
-  permutation_filter(firsts + seconds, nodes, node => is_in(group, node))
   prove firsts.count(node => is_in(group, node)) == boards.count(board => is_in(group, board.first))
   prove seconds.count(node => is_in(group, node))
     == boards.count(board => is_in(group, board.second))

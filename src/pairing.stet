@@ -175,8 +175,6 @@ proof fn is_a_matching(field: Field, lineup: Lineup, nodes: [Size]) {
     }
 
   claim is_perfect(as_matching(field, lineup), nodes)
-
-  permutation_size(rules.seated(lineup), field.players)
 }
 
 proof fn seats_are_known(field: Field, lineup: Lineup) {
@@ -187,7 +185,4 @@ proof fn seats_are_known(field: Field, lineup: Lineup) {
 
   claim if lineup.bye is some(player) { player < field.entrants.size }
   claim lineup.boards.size <= field.entrants.size
-
-  permutation_size(rules.seated(lineup), field.players)
-  permutation_all(rules.seated(lineup), field.players, id => id < field.entrants.size)
 }

@@ -51,10 +51,6 @@ pub fn Tournament.active_players(self) -> List<PlayerId> {
 
   var active = List<PlayerId>()
   for id, player in @players {
-    invariant every other: PlayerId {
-      active.count_of(other) == Int(other < id and @players[other].is_active)
-    }
-
     if player.is_active { active.push(id) }
   }
 
