@@ -39,7 +39,7 @@ test "a bye's reasons say why the others didn't take it" {
     "This bye is part of the best pairing of the whole field.",
     "Bo had 2. Sides: 1 first, 1 second, and first last time.",
     "They'd had 1 bye.",
-    "Penalty 100 of the round's 100: bye above the tail 100.",
+    "Penalty 100 of the round's 100: bye's score gap 100.",
     "Why not the lowest of the others?",
     "Ann (1½): leaves Cy and Bo a rematch.",
     "Cy (1½): leaves Bo and Ann a rematch.",

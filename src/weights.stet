@@ -5,13 +5,13 @@ import ./lineup { Board, Lineup, PlayerId, Side }
 
 // Two boards that are each half a point apart cost 200. That's more than two players going one
 // game further out of balance (160), and less than one going from two games out to three (260).
-pub table Factor | weight: Int | title: Str           | unit: Str {
-  score_gap      | 100         | "Score gap"          | "× (gap in half points)²"
-  uneven_sides   | 60          | "Uneven sides"       | "× (surplus of games on that side)²"
-  same_side      | 20          | "Same side again"    | "for repeating the last game's side"
-  met_before     | 2000        | "Met before"         | "× earlier meetings"
-  bye_score      | 100         | "Bye above the tail" | "× (half points above the lowest)²"
-  bye_unplayed   | 2000        | "Bye before a game"  | "for someone who hasn't played yet"
+pub table Factor | weight: Int | title: Str          | unit: Str {
+  score_gap      | 100         | "Score gap"         | "× (gap in half points)²"
+  uneven_sides   | 60          | "Uneven sides"      | "× (surplus of games on that side)²"
+  same_side      | 20          | "Same side again"   | "for repeating the last game's side"
+  met_before     | 2000        | "Met before"        | "× earlier meetings"
+  bye_score      | 100         | "Bye's score gap"   | "× (half points above the lowest)²"
+  bye_unplayed   | 2000        | "Bye before a game" | "for someone who hasn't played yet"
 }
 
 pub data Charge { factor: Factor, units: Int }
