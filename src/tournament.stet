@@ -96,6 +96,7 @@ pub fn Tournament.record(edit self, round: Size, board: Size, outcome: Outcome?)
   require round < @rounds.size and board < @rounds[round].outcomes.size
   claim @rounds[round].outcomes == (old @rounds)[round].outcomes.with_item_at(board, outcome)
   claim every at, was in old @rounds { at == round or @rounds[at] == was }
+  claim @players == old @players
 
   @rounds[round].outcomes[board] = outcome
 }
