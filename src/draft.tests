@@ -1,5 +1,6 @@
 import random
-import ./helpers { byes_taken, club_of, every_lineup, lineup_of, play, random_club, repeated_games }
+import ./helpers { club_of, lineup_of, play, random_club }
+import ./model { byes_taken, every_lineup, repeated_games }
 
 fn after_one_round() -> Tournament {
   var club = club_of(5)

@@ -65,35 +65,3 @@ pub fn random_club(edit rng: random.Rng) -> Tournament {
 
   club
 }
-
-// The rest is a slow model of the spec's words, which reads the rounds for itself.
-
-// Lists every complete lineup, with its boards in order of their lowest ids.
-pub fn every_lineup(players: [PlayerId]) -> List<Lineup> {
-  first = players.first() else return [lineup_of([])]
-  var lineups = List<Lineup>()
-  if players.size % 2 == 1 {
-    for rest in every_lineup(players[1..]) { lineups.push(Lineup { ..rest, bye: first }) }
-  }
-
-  for mate in players[1..] {
-    for rest in every_lineup(players[1..].filter(player => player != mate)) {
-      for board in lineup_of([(first, mate), (mate, first)]).boards {
-        lineups.push(Lineup { ..rest, boards: [board] + rest.boards })
-      }
-    }
-  }
-
-  lineups
-}
-
-pub fn repeated_games(club: Tournament, lineup: Lineup) -> Int {
-  lineup.boards.count(board => club.rounds.any(round => {
-    round.lineup.boards.has(board)
-      or round.lineup.boards.has(Board { first: board.second, second: board.first })
-  }))
-}
-
-pub fn byes_taken(club: Tournament, lineup: Lineup) -> Int {
-  club.rounds.count(round => lineup.bye is not none and round.lineup.bye == lineup.bye)
-}

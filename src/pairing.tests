@@ -1,5 +1,6 @@
 import random
-import ./helpers { byes_taken, club_of, every_lineup, lineup_of, play, random_club, repeated_games }
+import ./helpers { club_of, lineup_of, play, random_club }
+import ./model { byes_taken, every_lineup, repeated_games }
 import ./tournament { Tournament }
 
 fn next_lineup(club: Tournament) -> Lineup { propose(Field.for_next_round(club)) }

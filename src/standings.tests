@@ -1,4 +1,7 @@
-import ./helpers { club_of, play }
+import random
+import ./helpers { club_of, play, random_club }
+import ./model { TableRow }
+import ./tournament { Outcome }
 
 // Each row is the place, the name, the score, Buchholz and Sonneborn-Berger.
 fn table_of(club: Tournament) -> List<Text> {
@@ -49,4 +52,37 @@ test "correcting an old result moves the scores and the tiebreaks" {
 
   club.record(0, 0, :second_won)
   expect table_of(club) == ["1 Bo 1½ 1½ 1¼", "2 Ann 1 2½ 1", "3 Cy 1 1½ ½", "4 Di ½ 2½ ¾"]
+}
+
+fn Standing.as_table_row(self) -> TableRow {
+  figures: List<Int> = [@score, @buchholz, @sonneborn_berger, @history.count_of(:won)]
+  TableRow { place: @place, player: @player, figures }
+}
+
+test "the standings agree with the model, before and after any result is corrected" {
+  var rng = random.new(8), deciders = Set<Size?>()
+  for _ in 0..300 {
+    var club = random_club(edit rng)
+    for round in 0..=club.rounds.size {
+      expected = model.standings_table(club)
+      expect rank(club).map(row => row.as_table_row()) == expected
+      for at in 1..expected.size { deciders.add(decider(expected[at - 1], expected[at])) }
+
+      boards = club.rounds.get(round)?.outcomes.size else 0
+      if boards > 0 {
+        club.record(round, rng.below(boards), Outcome.all.get(rng.below(4)))
+      }
+    }
+  }
+
+  // Each of the four figures has to have decided a place, and some place has to have been shared.
+  expect deciders.size == 5
+}
+
+fn decider(above: TableRow, below: TableRow) -> Size? {
+  for at, figure in above.figures {
+    if figure != below.figures[at] { return at }
+  }
+
+  none
 }

@@ -1,8 +1,9 @@
 // These tests type into the view, with no terminal.
 import random
 import system { FakeDisk, FakeLog }
-import ./helpers { byes_taken, club_of, every_lineup, lineup_of, play, repeated_games }
+import ./helpers { club_of, lineup_of, play }
 import ./lineup { Lineup }
+import ./model { byes_taken, every_lineup, repeated_games }
 import ./standings
 import ./storage
 import ./tournament { Tournament }

@@ -1,0 +1,91 @@
+// A slow model of the spec's words and the on-screen guide's. It reads the rounds for itself, and
+// mustn't call the code that it checks.
+import ./helpers { lineup_of }
+import ./lineup { Board, Lineup, PlayerId }
+import ./tournament { Outcome, Tournament }
+
+// Lists every complete lineup, with its boards in order of their lowest ids.
+pub fn every_lineup(players: [PlayerId]) -> List<Lineup> {
+  first = players.first() else return [lineup_of([])]
+  var lineups = List<Lineup>()
+  if players.size % 2 == 1 {
+    for rest in every_lineup(players[1..]) { lineups.push(Lineup { ..rest, bye: first }) }
+  }
+
+  for mate in players[1..] {
+    for rest in every_lineup(players[1..].filter(player => player != mate)) {
+      for board in lineup_of([(first, mate), (mate, first)]).boards {
+        lineups.push(Lineup { ..rest, boards: [board] + rest.boards })
+      }
+    }
+  }
+
+  lineups
+}
+
+pub fn repeated_games(club: Tournament, lineup: Lineup) -> Int {
+  lineup.boards.count(board => club.rounds.any(round => {
+    round.lineup.boards.has(board)
+      or round.lineup.boards.has(Board { first: board.second, second: board.first })
+  }))
+}
+
+pub fn byes_taken(club: Tournament, lineup: Lineup) -> Int {
+  club.rounds.count(round => lineup.bye is not none and round.lineup.bye == lineup.bye)
+}
+
+// The half points that the first and the second player get.
+table shares(outcome: Outcome) -> (Int, Int) {
+  :first_won  => (2, 0)
+  :draw       => (1, 1)
+  :second_won => (0, 2)
+}
+
+// Lists each finished game twice, as the player, the opponent and the player's half points.
+fn results(club: Tournament) -> List<(PlayerId, PlayerId, Int)> {
+  var found = List<(PlayerId, PlayerId, Int)>()
+  for round in club.rounds {
+    for at, board in round.lineup.boards {
+      (first, second) = shares(round.outcomes[at] else continue)
+      found.push((board.first, board.second, first))
+      found.push((board.second, board.first, second))
+    }
+  }
+
+  found
+}
+
+// Everyone's half points, by id.
+pub fn scores(club: Tournament) -> List<Int> {
+  var totals = List.filled(club.players.size, 0)
+  for (player, _, share) in results(club) { totals[player] += share }
+  for round in club.rounds {
+    if round.lineup.bye is some(player) { totals[player] += 2 }
+  }
+
+  totals
+}
+
+// The figures are the score and Buchholz in half points, Sonneborn-Berger in quarters, and wins.
+pub data TableRow { place: Int, player: PlayerId, figures: List<Int> }
+
+pub fn standings_table(club: Tournament) -> List<TableRow> {
+  totals = scores(club)
+  var figures: List<List<Int>> = totals.map(total => [total, 0, 0, 0])
+  for (player, opponent, share) in results(club) {
+    figures[player][1] += totals[opponent]
+    if share == 1 { figures[player][2] += totals[opponent] }
+    if share == 2 {
+      figures[player][2] += 2 * totals[opponent]
+      figures[player][3] += 1
+    }
+  }
+
+  rows = List.filled_by(figures.size, player => TableRow {
+    place: 1 + figures.count(other => other > figures[player]),
+    player,
+    figures: figures[player],
+  })
+
+  rows.sorted_by(row => (row.place, row.player))
+}
