@@ -37,6 +37,8 @@ pub type App {
   // What the last key did, until the next one.
   pub notice: Text = "",
 }
+  // Whatever has been entered or corrected, the standings are those of the tournament as it is now.
+  claim standings.are_right(@standings, @tournament)
 
 pub fn App.new(path: Path, tournament: Tournament) -> App {
   var app = App { path, tournament, standings: standings.rank(tournament) }

@@ -1,6 +1,7 @@
 // The rounds as one player saw them. Standings and pairings both read these.
 import ./lineup { PlayerId, Side }
 import ./rules
+import ./scoring { Appearance }
 import ./tournament { Outcome, Round }
 
 // Scores are counted in half points, so that a draw is a whole number.
@@ -33,10 +34,13 @@ pub fn History.of(player: PlayerId, rounds: [Round]) -> History {
   }
 
   claim result.byes == rules.byes_of(rounds, player)
+  claim result.appearances() == scoring.appearances(rounds, player)
 
   var games = List<Game>()
   for number, round in rounds {
     for at, board in round.lineup.boards {
+      invariant games.map(game => game.appearance())
+        == scoring.appearances(rounds[..number], player) + scoring.appearances_in(round, at, player)
       invariant every other: PlayerId {
         games.any(game => game.opponent == other)
           == (rules.have_met(rounds[..number], player, other)
@@ -61,7 +65,16 @@ pub spec fn History.has_met(self, other: PlayerId) -> Bool {
   @games.any(game => game.opponent == other)
 }
 
+pub spec fn Game.appearance(self) -> Appearance {
+  half_points: Int? = if @verdict == :pending { none } else { @verdict.score }
+  Appearance { opponent: @opponent, side: @side, half_points }
+}
+
+pub spec fn History.appearances(self) -> [Appearance] { @games.map(game => game.appearance()) }
+
 pub fn History.score(self) -> HalfPoints {
+  claim result == @appearances().sum(game => game.half_points else 0) + 2 * @byes
+
   @games.sum(game => game.verdict.score) + @byes * bye_score
 }
 
