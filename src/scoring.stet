@@ -1,5 +1,7 @@
 // The guide's words on scores and tiebreaks, stated over the confirmed rounds. Only claims use
 // these, and they share no code with the standings that they judge.
+part proofs/scoring
+
 import ./lineup { Board, PlayerId, Side }
 import ./rules
 import ./tournament { Outcome, Round }
@@ -77,4 +79,17 @@ pub spec fn merit_of(rounds: [Round], player: PlayerId) -> (Int, Int, Int, Int) 
     sonneborn_berger_of(rounds, player),
     wins_of(rounds, player),
   )
+}
+
+// The half points that the result on one board is worth to anyone in the tournament.
+pub spec fn award(round: Round, at: Int, player: PlayerId) -> Int {
+  board = round.lineup.boards.get(at) else return 0
+  outcome = round.outcomes.get(at) else return 0
+  if player != board.first and player != board.second { return 0 }
+  match outcome {
+    :first_won => if player == board.first { 2 } else { 0 }
+    :second_won => if player == board.first { 0 } else { 2 }
+    :draw => 1
+    none => 0
+  }
 }

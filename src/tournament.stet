@@ -5,6 +5,7 @@ import unicode
 import ./history { HalfPoints, History }
 import ./lineup { Lineup, PlayerId }
 import ./rules
+import ./scoring
 
 pub type Outcome = first_won | draw | second_won
 
@@ -97,6 +98,14 @@ pub fn Tournament.record(edit self, round: Size, board: Size, outcome: Outcome?)
   claim @rounds[round].outcomes == (old @rounds)[round].outcomes.with_item_at(board, outcome)
   claim every at, was in old @rounds { at == round or @rounds[at] == was }
   claim @players == old @players
+
+  // The old result's points are taken back, the new one's are given, and nobody else's score moves.
+  claim every player: PlayerId {
+    scoring.score_of(@rounds, player) - scoring.award(@rounds[round], board, player)
+      == scoring.score_of(old @rounds, player) - scoring.award((old @rounds)[round], board, player)
+  } by {
+    scoring.one_result_changes(old @rounds, @rounds, round, board, player)
+  }
 
   @rounds[round].outcomes[board] = outcome
 }
