@@ -1,7 +1,7 @@
 // A slow model of the spec's words and the on-screen guide's. It reads the rounds for itself, and
 // mustn't call the code that it checks.
 import ./helpers { lineup_of }
-import ./lineup { Board, Lineup, PlayerId }
+import ./lineup { Board, Lineup, PlayerId, Side }
 import ./tournament { Outcome, Tournament }
 
 // Lists every complete lineup, with its boards in order of their lowest ids.
@@ -88,4 +88,57 @@ pub fn standings_table(club: Tournament) -> List<TableRow> {
   })
 
   rows.sorted_by(row => (row.place, row.player))
+}
+
+// What the penalties depend on, by id. The lists have an item for each game, oldest first.
+pub data Form { score: Int, sides: List<Side> = [], opponents: List<PlayerId> = [] }
+
+pub fn forms(club: Tournament) -> List<Form> {
+  var all = scores(club).map(score => Form { score })
+  for round in club.rounds {
+    for board in round.lineup.boards {
+      all[board.first].sides.push(:first)
+      all[board.first].opponents.push(board.second)
+      all[board.second].sides.push(:second)
+      all[board.second].opponents.push(board.first)
+    }
+  }
+
+  all
+}
+
+// The weights are written out again here, so that a change to one is noticed.
+pub fn board_penalties(all: [Form], board: Board) -> List<(Text, Int)> {
+  gap = all[board.first].score - all[board.second].score
+  var uneven = 0, repeated = 0
+  for (player, side) in [(board.first, Side.first), (board.second, Side.second)] {
+    surplus = all[player].sides.sum(had => if had == side { 1 } else { -1 })
+    if surplus > 0 { uneven += 60 * surplus * surplus }
+    if all[player].sides.last() == side { repeated += 20 }
+  }
+
+  [
+    ("score gap", 100 * gap * gap),
+    ("uneven sides", uneven),
+    ("same side again", repeated),
+    ("met before", 2000 * all[board.first].opponents.count(id => id == board.second)),
+  ]
+}
+
+pub fn bye_penalties(all: [Form], lineup: Lineup) -> List<(Text, Int)> {
+  player = lineup.bye else return []
+  var lead = 0
+  for board in lineup.boards {
+    lead = max(lead, all[player].score - min(all[board.first].score, all[board.second].score))
+  }
+
+  [
+    ("bye's score gap", 100 * lead * lead),
+    ("bye before a game", if all[player].sides.is_empty() { 2000 } else { 0 }),
+  ]
+}
+
+pub fn penalty(all: [Form], lineup: Lineup) -> Int {
+  parts = lineup.boards.flat_map(board => board_penalties(all, board)) + bye_penalties(all, lineup)
+  parts.sum(((_, amount)) => amount)
 }

@@ -1,6 +1,6 @@
 import random
 import ./helpers { club_of, lineup_of, play, random_club }
-import ./model { byes_taken, every_lineup, repeated_games }
+import ./model { Form, byes_taken, every_lineup, repeated_games }
 import ./tournament { Tournament }
 
 fn next_lineup(club: Tournament) -> Lineup { propose(Field.for_next_round(club)) }
@@ -63,15 +63,15 @@ test "the proposal is the best of all the lineups, by the spec's rules and then 
   var rng = random.new(3), forced_rematches = 0, forced_byes = 0
   for _ in 0..600 {
     club = random_club(edit rng)
-    field = Field.for_next_round(club)
+    forms = model.forms(club)
     all = every_lineup(club.active_players())
     fresh = all.filter(lineup => repeated_games(club, lineup) == 0)
     allowed = if fresh.is_empty() { all } else { fresh }
-    ranks = allowed.map(lineup => rank_of(club, field, lineup))
+    ranks = allowed.map(lineup => rank_of(club, forms, lineup))
 
-    proposal = propose(field)
+    proposal = next_lineup(club)
     expect allowed.has(Lineup { ..proposal, boards: in_id_order(proposal.boards) })
-    expect rank_of(club, field, proposal) == ranks.min()
+    expect rank_of(club, forms, proposal) == ranks.min()
 
     forced_rematches += Int(fresh.is_empty())
     forced_byes += Int(all.any(lineup => byes_taken(club, lineup) < byes_taken(club, proposal)))
@@ -81,8 +81,8 @@ test "the proposal is the best of all the lineups, by the spec's rules and then 
   expect forced_rematches >= 20 and forced_byes >= 3
 }
 
-fn rank_of(club: Tournament, field: Field, lineup: Lineup) -> (Int, Int, Int) {
-  (byes_taken(club, lineup), repeated_games(club, lineup), weights.lineup_penalty(field, lineup))
+fn rank_of(club: Tournament, forms: [Form], lineup: Lineup) -> (Int, Int, Int) {
+  (byes_taken(club, lineup), repeated_games(club, lineup), model.penalty(forms, lineup))
 }
 
 fn in_id_order(boards: [Board]) -> List<Board> {
@@ -99,8 +99,8 @@ test "over nine rounds of forty players, nobody is more than two games out of ba
       club.record(round, board, rng.choice(tournament.Outcome.all))
     }
 
-    for entrant in Field.for_next_round(club).entrants {
-      expect (entrant.times_on(:first) - entrant.times_on(:second)).abs() <= 2
+    for form in model.forms(club) {
+      expect form.sides.sum(side => if side == :first { 1 } else { -1 }).abs() <= 2
     }
   }
 }

@@ -1,4 +1,6 @@
-import ./helpers { club_of, lineup_of, play }
+import random
+import ./helpers { club_of, lineup_of, play, random_club }
+import ./model
 
 // Ann has 2 points and went first twice. Bo has ½ and went second twice. Cy has 1 and went first
 // and then second, and Di has ½ and did the opposite. Ed has just arrived.
@@ -46,4 +48,15 @@ test "when both are due the same side, the one who is given first gets it" {
   field = Field.for_next_round(club)
   expect with_best_sides(field, Board { first: 0, second: 2 }) == Board { first: 2, second: 0 }
   expect with_best_sides(field, Board { first: 1, second: 3 }) == Board { first: 1, second: 3 }
+}
+
+test "a lineup's penalty is the model's, whatever has been played" {
+  var rng = random.new(9)
+  for _ in 0..200 {
+    club = random_club(edit rng)
+    (field, forms) = (Field.for_next_round(club), model.forms(club))
+    for lineup in model.every_lineup(club.active_players()) {
+      expect lineup_penalty(field, lineup) == model.penalty(forms, lineup)
+    }
+  }
 }
