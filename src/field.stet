@@ -1,7 +1,9 @@
 // What pairing needs to know about the players before a round.
 import ./history { HalfPoints, History }
 import ./lineup { Board, Lineup, PlayerId, Side }
+import ./penalties { Form }
 import ./rules
+import ./scoring
 import ./standings
 import ./tournament { Round, Tournament }
 
@@ -23,8 +25,12 @@ pub spec fn Field.follows(self, rounds: [Round]) -> Bool {
   }
 }
 
+pub spec fn Entrant.form(self) -> Form { penalties.form_from(@score, @history.appearances()) }
+pub spec fn Field.forms(self) -> [Form] { @entrants.map(entrant => entrant.form()) }
+
 pub fn Field.for_next_round(tournament: Tournament) -> Field {
   claim result.follows(tournament.rounds)
+  claim result.forms() == penalties.forms_after(tournament)
   claim is_permutation(result.players, tournament.active_players())
 
   var places = List.filled(tournament.players.size, 0)
@@ -39,6 +45,13 @@ pub fn Field.for_next_round(tournament: Tournament) -> Field {
 
 // The field as it was when a confirmed round was paired, except that ties are in order of entry.
 pub fn Field.for_past_round(tournament: Tournament, number: Size) -> Field {
+  claim is_permutation(result.players, rules.seated(tournament.rounds[number].lineup))
+  claim result.entrants.size == tournament.rounds[number].scores.size
+  claim every id, score in tournament.rounds[number].scores {
+    result.forms()[id]
+      == penalties.form_from(score, scoring.appearances(tournament.rounds[..number], id))
+  }
+
   round = tournament.rounds[number]
   Field {
     players: round.lineup.players().sorted_by(id => (-round.scores[id], id)),
@@ -50,6 +63,9 @@ pub fn Field.for_past_round(tournament: Tournament, number: Size) -> Field {
 }
 
 pub fn Field.meetings(self, board: Board) -> Size {
+  claim result == @entrants[board.first].form().opponents.count(id => id == board.second)
+  claim (result > 0) == @has_met(board)
+
   @entrants[board.first].history.games.count(game => game.opponent == board.second)
 }
 
@@ -75,10 +91,16 @@ pub fn Field.earlier_byes(self, lineup: Lineup) -> Size {
 }
 
 pub fn Entrant.times_on(self, side: Side) -> Size {
+  claim result == @form().sides.count(had => had == side)
+
   @history.games.count(game => game.side == side)
 }
 
-pub fn Entrant.last_side(self) -> Side? { @history.games.last()?.side }
+pub fn Entrant.last_side(self) -> Side? {
+  claim result == @form().sides.last()
+
+  @history.games.last()?.side
+}
 
 // For claims, these have an answer even for an id that the field doesn't know.
 

@@ -87,6 +87,12 @@ pub fn Tournament.add_round(edit self, take lineup: Lineup, take proposal: Lineu
     rules.seated(old lineup).count_of(id) == Int(id < @players.size and @players[id].is_active)
   }
 
+  // The round keeps the scores that it was paired from.
+  claim @rounds[@rounds.size - 1].scores.size == @players.size
+    and every id, score in @rounds[@rounds.size - 1].scores {
+      score == scoring.score_of(old @rounds, id)
+    }
+
   scores = List.filled_by(@players.size, id => History.of(id, @rounds).score())
   outcomes = List<Outcome?>.filled(lineup.boards.size, none)
   @rounds.push(Round { lineup, outcomes, scores, proposal })

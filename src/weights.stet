@@ -2,6 +2,7 @@
 // before all of these, and are in pairing.stet.
 import ./field { Entrant, Field }
 import ./lineup { Board, Lineup, PlayerId, Side }
+import ./penalties
 
 // Two boards that are each half a point apart cost 200. That's more than two players going one
 // game further out of balance (160), and less than one going from two games out to three (260).
@@ -33,13 +34,29 @@ pub fn board_charges(field: Field, board: Board) -> [Charge; 4] {
 
 pub fn bye_charges(field: Field, player: PlayerId) -> [Charge; 2] {
   entrant = field.entrants[player]
-  var lowest = entrant.score
-  for id in field.players { lowest = min(lowest, field.entrants[id].score) }
-
   [
-    Charge { factor: :bye_score, units: (entrant.score - lowest).pow(2) },
+    Charge { factor: :bye_score, units: lead_over_lowest(field, entrant.score).pow(2) },
     Charge { factor: :bye_unplayed, units: Int(entrant.history.games.is_empty()) },
   ]
+}
+
+fn lead_over_lowest(field: Field, score: Int) -> Int {
+  claim result == penalties.lead_over_lowest(field.forms(), field.players, score)
+
+  var lowest = score
+  for at, id in field.players {
+    invariant lowest <= score and every earlier in field.players[..at] {
+      lowest <= penalties.form_of(field.forms(), earlier).score
+    }
+
+    invariant lowest == score or any earlier in field.players[..at] {
+      lowest == penalties.form_of(field.forms(), earlier).score
+    }
+
+    lowest = min(lowest, field.entrants[id].score)
+  }
+
+  score - lowest
 }
 
 // How many more games the player has had on this side than on the other, if any.
@@ -48,14 +65,20 @@ fn surplus(entrant: Entrant, side: Side) -> Int {
 }
 
 pub fn board_penalty(field: Field, board: Board) -> Int {
+  claim result == penalties.of_board(field.forms(), board)
+
   board_charges(field, board).sum(charge => charge.penalty())
 }
 
 pub fn bye_penalty(field: Field, player: PlayerId) -> Int {
+  claim result == penalties.of_bye(field.forms(), field.players, player)
+
   bye_charges(field, player).sum(charge => charge.penalty())
 }
 
 pub fn lineup_penalty(field: Field, lineup: Lineup) -> Int {
+  claim result == penalties.of_lineup(field.forms(), field.players, lineup)
+
   games = lineup.boards.sum(board => board_penalty(field, board))
   if lineup.bye is some(player) { games + bye_penalty(field, player) } else { games }
 }
@@ -63,6 +86,9 @@ pub fn lineup_penalty(field: Field, lineup: Lineup) -> Int {
 // Seats two players the cheaper way round. If it's a tie, the one who is given as first changes
 // sides from their last game.
 pub fn with_best_sides(field: Field, board: Board) -> Board {
+  claim result == board or result == Board { first: board.second, second: board.first }
+  claim penalties.of_board(field.forms(), result) == penalties.of_best_sides(field.forms(), board)
+
   turned = Board { first: board.second, second: board.first }
   saving = board_penalty(field, board) - board_penalty(field, turned)
   if saving > 0 or (saving == 0 and field.entrants[board.first].last_side() == :first) {

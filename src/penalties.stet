@@ -1,0 +1,59 @@
+// The guide's words on penalties. Only claims use these, and they share no code or weights with
+// the pairing that they judge, so a weight has to be changed both here and in weights.stet.
+import ./lineup { Board, Lineup, PlayerId, Side }
+import ./scoring { Appearance }
+import ./tournament { Tournament }
+
+// What a player's penalties depend on. The lists have an item for each game, oldest first.
+pub spec data Form { score: Int, sides: List<Side>, opponents: List<PlayerId> }
+
+pub spec fn form_from(score: Int, games: [Appearance]) -> Form {
+  Form { score, sides: games.map(game => game.side), opponents: games.map(game => game.opponent) }
+}
+
+// Everyone's form before the next round, by id.
+pub spec fn forms_after(tournament: Tournament) -> [Form] {
+  rounds = tournament.rounds
+  range_list(0, tournament.players.size)
+    .map(id => form_from(scoring.score_of(rounds, id), scoring.appearances(rounds, id)))
+}
+
+pub spec fn form_of(forms: [Form], player: PlayerId) -> Form {
+  forms.get(player) else form_from(0, [])
+}
+
+pub spec fn squared(number: Int) -> Int { number * number }
+
+pub spec fn of_side(form: Form, side: Side) -> Int {
+  surplus = form.sides.count(had => had == side) - form.sides.count(had => had != side)
+  60 * squared(max(surplus, 0)) + 20 * Int(form.sides.last() == side)
+}
+
+pub spec fn of_board(forms: [Form], board: Board) -> Int {
+  first = form_of(forms, board.first)
+  second = form_of(forms, board.second)
+  100 * squared(first.score - second.score)
+    + of_side(first, :first)
+    + of_side(second, :second)
+    + 2000 * first.opponents.count(id => id == board.second)
+}
+
+pub spec fn of_best_sides(forms: [Form], board: Board) -> Int {
+  min(of_board(forms, board), of_board(forms, Board { first: board.second, second: board.first }))
+}
+
+pub spec fn lead_over_lowest(forms: [Form], players: [PlayerId], score: Int) -> Int {
+  lowest = players.map(id => form_of(forms, id).score).min() else return 0
+  max(score - lowest, 0)
+}
+
+// `players` are all those who are being paired.
+pub spec fn of_bye(forms: [Form], players: [PlayerId], player: PlayerId) -> Int {
+  form = form_of(forms, player)
+  100 * squared(lead_over_lowest(forms, players, form.score)) + 2000 * Int(form.sides.size == 0)
+}
+
+pub spec fn of_lineup(forms: [Form], players: [PlayerId], lineup: Lineup) -> Int {
+  games = lineup.boards.sum(board => of_board(forms, board))
+  if lineup.bye is some(player) { games + of_bye(forms, players, player) } else { games }
+}
