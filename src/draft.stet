@@ -4,6 +4,7 @@
 import ./field { Field }
 import ./lineup { Lineup, PlayerId }
 import ./pairing
+import ./penalties { Form }
 import ./rules { is_complete }
 import ./tournament { Round, Tournament }
 
@@ -21,8 +22,26 @@ pub type Draft {
 pub type Objection = avoidable_rematch | avoidable_bye
 
 pub fn Draft.new(tournament: Tournament) -> Draft {
+  claim result.lineup == result.proposal
+  claim rules.is_fair(tournament.rounds, tournament.active_players(), result.proposal)
+  claim penalties.is_best(tournament, tournament.active_players(), result.proposal)
+
   field = Field.for_next_round(tournament)
   proposal = pairing.propose(field)
+
+  prove every other: Lineup {
+    if is_complete(other, field.players) { agrees(field, tournament.rounds, other) }
+  } by {
+    field_agrees(field, tournament.rounds, other)
+  }
+
+  prove every other: Lineup {
+    field.penalty(other)
+      == penalties.of_lineup(penalties.forms_after(tournament), tournament.active_players(), other)
+  } by {
+    order_is_ignored(field.forms(), field.players, tournament.active_players(), other)
+  }
+
   Draft { field, proposal, lineup: proposal }
 }
 
@@ -82,10 +101,22 @@ pub fn Draft.confirm(self, edit tournament: Tournament) {
 
 spec fn agrees(field: Field, rounds: [Round], lineup: Lineup) -> Bool {
   (field.rematch_count(lineup) > 0) == rules.has_rematch(rounds, lineup)
+    and field.rematch_count(lineup) == rules.rematch_count(rounds, lineup)
     and field.bye_count(lineup) == rules.earlier_byes(rounds, lineup)
 }
 
 proof fn field_agrees(field: Field, rounds: [Round], lineup: Lineup) {
   require field.follows(rounds), is_complete(lineup, field.players)
   claim agrees(field, rounds, lineup)
+}
+
+proof fn order_is_ignored(
+  forms: [Form],
+  some_order: [PlayerId],
+  another: [PlayerId],
+  lineup: Lineup,
+) {
+  require is_permutation(some_order, another)
+  claim penalties.of_lineup(forms, some_order, lineup)
+    == penalties.of_lineup(forms, another, lineup)
 }

@@ -128,3 +128,12 @@ pub spec fn Field.is_as_fair(self, lineup: Lineup, other: Lineup) -> Bool {
 
   @bye_count(lineup) <= @bye_count(other)
 }
+
+pub spec fn Field.penalty(self, lineup: Lineup) -> Int {
+  penalties.of_lineup(@forms(), @players, lineup)
+}
+
+// Between lineups that are equally fair, fewer rematches come first, and then a lower penalty.
+pub spec fn Field.is_as_good(self, lineup: Lineup, other: Lineup) -> Bool {
+  (@rematch_count(lineup), @penalty(lineup)) <= (@rematch_count(other), @penalty(other))
+}

@@ -3,6 +3,7 @@
 import ./field { Field }
 import ./lineup { Board, Lineup, PlayerId }
 import ./matching { break_ties, cost_of, fits, is_perfect, total_cost }
+import ./penalties
 import ./rules { is_complete }
 import ./weights
 
@@ -16,17 +17,19 @@ pub fn propose(field: Field) -> Lineup {
     if is_complete(other, field.players) { field.is_as_fair(result, other) }
   }
 
+  claim every other: Lineup {
+    if is_complete(other, field.players) and field.is_as_fair(other, result) {
+      field.is_as_good(result, other)
+    }
+  }
+
   rematches = rematch_costs(field)
   byes = bye_costs(field)
-  penalties = cost_table(
-    field,
-    board => weights.board_penalty(field, weights.with_best_sides(field, board)),
-    player => weights.bye_penalty(field, player),
-  )
+  charges = penalty_costs(field)
 
-  best = best_lineup(field, rematches, byes, penalties)
+  best = best_lineup(field, rematches, byes, charges)
   if field.rematches(best) == 0 { return best }
-  best_lineup(field, byes, rematches, penalties)
+  best_lineup(field, byes, rematches, charges)
 }
 
 fn nobody(field: Field) -> PlayerId { field.entrants.size }
@@ -90,6 +93,59 @@ fn bye_costs(field: Field) -> List<List<Int>> {
   costs
 }
 
+// A board costs what it would with the better sides, which are chosen after the matching.
+fn penalty_costs(field: Field) -> List<List<Int>> {
+  proved require is_sound(field)
+  claim result.size == field.entrants.size + 1
+  claim every lineup: Lineup {
+    if is_complete(lineup, field.players) {
+      lineup_cost(field, result, lineup) <= field.penalty(lineup)
+        and if has_best_sides(field, lineup) {
+          lineup_cost(field, result, lineup) == field.penalty(lineup)
+        }
+    }
+  }
+
+  costs = cost_table(
+    field,
+    board => weights.board_penalty(field, weights.with_best_sides(field, board)),
+    player => weights.bye_penalty(field, player),
+  )
+  prove every lineup: Lineup {
+    if is_complete(lineup, field.players) {
+      lineup_cost(field, costs, lineup) <= field.penalty(lineup)
+        and if has_best_sides(field, lineup) {
+          lineup_cost(field, costs, lineup) == field.penalty(lineup)
+        }
+    }
+  } by {
+    seats_are_known(field, lineup)
+    prove every board in lineup.boards {
+      cost_of(costs, board) == penalties.of_best_sides(field.forms(), board)
+    }
+
+    prove if lineup.bye is some(player) {
+      cost_of(costs, Board { first: player, second: field.entrants.size })
+        == penalties.of_bye(field.forms(), field.players, player)
+    }
+
+    prove total_cost(costs, lineup.boards)
+      <= lineup.boards.sum(board => penalties.of_board(field.forms(), board))
+    prove if has_best_sides(field, lineup) {
+      total_cost(costs, lineup.boards)
+        == lineup.boards.sum(board => penalties.of_board(field.forms(), board))
+    }
+  }
+
+  costs
+}
+
+spec fn has_best_sides(field: Field, lineup: Lineup) -> Bool {
+  every board in lineup.boards {
+    penalties.of_board(field.forms(), board) == penalties.of_best_sides(field.forms(), board)
+  }
+}
+
 inline fn cost_table(
   field: Field,
   of_board: fn(Board) -> Int,
@@ -112,12 +168,19 @@ fn best_lineup(field: Field, major: [List<Int>], minor: [List<Int>], last: [List
   proved require is_sound(field)
     and major.size == field.entrants.size + 1
     and minor.size == major.size
-  claim is_complete(result, field.players)
+  claim is_complete(result, field.players) and has_best_sides(field, result)
   claim every other: Lineup {
     if is_complete(other, field.players) {
-      lineup_cost(field, major, result) < lineup_cost(field, major, other)
-        or (lineup_cost(field, major, result) == lineup_cost(field, major, other)
-          and lineup_cost(field, minor, result) <= lineup_cost(field, minor, other))
+      (
+        lineup_cost(field, major, result),
+        lineup_cost(field, minor, result),
+        lineup_cost(field, last, result),
+      )
+        <= (
+          lineup_cost(field, major, other),
+          lineup_cost(field, minor, other),
+          lineup_cost(field, last, other),
+        )
     }
   }
 
@@ -132,7 +195,7 @@ fn best_lineup(field: Field, major: [List<Int>], minor: [List<Int>], last: [List
 }
 
 fn cheapest_lineup(field: Field, costs: [List<Int>]) -> Lineup {
-  claim is_complete(result, field.players)
+  claim is_complete(result, field.players) and has_best_sides(field, result)
   claim every other: Lineup {
     if is_complete(other, field.players) {
       lineup_cost(field, costs, result) <= lineup_cost(field, costs, other)
@@ -143,6 +206,8 @@ fn cheapest_lineup(field: Field, costs: [List<Int>]) -> Lineup {
   matched = matching.cheapest(nodes, costs)
   var lineup = Lineup { boards: [] }
   for board in matched {
+    invariant has_best_sides(field, lineup)
+
     if board.second == nobody(field) {
       lineup.bye = board.first
     } else {

@@ -1,6 +1,7 @@
 // The guide's words on penalties. Only claims use these, and they share no code or weights with
 // the pairing that they judge, so a weight has to be changed both here and in weights.stet.
 import ./lineup { Board, Lineup, PlayerId, Side }
+import ./rules
 import ./scoring { Appearance }
 import ./tournament { Tournament }
 
@@ -43,8 +44,14 @@ pub spec fn of_best_sides(forms: [Form], board: Board) -> Int {
 }
 
 pub spec fn lead_over_lowest(forms: [Form], players: [PlayerId], score: Int) -> Int {
-  lowest = players.map(id => form_of(forms, id).score).min() else return 0
-  max(score - lowest, 0)
+  claim result >= 0 and every id in players { result >= score - form_of(forms, id).score }
+  claim result == 0 or any id in players { result == score - form_of(forms, id).score }
+
+  last = players.last() else return 0
+  max(
+    lead_over_lowest(forms, players[..players.size - 1], score),
+    score - form_of(forms, last).score,
+  )
 }
 
 // `players` are all those who are being paired.
@@ -56,4 +63,16 @@ pub spec fn of_bye(forms: [Form], players: [PlayerId], player: PlayerId) -> Int 
 pub spec fn of_lineup(forms: [Form], players: [PlayerId], lineup: Lineup) -> Int {
   games = lineup.boards.sum(board => of_board(forms, board))
   if lineup.bye is some(player) { games + of_bye(forms, players, player) } else { games }
+}
+
+// No complete lineup that's as fair has fewer rematches, or as many and a lower penalty.
+pub spec fn is_best(tournament: Tournament, players: [PlayerId], lineup: Lineup) -> Bool {
+  rounds = tournament.rounds
+  forms = forms_after(tournament)
+  every other: Lineup {
+    if rules.is_complete(other, players) and rules.is_as_fair(rounds, other, lineup) {
+      (rules.rematch_count(rounds, lineup), of_lineup(forms, players, lineup))
+        <= (rules.rematch_count(rounds, other), of_lineup(forms, players, other))
+    }
+  }
 }

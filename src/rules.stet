@@ -25,6 +25,10 @@ pub spec fn has_rematch(rounds: [Round], lineup: Lineup) -> Bool {
   lineup.boards.any(board => have_met(rounds, board.first, board.second))
 }
 
+pub spec fn rematch_count(rounds: [Round], lineup: Lineup) -> Int {
+  lineup.boards.count(board => have_met(rounds, board.first, board.second))
+}
+
 pub spec fn byes_of(rounds: [Round], player: PlayerId) -> Int {
   rounds.count(round => round.lineup.bye == player)
 }

@@ -44,17 +44,7 @@ fn lead_over_lowest(field: Field, score: Int) -> Int {
   claim result == penalties.lead_over_lowest(field.forms(), field.players, score)
 
   var lowest = score
-  for at, id in field.players {
-    invariant lowest <= score and every earlier in field.players[..at] {
-      lowest <= penalties.form_of(field.forms(), earlier).score
-    }
-
-    invariant lowest == score or any earlier in field.players[..at] {
-      lowest == penalties.form_of(field.forms(), earlier).score
-    }
-
-    lowest = min(lowest, field.entrants[id].score)
-  }
+  for id in field.players { lowest = min(lowest, field.entrants[id].score) }
 
   score - lowest
 }
