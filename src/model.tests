@@ -142,3 +142,10 @@ pub fn penalty(all: [Form], lineup: Lineup) -> Int {
   parts = lineup.boards.flat_map(board => board_penalties(all, board)) + bye_penalties(all, lineup)
   parts.sum(((_, amount)) => amount)
 }
+
+pub fn points(halves: Int) -> Text { quarter_points(2 * halves) }
+
+pub fn quarter_points(quarters: Int) -> Text {
+  decimal = "{F64(quarters) / 4.0}".replace(".25", "¼").replace(".5", "½").replace(".75", "¾")
+  if quarters == 0 { decimal } else { decimal.trim_prefix("0") }
+}

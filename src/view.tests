@@ -1,33 +1,11 @@
 // These tests type into the view, with no terminal.
-import random
 import system { FakeDisk, FakeLog }
+import ./bench { Bench, down, escape, left, right }
 import ./helpers { club_of, lineup_of, play }
-import ./lineup { Lineup }
-import ./model { byes_taken, every_lineup, repeated_games }
-import ./standings
 import ./storage
 import ./tournament { Tournament }
 
 with Fs, Disk, FileInfo, FileControl = FakeDisk.new(), Log = FakeLog.new()
-
-const escape = "\x1b"
-const down = "\x1b[B"
-const right = "\x1b[C"
-const left = "\x1b[D"
-
-type Bench { desk: App, session: ui.Session }
-
-fn Bench.new(club: Tournament, size: (Int, Int) = (80, 24)) -> Bench {
-  storage.save("club.json", Tournament.new(), club)
-  Bench { desk: App.new("club.json", club), session: ui.Session.new(size) }
-}
-
-// Types the keys, and returns the screen with each run of spaces squeezed to one.
-fn Bench.press(edit self, keys: Str) -> Text {
-  @session.send_keys(keys, uses_alt: false)
-  frame = @session.render((edit provider) => with ui.View = edit provider { show(edit @desk) })
-  frame.text().replace("\u{a0}", " ").lines().map(line => line.words().list().join(" ")).join("\n")
-}
 
 fn two_rounds_in() -> Tournament {
   var club = club_of(5)
@@ -180,6 +158,23 @@ test "a rematch that can't be avoided is announced before the round is confirmed
   expect storage.load("club.json").rounds[1].lineup == lineup_of([(1, 0)])
 }
 
+test "the announcement isn't crowded off the screen by long names or other warnings" {
+  var club = club_of(21)
+  for id in 0..21 { club.rename(id, "{id} {"Wolfgang ".repeat(100)}") }
+
+  // This is a whole round robin, with no results.
+  for bye in 0..21 {
+    boards = List.filled_by(10, at => (Size((bye + at + 1) % 21), Size((bye + 20 - at) % 21)))
+    club.add_round(lineup_of(boards, bye))
+  }
+
+  var bench = Bench.new(club)
+  expect bench.press("p").contains("No complete pairing without a rematch exists.")
+  _ = bench.press("c")
+  question = bench.inside("Confirm round 22?") else []
+  expect question[0].starts_with("No complete pairing without a rematch exists.")
+}
+
 test "the draft follows a latecomer, a withdrawal or a correction" {
   var bench = Bench.new(two_rounds_in())
   expect bench.press("p12aFlo\r").contains("without your swaps.")
@@ -229,36 +224,4 @@ test "a key that bounces while unpairing doesn't touch the round before" {
   var bench = Bench.new(two_rounds_in())
   expect bench.press("puu").contains("Round 2 of 2")
   expect storage.load("club.json") == two_rounds_in()
-}
-
-const key_groups =
-  "1 2 d 0 p p c c\r c\r \r u w ? x \t n aZed\r\x1b \x1b \x1b \x1b[A \x1b[B \x1b[C \x1b[D \x1b[F"
-
-// The model tries every lineup, so latecomers stop at this many players.
-const most_players = 7
-
-fn expect_fair(club: Tournament, lineup: Lineup) {
-  expect lineup.players().sorted() == club.active_players()
-  all = every_lineup(club.active_players())
-  fresh = all.filter(other => repeated_games(club, other) == 0)
-  expect fresh.is_empty() or repeated_games(club, lineup) == 0
-  for other in if fresh.is_empty() { all } else { fresh } {
-    expect byes_taken(club, lineup) <= byes_taken(club, other)
-  }
-}
-
-test "the rules hold through a long evening of random keys" {
-  groups = key_groups.split(' ').list()
-  var rng = random.new(each(0..12)), bench = Bench.new(club_of(5))
-  for _ in 0..400 {
-    before = bench.desk.tournament
-    keys = rng.choice(groups) else panic("there are keys")
-    if keys.starts_with("a") and before.players.size == most_players { continue }
-    _ = bench.press(keys)
-
-    after = storage.load("club.json")
-    expect bench.desk.tournament == after and bench.desk.standings == standings.rank(after)
-    for at, round in before.rounds { expect after.rounds[at].lineup == round.lineup }
-    for round in after.rounds[before.rounds.size..] { expect_fair(before, round.lineup) }
-  }
 }

@@ -1,0 +1,45 @@
+// A desk that tests can type into and read, with no terminal.
+import extra/term_ui as ui
+import ./app { App }
+import ./storage
+import ./tournament { Tournament }
+import ./view
+
+pub const escape = "\x1b"
+pub const down = "\x1b[B"
+pub const right = "\x1b[C"
+pub const left = "\x1b[D"
+
+pub data Bench { desk: App, session: ui.Session, rows: List<Text> = [] }
+
+pub fn Bench.new(club: Tournament, size: (Int, Int) = (80, 24)) -> Bench {
+  storage.save("club.json", Tournament.new(), club)
+  Bench { desk: App.new("club.json", club), session: ui.Session.new(size) }
+}
+
+// Types the keys, and returns the screen with each run of spaces squeezed to one.
+pub fn Bench.press(edit self, keys: Str) -> Text {
+  @session.send_keys(keys, uses_alt: false)
+  frame = @session.render((edit provider) => with ui.View = edit provider { view.show(edit @desk) })
+  @rows = frame.text().replace("\u{a0}", " ").lines().map(line => "{line}")
+  @rows.map(row => squeezed(row)).join("\n")
+}
+
+// The lines inside the panel or dialog whose title starts like this, leaving out blank ones.
+pub fn Bench.inside(self, title: Str) -> List<Text>? {
+  top = try @rows.find_where(row => row.contains("╭ {title}"))
+  (before, after) = @rows[top].cut_text("╭ {title}")
+  start = before.char_count()
+  end = start + "╭ {title}".char_count() + try (try after).char_list().find('╮')
+  var lines = List<Text>()
+  for row in @rows[top + 1..] {
+    chars = row.char_list()
+    if chars[start] == '╰' { break }
+    line = squeezed(chars[start + 1..end].map(char => "{char}").join(""))
+    if not line.is_empty() { lines.push(line) }
+  }
+
+  lines
+}
+
+fn squeezed(line: Str) -> Text { line.words().list().join(" ") }
