@@ -5,3 +5,4 @@ limits src/main.stet
   may edit $1
   only src/storage may use files
   only src/draft may use src/tournament.Tournament.add_round
+  only src/dialogs may use src/app.App.confirm

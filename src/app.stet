@@ -40,6 +40,9 @@ pub type App {
   // Whatever has been entered or corrected, the standings are those of the tournament as it is now.
   claim standings.are_right(@standings, @tournament)
 
+  // A draft never outlives the results and the players that it was paired from.
+  claim if @draft is some(draft) { draft.follows(@tournament) }
+
 pub fn App.new(path: Path, tournament: Tournament) -> App {
   var app = App { path, tournament, standings: standings.rank(tournament) }
   app.player = app.standings.first()?.player else 0
@@ -95,16 +98,20 @@ fn App.commit(edit self, take changed: Tournament, news: Str) -> Bool {
   }
 
   if changed.rounds.size > @tournament.rounds.size { @draft = none }
+  waiting = @draft.take()
   @tournament = changed
   @standings = standings.rank(@tournament)
   @notice = "Saved: {news}"
-  @update_draft()
+  if take waiting is some(draft) { @keep_or_redo(draft) }
   true
 }
 
-fn App.update_draft(edit self) {
-  draft = @draft else return
-  if draft.is_current(@tournament) { return }
+fn App.keep_or_redo(edit self, take draft: Draft) {
+  if draft.is_current(@tournament) {
+    @draft = draft
+    return
+  }
+
   if not @can_pair() { return @discard_draft() }
 
   undone = if draft.lineup == draft.proposal { "" } else { ", without your swaps" }

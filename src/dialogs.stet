@@ -34,10 +34,9 @@ fn ask_name(edit desk: App, title: Str, action: Str) -> Bool {
 fn confirm(edit desk: App) {
   draft = desk.draft else panic("only a draft is confirmed")
   round = desk.tournament.rounds.size + 1
+  cautions = warnings.about(draft, desk.tournament)
   ui.dialog("confirm", "Confirm round {round}?", width: :fixed(64), gap: 1, () => {
-    for warning in warnings.about(draft, desk.tournament) {
-      ui.text(warning, style: styles.caution)
-    }
+    for warning in cautions { ui.text(warning, style: styles.caution) }
 
     bye = if draft.lineup.bye is some(player) {
       ", and a bye for {desk.name_of(player)}"

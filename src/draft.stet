@@ -21,7 +21,15 @@ pub type Draft {
 
 pub type Objection = avoidable_rematch | avoidable_bye
 
+// The draft is for the tournament's active players, and knows their scores and their games.
+pub spec fn Draft.follows(self, tournament: Tournament) -> Bool {
+  rules.are_the_active(@field.players, tournament.players)
+    and @field.follows(tournament.rounds)
+    and @field.forms() == penalties.forms_after(tournament)
+}
+
 pub fn Draft.new(tournament: Tournament) -> Draft {
+  claim result.follows(tournament)
   claim result.lineup == result.proposal
   claim rules.is_fair(tournament.rounds, tournament.active_players(), result.proposal)
   claim penalties.is_best(tournament, tournament.active_players(), result.proposal)
@@ -47,11 +55,14 @@ pub fn Draft.new(tournament: Tournament) -> Draft {
 
 // False once a result or the list of active players has changed.
 pub fn Draft.is_current(self, tournament: Tournament) -> Bool {
+  claim if result { @follows(tournament) }
+
   @field == Field.for_next_round(tournament)
 }
 
 pub fn Draft.swap(edit self, a: PlayerId, b: PlayerId) {
   require @field.players.has(a) and @field.players.has(b)
+  claim @field == old @field and @proposal == old @proposal
 
   @lineup = @lineup.swapped(a, b)
   if not @lineup.is_complete(@field.players) { panic("a swap keeps the same players") }
@@ -59,6 +70,18 @@ pub fn Draft.swap(edit self, a: PlayerId, b: PlayerId) {
 
 // True if every complete lineup has a rematch.
 pub fn Draft.needs_rematch(self) -> Bool { @field.rematches(@proposal) > 0 }
+
+pub proof fn Draft.knows_of_rematches(self, rounds: [Round]) {
+  require @field.follows(rounds)
+  claim (@field.rematch_count(@proposal) > 0) == rules.is_rematch_forced(rounds, @field.players)
+  claim if rules.is_rematch_forced(rounds, @field.players) { @field.rematch_count(@lineup) > 0 }
+
+  prove every other: Lineup {
+    if is_complete(other, @field.players) { agrees(@field, rounds, other) }
+  } by {
+    field_agrees(@field, rounds, other)
+  }
+}
 
 pub fn Draft.objection(self) -> Objection? {
   if @field.rematches(@lineup) > 0 and not @needs_rematch() { return :avoidable_rematch }

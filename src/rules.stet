@@ -1,7 +1,7 @@
 // The spec's rules on pairing, stated over the confirmed rounds. Only claims use these, and they
 // share no code with the pairing that they judge.
 import ./lineup { Board, Lineup, PlayerId }
-import ./tournament { Round }
+import ./tournament { Player, Round }
 
 pub spec fn seated(lineup: Lineup) -> [PlayerId] {
   games = lineup.boards.map(board => board.first) + lineup.boards.map(board => board.second)
@@ -11,6 +11,13 @@ pub spec fn seated(lineup: Lineup) -> [PlayerId] {
 // The lineup has each of the players once, and nobody else.
 pub spec fn is_complete(lineup: Lineup, players: [PlayerId]) -> Bool {
   is_permutation(seated(lineup), players)
+}
+
+// Lists each active player once, and nobody else.
+pub spec fn are_the_active(ids: [PlayerId], players: [Player]) -> Bool {
+  every id: PlayerId {
+    ids.count_of(id) == Int(id < players.size and players[id].is_active)
+  }
 }
 
 pub spec fn joins(board: Board, a: PlayerId, b: PlayerId) -> Bool {
@@ -23,6 +30,12 @@ pub spec fn have_met(rounds: [Round], a: PlayerId, b: PlayerId) -> Bool {
 
 pub spec fn has_rematch(rounds: [Round], lineup: Lineup) -> Bool {
   lineup.boards.any(board => have_met(rounds, board.first, board.second))
+}
+
+pub spec fn is_rematch_forced(rounds: [Round], players: [PlayerId]) -> Bool {
+  every lineup: Lineup {
+    if is_complete(lineup, players) { has_rematch(rounds, lineup) }
+  }
 }
 
 pub spec fn rematch_count(rounds: [Round], lineup: Lineup) -> Int {

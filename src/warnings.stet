@@ -1,27 +1,53 @@
 // What the organizer should know about a draft before confirming it.
 import ./draft { Draft }
+import ./rules
 import ./tournament { Tournament }
 
-pub fn about(draft: Draft, tournament: Tournament) -> List<Text> {
-  [rematch_warning(draft), bye_warning(draft, tournament), results_warning(tournament)].filter_map(
-    warning => warning
-  )
+const announcement = "No complete pairing without a rematch exists."
+
+spec fn is_announcement(warning: Text?) -> Bool {
+  claim if result and warning is some(text) { text.size > 0 and text[0] == 'N' }
+
+  warning is some(text) and announcement.bytes.is_prefix_of(text.bytes)
 }
 
-fn rematch_warning(draft: Draft) -> Text? {
+pub fn about(draft: Draft, tournament: Tournament) -> List<Text> {
+  proved require draft.follows(tournament)
+
+  // If a rematch can't be avoided, that's the first thing that the desk says.
+  claim if rules.is_rematch_forced(tournament.rounds, draft.field.players) {
+    is_announcement(result.first())
+  }
+
+  [
+    rematch_warning(draft, tournament),
+    bye_warning(draft, tournament),
+    results_warning(tournament),
+  ].filter_map(warning => warning)
+}
+
+fn rematch_warning(draft: Draft, tournament: Tournament) -> Text? {
+  proved require draft.follows(tournament)
+  claim is_announcement(result) == rules.is_rematch_forced(tournament.rounds, draft.field.players)
+
+  proof draft.knows_of_rematches(tournament.rounds)
   var numbers = List<Text>()
   for at, board in draft.lineup.boards {
+    invariant numbers.size
+      == draft.lineup.boards[..at].count(earlier => draft.field.has_met(earlier))
+
     if draft.field.is_rematch(board) { numbers.push("{at + 1}") }
   }
 
   if numbers.is_empty() { return none }
   found = if numbers.size == 1 { "Rematch on board" } else { "Rematches on boards" }
   list = "{found} {numbers.join(", ")}."
+  prove list.size > 0 and list[0] == 'R'
   if not draft.needs_rematch() { return "{list} A pairing without one exists, so swap again." }
 
   extra = numbers.size - draft.field.rematches(draft.proposal)
   added = if extra > 0 { " Your swaps added {extra}." } else { "" }
-  "No complete pairing without a rematch exists. {list}{added}"
+  "{announcement} {list}{added}"
 }
 
 fn bye_warning(draft: Draft, tournament: Tournament) -> Text? {
