@@ -5,11 +5,11 @@ import extra/tui
 import server/scenarios {
   HostProcess, becomes_true, power_loss, read_file, start_command, write_file,
 }
-import ./helpers { club_of, play }
+import ./bench { down, escape }
+import ./draft { Draft }
+import ./helpers { club_of, play, two_rounds_in }
 import ./main
 import ./tournament { Outcome, Tournament }
-
-const down = "\x1b[B"
 
 fn round_in_play() -> Tournament {
   var club = club_of(4)
@@ -18,15 +18,22 @@ fn round_in_play() -> Tournament {
 }
 
 fn shows(desk: HostProcess, text: Str) -> Bool {
+  var pane = tui.Pane.new(80, 24, 0), drawn = 0
   becomes_true(5s, () => {
-    var pane = tui.Pane.new(80, 24, 0)
-    _ = pane.push(desk.terminal_output().bytes)
-    pane.frame(0).text().contains(text)
+    output = desk.terminal_output()
+    if output.size == drawn { return false }
+    _ = pane.push(output.bytes[drawn..])
+    drawn = output.size
+    pane.frame(0).text().words().list().join(" ").contains(text)
   })
 }
 
+fn saved_club() -> Tournament {
+  json.decode<Tournament>(read_file("club.json") else panic("the file is gone"))
+}
+
 fn saved_outcomes() -> List<Outcome?> {
-  club = json.decode<Tournament>(read_file("club.json") else panic("the file is gone"))
+  club = saved_club()
   expect club.rounds.map(round => round.lineup) == [round_in_play().rounds[0].lineup]
   club.rounds[0].outcomes
 }
@@ -49,6 +56,126 @@ test "a result that was shown survives a crash, a bad disk or a power cut" with 
     outcomes = saved_outcomes()
     expect outcomes[0] == :first_won or (outcomes[0] is none and not first_shown)
     expect outcomes[1] == :draw or (outcomes[1] is none and not second_shown)
+  })
+}
+
+// `lead_up` takes the desk to where `key` makes the change, and `sign` is how the screen shows it.
+table Change    | lead_up: Str | key: Str | sign: Str {
+  result        | "\x1b[B"     | "1"      | "Bo 1–0 Cy"
+  correction    | "\x1b[D"     | "2"      | "Bo 1 1 1 1"
+  swapped_round | "p12c"       | "\r"     | "Round 3 of 3"
+  latecomer     | "aFlo"       | "\r"     | "6 players"
+  withdrawal    | "x"          | "x"      | "(out) Ann"
+  new_name      | "\tnabel"    | "\r"     | "0–1 Annabel"
+}
+
+fn Change.made_to(self, take club: Tournament) -> Tournament {
+  match self {
+    :result => club.record(1, 1, :first_won)
+    :correction => club.record(0, 0, :second_won)
+    :swapped_round => {
+      var draft = Draft.new(club)
+      draft.swap(draft.lineup.boards[0].first, draft.lineup.boards[0].second)
+      draft.confirm(edit club)
+    }
+    :latecomer => _ = club.add_player("Flo")
+    :withdrawal => club.set_active(0, false)
+    :new_name => club.rename(0, "Annabel")
+  }
+
+  club
+}
+
+// Opens a desk, and leaves it one key short of the change.
+fn desk_ready_for(change: Change) -> HostProcess {
+  desk = start_command("club.json", has_terminal: true)
+  expect shows(desk, "Round 2 of 2")
+  desk.type_text(change.lead_up)
+  expect not shows(desk, change.sign)
+  desk
+}
+
+// Cuts the power. The file has to hold all of the change or none, and all if it was ever shown.
+fn expect_whole(change: Change, was_shown: Bool) {
+  power_loss()
+  saved = saved_club()
+  expect saved == change.made_to(two_rounds_in()) or (saved == two_rounds_in() and not was_shown)
+}
+
+test "each kind of change is shown, and then survives a power cut" with scenarios {
+  change = each(Change.all)
+  scenarios.run(main.main, autostart: false, () => {
+    write_file("club.json", json.encode(two_rounds_in()))
+    desk = desk_ready_for(change)
+    desk.type_text(change.key)
+    expect shows(desk, change.sign)
+    expect_whole(change, was_shown: true)
+  })
+}
+
+test "whatever fails, a change is saved whole or not at all, and is kept if it was shown"
+    with scenarios {
+  change = each(Change.all)
+  scenarios.run(main.main, autostart: false, () => {
+    write_file("club.json", json.encode(two_rounds_in()))
+    desk = desk_ready_for(change)
+    was_shown = simulate(() => {
+      desk.type_text(change.key)
+      shows(desk, change.sign)
+    })
+
+    // A change that the desk says it didn't save mustn't turn up later.
+    if shows(desk, "That change wasn't saved.") { expect saved_club() == two_rounds_in() }
+    expect_whole(change, was_shown)
+  })
+}
+
+// The desk may stop after it has replaced the file, but before that has reached the disk.
+fn enter_result_and_crash() {
+  desk = desk_ready_for(:result)
+  simulate(() => {
+    desk.type_text(Change.result.key)
+    _ = shows(desk, Change.result.sign)
+  })
+
+  desk.signal(:kill)
+}
+
+test "what a desk shows when it's reopened after a crash survives a power cut" with scenarios {
+  scenarios.run(main.main, autostart: false, () => {
+    write_file("club.json", json.encode(two_rounds_in()))
+    enter_result_and_crash()
+    reopened = start_command("club.json", has_terminal: true)
+    expect shows(reopened, "Standings")
+    expect_whole(:result, was_shown: shows(reopened, Change.result.sign))
+  })
+}
+
+test "what a desk catches up with after another has crashed survives a power cut" with scenarios {
+  scenarios.run(main.main, autostart: false, () => {
+    write_file("club.json", json.encode(two_rounds_in()))
+    other = desk_ready_for(:result)
+    enter_result_and_crash()
+    other.type_text(Change.result.key + escape)
+
+    // If the fault was a power cut or a SIGTERM, that has ended this desk too.
+    was_shown = shows(other, Change.result.sign)
+    expect was_shown or other.wait_for_exit(1s) is some(137 | 143)
+    expect_whole(:result, was_shown)
+  })
+}
+
+test "a result whose last sync fails once is saved, and the desk says so" with scenarios {
+  faults = "error(Disk.sync_yielding, 2, failed(other)), late_power_loss(after_failed_sync, 1)"
+  scenarios.run(main.main, autostart: false, () => {
+    write_file("club.json", json.encode(two_rounds_in()))
+    desk = desk_ready_for(:result)
+    simulate(replay: faults, () => {
+      desk.type_text(Change.result.key)
+      expect shows(desk, "Saved: Bo beat Cy.")
+    })
+
+    expect_whole(:result, was_shown: true)
   })
 }
 

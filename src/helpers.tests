@@ -38,6 +38,14 @@ pub fn random_costs(count: Size, spread: Int, edit rng: random.Rng) -> List<List
   costs
 }
 
+// Bo and Cy are still playing.
+pub fn two_rounds_in() -> Tournament {
+  var club = club_of(5)
+  play(edit club, [(0, 1, :first_won), (2, 3, :draw)], bye: 4)
+  play(edit club, [(4, 0, :second_won), (1, 2, none)], bye: 3)
+  club
+}
+
 // Ann, Bo and Cy are left. Bo has had a bye and the others haven't, but he has played them both.
 pub fn club_with_forced_bye() -> Tournament {
   var club = club_of(5)

@@ -1,4 +1,5 @@
 // Keeps a tournament in one JSON file, which is replaced whole at each change.
+import file_details
 import io
 import json
 import ./tournament { Tournament }
@@ -10,12 +11,27 @@ pub data Overtaken { found: Tournament }
 
 // A file that isn't there yet holds an empty tournament.
 pub fn load(path: Path) -> Tournament {
-  decode(io.read(path) catch io.Error { reason: :missing, .. } { return Tournament.new() })
+  found = decode(io.read(path) catch io.Error { reason: :missing, .. } { return Tournament.new() })
+  make_durable(path)
+  found
 }
 
 // When this returns, `after` will survive a power cut. It only replaces `before`, so that two desks
 // on one file can't erase each other's results.
 pub fn save(path: Path, before: Tournament, after: Tournament) {
+  replace_file(path, before, after) catch e {
+    match e {
+      Overtaken(_) => make_durable(path)
+      // The last sync comes after the new file is in place, so the change may have been made.
+      io.Error(_) => if holds(path, after) { return }
+      Damaged(_) => {}
+    }
+
+    fail e
+  }
+}
+
+fn replace_file(path: Path, before: Tournament, after: Tournament) {
   io.update(path, wait: 2s, f: contents => {
     if contents is some(saved) {
       found = decode(saved)
@@ -24,6 +40,17 @@ pub fn save(path: Path, before: Tournament, after: Tournament) {
 
     encode(after)
   })
+}
+
+fn holds(path: Path, tournament: Tournament) -> Bool {
+  (load(path) catch _ { return false }) == tournament
+}
+
+// Whoever wrote the file may have stopped before it reached the disk. The desk is about to show
+// what it holds, so a power cut mustn't take that back.
+fn make_durable(path: Path) {
+  io.sync(path)
+  io.sync_parent(file_details.resolve_link(path))
 }
 
 // Fails if the file is already there.

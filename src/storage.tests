@@ -1,3 +1,4 @@
+import file_details
 import system { FakeDisk, FakeLog }
 import ./helpers { club_of, play }
 
@@ -44,4 +45,19 @@ test "a file that isn't a sound tournament is refused, and never overwritten" {
   }
 
   panic("it was read")
+}
+
+test "a file isn't loaded, or called saved, while the disk can't keep it" {
+  save("club.json", Tournament.new(), club_of(2))
+  Fs.syncs_before_failure = each(0, 1)
+  expect save("club.json", club_of(2), club_of(3)) fails io.Error { .. }
+  expect load("club.json") fails io.Error { .. }
+}
+
+test "a file can be opened if it's read-only, or on a disk that can't sync folders" {
+  Fs.can_sync_folders = each(true, false)
+  save("club.json", Tournament.new(), played_club())
+  file_details.chmod("club.json", 0o444)
+  expect save("club.json", played_club(), club_of(1)) fails io.Error { reason: :denied, .. }
+  expect load("club.json") == played_club()
 }

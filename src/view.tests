@@ -1,18 +1,11 @@
 // These tests type into the view, with no terminal.
 import system { FakeDisk, FakeLog }
 import ./bench { Bench, down, escape, left, right }
-import ./helpers { club_of, lineup_of, play }
+import ./helpers { club_of, lineup_of, play, two_rounds_in }
 import ./storage
-import ./tournament { Tournament }
+import ./tournament
 
 with Fs, Disk, FileInfo, FileControl = FakeDisk.new(), Log = FakeLog.new()
-
-fn two_rounds_in() -> Tournament {
-  var club = club_of(5)
-  play(edit club, [(0, 1, :first_won), (2, 3, :draw)], bye: 4)
-  play(edit club, [(4, 0, :second_won), (1, 2, none)], bye: 3)
-  club
-}
 
 test "the desk opens on the latest round, beside the standings" {
   var bench = Bench.new(two_rounds_in())
