@@ -43,6 +43,13 @@ pub type App {
   // A draft never outlives the results and the players that it was paired from.
   claim if @draft is some(draft) { draft.follows(@tournament) }
 
+  // The tournament only changes to one that has been saved, or that a save found in the file.
+  claim every method {
+    @tournament == old @tournament
+      or (any storage.save(_, _, saved) returned _ { saved == @tournament })
+      or (any storage.save(_, _, _) failed storage.Overtaken(other) { other.found == @tournament })
+  }
+
 pub fn App.new(path: Path, tournament: Tournament) -> App {
   var app = App { path, tournament, standings: standings.rank(tournament) }
   app.player = app.standings.first()?.player else 0
@@ -83,6 +90,9 @@ pub fn App.show_later_round(edit self) {
 // Every change to the tournament goes through here. It shows `news` once the change is saved. If
 // it can't be, it says why and returns false.
 fn App.commit(edit self, take changed: Tournament, news: Str) -> Bool {
+  claim result == (storage.save returned _)
+  claim if result { @tournament == old changed }
+
   storage.save(@path, @tournament, changed) catch e {
     reason = match e {
       io.Error(problem) => "{problem}. Put that right, and then enter it again."
@@ -125,6 +135,8 @@ pub fn App.board(self) -> Board? { (try @lineup()).boards.get(@row) }
 
 // Enters, corrects or clears the selected board's result.
 pub fn App.record(edit self, outcome: Outcome?) {
+  claim if storage.save returned _ { @tournament.rounds[old @round].outcomes[old @row] == outcome }
+
   board = @board() else return @notice.add("A bye is worth a point, and needs no result.")
   previous = @tournament.rounds[@round].outcomes[@row]
   var changed = @tournament

@@ -197,3 +197,20 @@ test "two desks on one file can't erase each other's results" with scenarios {
     expect shows(desks[winner], "Saved: ") and shows(desks[1 - winner], "wasn't saved")
   })
 }
+
+test "of two desks that make different changes at once, one is saved and the other is refused"
+    with scenarios {
+  changes = [Change.swapped_round, each(Change.correction, Change.latecomer, Change.withdrawal)]
+  scenarios.run(main.main, autostart: false, () => {
+    write_file("club.json", json.encode(two_rounds_in()))
+    desks = changes.map(change => desk_ready_for(change))
+    simulate(only: [], () => {
+      for at, desk in desks { desk.type_text(changes[at].key) }
+      _ = tasks.sleep(5s)
+    })
+
+    winner = if saved_club().rounds.size == 3 { 0 } else { 1 }
+    expect shows(desks[winner], changes[winner].sign) and shows(desks[1 - winner], "wasn't saved")
+    expect_whole(changes[winner], was_shown: true)
+  })
+}
