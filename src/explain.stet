@@ -49,7 +49,7 @@ fn Case.board(self, board: Board) -> Explanation {
     @record(board.first),
     @record(board.second),
     @meeting(board),
-    @penalty(weights.board_charges(@field, board)),
+    @penalty(weights.board_charges(@field, board), is_repeat: @field.is_rematch(board)),
   ]
   Explanation {
     title: "Why {@name(board.first)} and {@name(board.second)}?",
@@ -72,7 +72,7 @@ fn Case.bye(self, player: PlayerId) -> Explanation {
   facts: List<Text> = [
     @record(player),
     if byes == 0 { "It's their first bye." } else { "They'd had {byes.with_noun("bye", "byes")}." },
-    @penalty(weights.bye_charges(@field, player)),
+    @penalty(weights.bye_charges(@field, player), is_repeat: byes > 0),
   ]
   others = @field.players.filter(id => id != player).sorted_by(id => (@score(id), id))
   Explanation {
@@ -126,11 +126,15 @@ fn Case.meeting(self, board: Board) -> Text {
   "They met in round {round}, but no complete pairing was free of rematches."
 }
 
-fn Case.penalty(self, charges: [Charge]) -> Text {
+// A repeated bye may have no penalty, but a first bye would still be better.
+fn Case.penalty(self, charges: [Charge], is_repeat: Bool) -> Text {
   parts = charges
     .filter(charge => charge.units > 0)
     .map(charge => { "{charge.factor.title.lower_ascii()} {charge.penalty()}" })
-  if parts.is_empty() { return "No penalty, so it couldn't be better." }
+  if parts.is_empty() {
+    return if is_repeat { "No penalty." } else { "No penalty, so it couldn't be better." }
+  }
+
   total = charges.sum(charge => charge.penalty())
   "Penalty {total} of the round's {weights.lineup_penalty(@field, @lineup)}: {parts.join(", ")}."
 }
@@ -166,6 +170,12 @@ fn Case.effect_of_swap(self, a: PlayerId, b: PlayerId) -> Text {
 
   if @field.earlier_byes(swapped) > @field.earlier_byes(@lineup) {
     return "gives {@name(swapped.player_at(:bye))} another bye"
+  }
+
+  // Mending one of the organizer's own swaps matters more than any penalty.
+  if @field.rematches(swapped) < @field.rematches(@lineup) { return "that swap avoids a rematch" }
+  if @field.earlier_byes(swapped) < @field.earlier_byes(@lineup) {
+    return "that swap spares {@name(@lineup.player_at(:bye))} another bye"
   }
 
   change = weights.lineup_penalty(@field, swapped) - weights.lineup_penalty(@field, @lineup)

@@ -58,6 +58,26 @@ test "the desk doesn't take the credit for a swap" {
   ]
 }
 
+test "a second bye that the organizer gave isn't called as good as a first" {
+  var club = club_of(5)
+  play(edit club, [(0, 1, :draw), (2, 3, :draw)], bye: 4)
+  play(edit club, [(4, 0, :second_won), (1, 2, :draw)], bye: 3)
+  var draft = Draft.new(club)
+  draft.swap(4, draft.lineup.player_at(:bye))
+  lines = lines_of(in_draft(club, draft, 2))
+  expect lines.has("They'd had 1 bye.") and lines.has("No penalty.")
+  expect lines.any(line => line.ends_with("that swap spares Ed another bye."))
+  expect not lines.any(line => line.contains("just as good"))
+}
+
+test "a swap that would undo the organizer's rematch says so" {
+  var club = club_of(4)
+  play(edit club, [(0, 1, :first_won), (2, 3, :second_won)])
+  var draft = Draft.new(club)
+  draft.swap(3, 1)
+  expect lines_of(in_draft(club, draft, 0)).has("Di (1): that swap avoids a rematch.")
+}
+
 test "a forced rematch is explained as one" {
   var club = club_of(2)
   play(edit club, [(0, 1, :draw)])
@@ -70,12 +90,22 @@ test "the reasons stay as they were, whatever is corrected afterward" {
   var rng = random.new(6)
   for _ in 0..300 {
     var club = random_club(edit rng)
-    draft = Draft.new(club)
+    var draft = Draft.new(club)
     rows = draft.field.players.size.ceil_div(2)
-    before = List.filled_by(rows, row => in_draft(club, draft, row))
+    var before = List.filled_by(rows, row => in_draft(club, draft, row))
 
     // The desk's own pairing can't be improved by a swap.
     expect not before.any(why => lines_of(why).any(line => line.contains("could save")))
+
+    var swapped = draft
+    if rng.choice(draft.field.players) is some(player) {
+      swapped.swap(player, draft.field.players[0])
+    }
+
+    if swapped.objection() is none {
+      draft = swapped
+      before = List.filled_by(rows, row => in_draft(club, draft, row))
+    }
 
     draft.confirm(edit club)
     for round in 0..club.rounds.size {

@@ -149,3 +149,21 @@ pub fn quarter_points(quarters: Int) -> Text {
   decimal = "{F64(quarters) / 4.0}".replace(".25", "¼").replace(".5", "½").replace(".75", "¾")
   if quarters == 0 { decimal } else { decimal.trim_prefix("0") }
 }
+
+// Lists the lineup with `a` and `b` swapped, for every choice of sides on the boards that changed.
+pub fn swaps(lineup: Lineup, a: PlayerId, b: PlayerId) -> List<Lineup> {
+  moves = Map.of_pairs([(a, b), (b, a)])
+  var options: List<Lineup> = [lineup_of([], bye: lineup.bye.map(id => moves.get(id) else id))]
+  for board in lineup.boards {
+    (first, second) =
+      (moves.get(board.first) else board.first, moves.get(board.second) else board.second)
+    var choices = lineup_of([(first, second)]).boards
+    if choices[0] != board { choices.push(Board { first: second, second: first }) }
+    options = options.flat_map(option => choices.map(choice => Lineup {
+      ..option,
+      boards: option.boards + [choice],
+    }))
+  }
+
+  options
+}
