@@ -3,6 +3,7 @@ import ./draft { Draft }
 import ./field { Field }
 import ./lineup { Board, Lineup, PlayerId }
 import ./standings { points_text }
+import ./swaps
 import ./tournament { Player, Tournament }
 import ./weights { Charge }
 
@@ -153,35 +154,15 @@ fn Case.swaps(self, player: PlayerId, candidates: [PlayerId]) -> List<Text> {
   })
 }
 
-fn Case.effect_of_swap(self, a: PlayerId, b: PlayerId) -> Text {
-  var swapped = @lineup.swapped(a, b)
-
-  // The board that `b` moves to comes first, since that's the one that was asked about.
-  for player in [b, a] {
-    some(:at(at, _)) = swapped.seat_of(player) else continue
-    board = swapped.boards[at]
-    if @last_met(board) is some(round) {
-      if player == b { return "rematch from round {round}" }
-      return "leaves {@name(board.first)} and {@name(board.second)} a rematch"
-    }
-
-    swapped.boards[at] = weights.with_best_sides(@field, board)
-  }
-
-  if @field.earlier_byes(swapped) > @field.earlier_byes(@lineup) {
-    return "gives {@name(swapped.player_at(:bye))} another bye"
-  }
-
-  // Mending one of the organizer's own swaps matters more than any penalty.
-  if @field.rematches(swapped) < @field.rematches(@lineup) { return "that swap avoids a rematch" }
-  if @field.earlier_byes(swapped) < @field.earlier_byes(@lineup) {
-    return "that swap spares {@name(@lineup.player_at(:bye))} another bye"
-  }
-
-  change = weights.lineup_penalty(@field, swapped) - weights.lineup_penalty(@field, @lineup)
-  match change.sign() {
-    1 => "that swap adds at least {change} to the penalty"
-    0 => "just as good, so it was a tie"
-    else => "that swap could save {-change}"
+fn Case.effect_of_swap(self, leaving: PlayerId, arriving: PlayerId) -> Text {
+  match swaps.effect(@field, @lineup, leaving, arriving) {
+    :rematch(board) => "rematch from round {@last_met(board) else panic("they have met")}"
+    :leaves_rematch(board) => "leaves {@name(board.first)} and {@name(board.second)} a rematch"
+    :another_bye(player) => "gives {@name(player)} another bye"
+    :avoids_rematch => "that swap avoids a rematch"
+    :spares_bye(player) => "that swap spares {@name(player)} another bye"
+    :penalty(change) if change > 0 => "that swap adds at least {change} to the penalty"
+    :penalty(0) => "just as good, so it was a tie"
+    :penalty(change) => "that swap could save {-change}"
   }
 }

@@ -18,6 +18,8 @@ pub fn Board.player(self, side: Side) -> PlayerId {
   }
 }
 
+pub fn Board.seats(self, player: PlayerId) -> Bool { @first == player or @second == player }
+
 pub table Side.opposite(self) -> Side {
   :first  => :second
   :second => :first

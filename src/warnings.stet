@@ -42,7 +42,6 @@ fn rematch_warning(draft: Draft, tournament: Tournament) -> Text? {
   if numbers.is_empty() { return none }
   found = if numbers.size == 1 { "Rematch on board" } else { "Rematches on boards" }
   list = "{found} {numbers.join(", ")}."
-  prove list.size > 0 and list[0] == 'R'
   if not draft.needs_rematch() { return "{list} A pairing without one exists, so swap again." }
 
   extra = numbers.size - draft.field.rematches(draft.proposal)

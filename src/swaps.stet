@@ -1,0 +1,100 @@
+// Works out what would come of swapping two players, for the explanations.
+import ./field { Field }
+import ./lineup { Board, Lineup, PlayerId }
+import ./penalties
+import ./weights
+
+pub type Effect =
+  // The player who was asked about would have a rematch on this board.
+  | rematch(Board)
+  // The player who made way for them would.
+  | leaves_rematch(Board)
+  | another_bye(PlayerId)
+  | avoids_rematch
+  | spares_bye(PlayerId)
+  // The rules have nothing to say, and the round's penalty would go up by this much, or down.
+  | penalty(change: Int)
+
+// Says what would come of giving `leaving`'s seat to `arriving`, and the other way round.
+pub fn effect(field: Field, lineup: Lineup, leaving: PlayerId, arriving: PlayerId) -> Effect {
+  claim is_true(result, field, lineup, lineup.swapped(leaving, arriving), leaving, arriving)
+
+  // The organizer's own swap doesn't choose sides again, and never costs less than the figure.
+  claim if result is :penalty(change) {
+    field.penalty(lineup.swapped(leaving, arriving)) >= field.penalty(lineup) + change
+  }
+
+  swapped = lineup.swapped(leaving, arriving)
+  if rematch_of(field, swapped, arriving) is some(board) { return :rematch(board) }
+  if rematch_of(field, swapped, leaving) is some(board) { return :leaves_rematch(board) }
+
+  more_byes = field.earlier_byes(swapped) - field.earlier_byes(lineup)
+  if more_byes > 0 { return :another_bye(swapped.player_at(:bye)) }
+
+  // Mending one of the organizer's own swaps matters more than any penalty.
+  if field.rematches(swapped) < field.rematches(lineup) { return :avoids_rematch }
+  if more_byes < 0 { return :spares_bye(lineup.player_at(:bye)) }
+
+  boards = swapped.boards.map(board => {
+    if board.seats(leaving) or board.seats(arriving) {
+      weights.with_best_sides(field, board)
+    } else {
+      board
+    }
+  })
+
+  prove boards.sum(board => penalties.of_board(field.forms(), board))
+    == swapped.boards.sum(board => least_penalty(field, board, leaving, arriving))
+  prove swapped.boards.sum(board => least_penalty(field, board, leaving, arriving))
+    <= swapped.boards.sum(board => penalties.of_board(field.forms(), board))
+
+  :penalty(
+    weights.lineup_penalty(field, Lineup { ..swapped, boards })
+      - weights.lineup_penalty(field, lineup)
+  )
+}
+
+fn rematch_of(field: Field, lineup: Lineup, player: PlayerId) -> Board? {
+  claim if result is some(board) {
+    lineup.boards.has(board) and is_rematch_for(field, board, player)
+  } else {
+    every board in lineup.boards { not is_rematch_for(field, board, player) }
+  }
+
+  lineup.boards.first_where(board => board.seats(player) and field.is_rematch(board))
+}
+
+spec fn is_rematch_for(field: Field, board: Board, player: PlayerId) -> Bool {
+  (board.first == player or board.second == player) and field.has_met(board)
+}
+
+// A board that the swap changes may have its sides either way round.
+spec fn least_penalty(field: Field, board: Board, a: PlayerId, b: PlayerId) -> Int {
+  if board.first == a or board.first == b or board.second == a or board.second == b {
+    penalties.of_best_sides(field.forms(), board)
+  } else {
+    penalties.of_board(field.forms(), board)
+  }
+}
+
+pub spec fn is_true(
+  effect: Effect,
+  field: Field,
+  before: Lineup,
+  after: Lineup,
+  leaving: PlayerId,
+  arriving: PlayerId,
+) -> Bool {
+  match effect {
+    :rematch(board) => after.boards.has(board) and is_rematch_for(field, board, arriving)
+    :leaves_rematch(board) => after.boards.has(board) and is_rematch_for(field, board, leaving)
+    :another_bye(player) => after.bye == player and field.bye_count(after) > field.bye_count(before)
+    :avoids_rematch => field.rematch_count(after) < field.rematch_count(before)
+    :spares_bye(player) => before.bye == player and field.bye_count(after) < field.bye_count(before)
+    :penalty(change) => field.rematch_count(after) == field.rematch_count(before)
+      and field.bye_count(after) == field.bye_count(before)
+      and field.penalty(before) + change
+        == after.boards.sum(board => least_penalty(field, board, leaving, arriving))
+          + field.penalty(Lineup { boards: [], bye: after.bye })
+  }
+}
