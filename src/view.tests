@@ -77,6 +77,15 @@ test "a desk that's behind its file catches up, and overwrites nothing" {
   expect bench.press(escape).contains("2 Bo ½–½ Cy") and storage.load("club.json") == elsewhere
 }
 
+test "a result that's entered again after catching up goes to the same game" {
+  var bench = Bench.new(two_rounds_in()), elsewhere = two_rounds_in()
+  elsewhere.record(1, 0, :first_won)
+  storage.save("club.json", two_rounds_in(), elsewhere)
+  expect bench.press(down + "d").contains("The file had changed")
+  _ = bench.press(escape + "d")
+  expect storage.load("club.json").rounds[1].outcomes == [:first_won, :draw]
+}
+
 test "players are added one after another, and a name's letters aren't commands" {
   var bench = Bench.new(club_of(0))
   expect bench.press("xn1").contains("Press a to add the players")
