@@ -93,6 +93,11 @@ fn App.commit(edit self, take changed: Tournament, news: Str) -> Bool {
   claim result == (storage.save returned _)
   claim if result { @tournament == old changed }
 
+  // However it ends, the selection stays on any round and player that are still there, so that a
+  // key which is pressed again acts on the same game or player.
+  claim if old @round < @tournament.rounds.size { @round == old @round and @row == old @row }
+  claim if old @player < @tournament.players.size { @player == old @player }
+
   storage.save(@path, @tournament, changed) catch e {
     reason = match e {
       io.Error(problem) => "{problem}. Put that right, and then enter it again."
