@@ -103,8 +103,14 @@ fn App.commit(edit self, take changed: Tournament, news: Str) -> Bool {
       io.Error(problem) => "{problem}. Put that right, and then enter it again."
       storage.Damaged(damage) => "The file no longer holds a tournament: {damage.reason}."
       storage.Overtaken(other) => {
-        self = App.new(@path, other.found)
-        "The file had changed since this desk last saved it. The desk now shows what's in it."
+        loss = if other.found.carries_on(@tournament) {
+          ""
+        } else {
+          " Rounds or players that the desk had are gone from it, so check what's selected."
+        }
+
+        sequel = take_up(edit self, other.found)
+        "The file had changed since this desk last saved it. The desk now shows what's in it.{loss}{sequel}"
       }
     }
 
@@ -112,27 +118,42 @@ fn App.commit(edit self, take changed: Tournament, news: Str) -> Bool {
     return false
   }
 
+  // A draft that has just been confirmed isn't one that was dropped.
   if changed.rounds.size > @tournament.rounds.size { @draft = none }
-  waiting = @draft.take()
-  @tournament = changed
-  @standings = standings.rank(@tournament)
-  @notice = "Saved: {news}"
-  if take waiting is some(draft) { @keep_or_redo(draft) }
+  sequel = take_up(edit self, changed)
+  @notice = "Saved: {news}{sequel}"
   true
 }
 
-fn App.keep_or_redo(edit self, take draft: Draft) {
-  if draft.is_current(@tournament) {
+// Shows what the file now holds. If that changes the draft, it returns a sentence that says so.
+// It isn't a method, since only its caller can show that the tournament came from a save.
+fn take_up(edit desk: App, take saved: Tournament) -> Text {
+  next_round = desk.tournament.rounds.size
+  waiting = desk.draft.take()
+  desk.tournament = saved
+  desk.standings = standings.rank(desk.tournament)
+  sequel = if take waiting is some(draft) { desk.keep_or_redo(draft, next_round) } else { "" }
+
+  if desk.round > desk.last_round() { desk.show_round(desk.last_round()) }
+  if desk.player >= desk.tournament.players.size { desk.player = 0 }
+  sequel
+}
+
+// `round` is the one that the draft was for.
+fn App.keep_or_redo(edit self, take draft: Draft, round: Size) -> Text {
+  if round == @tournament.rounds.size and draft.is_current(@tournament) {
     @draft = draft
-    return
+    return ""
   }
 
-  if not @can_pair() { return @discard_draft() }
+  @picked = none
+  if round != @tournament.rounds.size or not @can_pair() {
+    return " Your pairing of round {round + 1} is dropped."
+  }
 
   undone = if draft.lineup == draft.proposal { "" } else { ", without your swaps" }
-  @notice.add(" Round {@tournament.rounds.size + 1} is paired afresh{undone}.")
   @draft = Draft.new(@tournament)
-  @picked = none
+  " Round {round + 1} is paired afresh{undone}."
 }
 
 // The selected game, or none if the bye is selected.

@@ -86,6 +86,54 @@ test "a result that's entered again after catching up goes to the same game" {
   expect storage.load("club.json").rounds[1].outcomes == [:first_won, :draw]
 }
 
+test "a withdrawal that's made again after catching up is of the same player" {
+  var bench = Bench.new(two_rounds_in()), elsewhere = two_rounds_in()
+  elsewhere.record(1, 1, :draw)
+  storage.save("club.json", two_rounds_in(), elsewhere)
+  expect not bench.press("\t" + down + "x").contains("gone")
+  expect bench.press(escape + "x").contains("Saved: Di is withdrawn")
+}
+
+test "catching up keeps the swaps if it can, and says so if it can't" {
+  var bench = Bench.new(two_rounds_in()), elsewhere = two_rounds_in()
+  _ = bench.press("p12")
+  swapped = bench.desk.lineup()
+  (change, sequel) = each(
+    ("name", "what's in it."),
+    ("result", "Round 3 is paired afresh, without your swaps."),
+    ("round", "Your pairing of round 3 is dropped."),
+  )
+  match change {
+    "name" => elsewhere.rename(0, "Annabel")
+    "result" => elsewhere.record(1, 1, :draw)
+    else => play(edit elsewhere, [(0, 2, none), (3, 4, none)], bye: 1)
+  }
+
+  storage.save("club.json", two_rounds_in(), elsewhere)
+  _ = bench.press("c\r")
+  expect (bench.inside("Not saved") else []).join(" ").ends_with("{sequel} Esc close")
+  expect (bench.desk.lineup() == swapped) == (change == "name")
+  expect (bench.desk.shown_draft() is none) == (change == "round")
+}
+
+test "the desk says so if its file has lost a round or a player" {
+  var bench = Bench.new(two_rounds_in()), other_pairings = club_of(5)
+  for _ in 0..2 {
+    play(edit other_pairings, [(0, 2, none), (1, 3, none)], bye: 4)
+  }
+
+  _ = bench.press("aFlo\r\r" + down + down)
+  _ = other_pairings.add_player("Flo")
+  storage.save(
+    "club.json",
+    bench.desk.tournament,
+    each(club_of(0), club_of(6), other_pairings, two_rounds_in()),
+  )
+  _ = bench.press("xx")
+  expect (bench.inside("Not saved") else []).join(" ").contains("are gone from it")
+  expect bench.press(escape).contains("Standings") and bench.desk.dialog is none
+}
+
 test "players are added one after another, and a name's letters aren't commands" {
   var bench = Bench.new(club_of(0))
   expect bench.press("xn1").contains("Press a to add the players")
@@ -188,7 +236,9 @@ test "the draft follows a latecomer, a withdrawal or a correction" {
 
 test "the draft goes when too few players are left for it" {
   var bench = Bench.new(club_of(2))
-  expect bench.press("pxx").contains("No round has been paired")
+  screen = bench.press("pxx")
+  expect screen.contains("No round has been paired")
+    and screen.contains("Your pairing of round 1 is dropped.")
 }
 
 test "swaps survive a look at an earlier round, and a failed save" {
