@@ -2,6 +2,7 @@
 import sockets { FakeSignals }
 import system { FakeDisk, FakeEnv, FakeLog, FakeStdin, FakeStdout }
 import unix { FakeTerminal }
+import ./helpers { two_rounds_in }
 
 with Env = FakeEnv { vars: Map(), arguments: ["club.json"] },
   Fs, Disk, FileInfo, FileControl = FakeDisk.new(),
@@ -54,4 +55,15 @@ test "--demo starts a made-up club, and never replaces a file" {
 
   expect main() == 1 and Fs.files["club.json"] == saved
   expect Log.lines.any(line => line.contains("Leave out --demo"))
+}
+
+test "going back a word with Alt-B stays in the name that's being typed" {
+  run_as_written()
+  storage.create("club.json", two_rounds_in())
+  keystrokes: List<Text> = ["aMarsh", "\x1bb", "Odile \r\r", "q"]
+  for at, keys in keystrokes { Stdin.after(1s * (at + 1), keys) }
+
+  expect main() == 0
+  saved = storage.load("club.json")
+  expect saved.rounds == two_rounds_in().rounds and saved.players.last()?.name == "Odile Marsh"
 }
