@@ -67,3 +67,25 @@ test "going back a word with Alt-B stays in the name that's being typed" {
   saved = storage.load("club.json")
   expect saved.rounds == two_rounds_in().rounds and saved.players.last()?.name == "Odile Marsh"
 }
+
+// `stray` is typed after the key, and would change the file if that had left the place.
+table Place  | lead_up: Str | stray: Str {
+  boards     | "\x1b[B"     | ""
+  standings  | "\t"         | ""
+  draft      | "p"          | "1"
+  adding     | "a"          | "d"
+  renaming   | "\tn"        | "x"
+  confirming | "pc"         | "xx"
+  why        | "w"          | "d"
+}
+
+test "no key that's pressed with Alt changes the tournament, leaves a dialog or quits" {
+  run_as_written()
+  (place, key) = (each(Place.all), u8(each(32..=127)))
+  storage.create("club.json", two_rounds_in())
+  Stdin.after(1s, place.lead_up)
+  Stdin.after(2s, [27, key])
+  Stdin.after(3s, place.stray)
+  Stdin.after(4s, "\x03")
+  expect main() == 130 and storage.load("club.json") == two_rounds_in()
+}
