@@ -28,4 +28,5 @@
 - The desk makes sure that a file is on the disk before it shows what's in it, and doesn't open one if that fails.
 - If something else has changed the file, the desk's next change is refused, and it shows what the file now holds. The selection stays where it was. The desk says so if rounds or players that it had are gone from the file.
 - A file that isn't a sound tournament is never overwritten, and `--demo` refuses any file that exists.
+- A key that's pressed with Alt is never a command. In a name, Alt-B, Alt-F and Alt-D work on words. A key within 50 ms of Esc counts as that key with Alt, since a terminal sends the two alike.
 - The exit code is 0 after `q`, 130 after Ctrl-C, 1 if the file or the terminal can't be used, and 2 for a wrong command line.

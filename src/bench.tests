@@ -17,7 +17,8 @@ pub fn Bench.new(club: Tournament, size: (Int, Int) = (80, 24)) -> Bench {
   Bench { desk: App.new("club.json", club), session: ui.Session.new(size) }
 }
 
-// Types the keys, and returns the screen with each run of spaces squeezed to one.
+// Types the keys, and returns the screen with each run of spaces squeezed to one. An Esc is
+// always a key of its own here, as if there were a pause after it.
 pub fn Bench.press(edit self, keys: Str) -> Text {
   @session.send_keys(keys, uses_alt: false)
   frame = @session.render((edit provider) => with ui.View = edit provider { view.show(edit @desk) })
