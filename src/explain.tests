@@ -78,6 +78,37 @@ test "a swap that would undo the organizer's rematch says so" {
   expect lines_of(in_draft(club, draft, 0)).has("Di (1): that swap avoids a rematch.")
 }
 
+test "a swap that mends a rematch isn't put down for the second bye that it gives" {
+  club = club_with_forced_bye()
+  var draft = Draft.new(club)
+  draft.swap(0, 1)
+  expect lines_of(in_draft(club, draft, 1)).has("Bo (2): that swap avoids a rematch.")
+}
+
+test "a swap from two rematches down to one isn't put down as a rematch" {
+  var club = club_of(4)
+  play(edit club, [(0, 1, :draw), (2, 3, :draw)])
+  play(edit club, [(0, 2, :draw), (1, 3, :draw)])
+  club.set_active(3, false)
+  play(edit club, [(1, 2, :draw)], bye: 0)
+  club.set_active(3, true)
+  var draft = Draft.new(club)
+  draft.swap(3, 1)
+  expect lines_of(in_draft(club, draft, 0)).has("Cy (1½): that swap avoids a rematch.")
+}
+
+test "a rematch isn't the reason when every choice has one" {
+  var club = club_of(3)
+  play(edit club, [(0, 1, :draw)], bye: 2)
+  play(edit club, [(2, 0, :draw)], bye: 1)
+  play(edit club, [(1, 2, :draw)], bye: 0)
+  play(edit club, [(1, 0, :first_won)], bye: 2)
+  expect in_draft(club, Draft.new(club), 1).sections[1].lines == [
+    "Bo (3): that swap moves a rematch, and adds at least 820 to the penalty.",
+    "Cy (3): gives Cy another bye.",
+  ]
+}
+
 test "a forced rematch is explained as one" {
   var club = club_of(2)
   play(edit club, [(0, 1, :draw)])
