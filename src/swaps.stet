@@ -19,6 +19,13 @@ pub type Effect =
 pub fn effect(field: Field, lineup: Lineup, leaving: PlayerId, arriving: PlayerId) -> Effect {
   claim is_true(result, field, lineup, lineup.swapped(leaving, arriving), leaving, arriving)
 
+  // A rule is given against a swap exactly when the rules put that swap behind the round as it is,
+  // and for a swap exactly when they put it ahead.
+  claim (result is :rematch(_) | :leaves_rematch(_) | :another_bye(_))
+    == is_ahead(field, lineup, lineup.swapped(leaving, arriving))
+  claim (result is :avoids_rematch | :spares_bye(_))
+    == is_ahead(field, lineup.swapped(leaving, arriving), lineup)
+
   // The organizer's own swap doesn't choose sides again, and never costs less than the figure.
   claim if result is :penalty(change) {
     field.penalty(lineup.swapped(leaving, arriving)) >= field.penalty(lineup) + change
@@ -66,6 +73,13 @@ fn rematch_of(field: Field, lineup: Lineup, player: PlayerId) -> Board? {
 
 spec fn is_rematch_for(field: Field, board: Board, player: PlayerId) -> Bool {
   (board.first == player or board.second == player) and field.has_met(board)
+}
+
+// Pairing would choose `lineup` over `other`, whatever their penalties.
+spec fn is_ahead(field: Field, lineup: Lineup, other: Lineup) -> Bool {
+  not field.is_as_fair(other, lineup)
+    or (field.is_as_fair(lineup, other)
+      and field.rematch_count(lineup) < field.rematch_count(other))
 }
 
 // A board that the swap changes may have its sides either way round.
