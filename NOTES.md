@@ -20,7 +20,7 @@
 - The bye rule goes on past the second: nobody gets a third while someone else could take a second.
 - When a rematch can't be avoided, swaps may move it or add more. The desk says how many they added.
 - A swap exchanges the two players' seats as they are, and doesn't choose sides again.
-- Under "why", a swap's figure is for the better sides on the boards that it changes. If a swap would cause or mend a rematch or a repeated bye, that's given as the reason, and not a penalty.
+- Under "why", a swap's figure is for the better sides on the boards that it changes. If a swap would add or remove a rematch or a repeated bye, that's given as the reason, and not a penalty. If it would do both, the reason is the one that comes first in the guide. A swap that trades one rematch for another says so, and gives its figure.
 - An unconfirmed round isn't saved. A new result, a latecomer or a withdrawal pairs it afresh, which undoes any swaps. It's dropped if fewer than two players are left, or if the file now has another number of rounds. The desk says so each time.
 - A withdrawn player keeps any board that's already confirmed, and can come back later. Missed rounds score nothing.
 - Names can't be blank or contain control characters, and have to differ by more than case. A player can be renamed or withdrawn, but not deleted.

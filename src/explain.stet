@@ -161,8 +161,13 @@ fn Case.effect_of_swap(self, leaving: PlayerId, arriving: PlayerId) -> Text {
     :another_bye(player) => "gives {@name(player)} another bye"
     :avoids_rematch => "that swap avoids a rematch"
     :spares_bye(player) => "that swap spares {@name(player)} another bye"
-    :penalty(change) if change > 0 => "that swap adds at least {change} to the penalty"
-    :penalty(0) => "just as good, so it was a tie"
-    :penalty(change) => "that swap could save {-change}"
+    :penalty(0, false) => "just as good, so it was a tie"
+    :penalty(change, false) => "that swap {effect_on_penalty(change)}"
+    :penalty(change, true) => "that swap moves a rematch, and {effect_on_penalty(change)}"
   }
+}
+
+fn effect_on_penalty(change: Int) -> Text {
+  if change == 0 { return "is just as good" }
+  if change > 0 { "adds at least {change} to the penalty" } else { "could save {-change}" }
 }

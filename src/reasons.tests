@@ -42,7 +42,7 @@ test "every figure and reason is true, whatever the organizer has swapped" {
   }
 
   expect kinds.keys().sorted()
-    == ["adds", "avoids", "gives", "leaves", "rematch", "saves", "spares", "tie"]
+    == ["adds", "avoids", "gives", "leaves", "moves", "rematch", "saves", "spares", "tie"]
 }
 
 fn Audit.name(self, player: PlayerId) -> Str { @club.players[player].name }
@@ -156,12 +156,13 @@ fn Audit.alternatives(edit self, lines: [Text], leaving: PlayerId, candidates: [
     arriving = candidates[at]
     (label, reason) = line.cut_text(": ")
     expect label == "{@name(arriving)} ({points(@forms[arriving].score)})"
-    @kinds.add(@expect_true(reason else "", leaving, arriving))
+    kind = @expect_true(reason else "", leaving, arriving)
+    @kinds.add(kind)
   }
 }
 
 // Returns the kind of reason that it was.
-fn Audit.expect_true(self, reason: Str, leaving: PlayerId, arriving: PlayerId) -> Text {
+fn Audit.expect_true(edit self, reason: Str, leaving: PlayerId, arriving: PlayerId) -> Text {
   options = model.swaps(@lineup, leaving, arriving)
   after = options[0]
   change = (options.map(option => model.penalty(@forms, option)).min() else 0)
@@ -172,27 +173,35 @@ fn Audit.expect_true(self, reason: Str, leaving: PlayerId, arriving: PlayerId) -
   more_byes = byes_taken(@club, after) - byes_taken(@club, @lineup)
 
   // A penalty is only the reason if the rules, which come before it, have nothing to say.
-  is_level = asked_about is none and left_over is none and more_rematches == 0 and more_byes == 0
-  match reason.trim_suffix(".").words().list() {
+  (is_worse, is_better) = (@faults(after) > @faults(@lineup), @faults(after) < @faults(@lineup))
+  is_level = not is_worse and not is_better
+  plain = reason.replace("moves a rematch, and ", "")
+  is_moved = plain != reason
+  expect is_moved == (is_level and (asked_about is not none or left_over is not none))
+  if is_moved { @kinds.add("moves") }
+
+  match plain.trim_suffix(".").words().list() {
     ["rematch", "from", "round", round] => {
+      expect is_worse and more_rematches > 0
       expect asked_about is not none and round.to_int() == asked_about
       "rematch"
     }
     ["leaves", a, "and", b, "a", "rematch"] => {
       other = opponent_in(after, leaving) else panic("the bye is no rematch")
+      expect is_worse and more_rematches > 0
       expect left_over is not none and [a, b].sorted() == [@name(leaving), @name(other)].sorted()
       "leaves"
     }
     ["gives", name, "another", "bye"] => {
-      expect more_byes > 0 and name == @name(after.player_at(:bye))
+      expect is_worse and more_byes > 0 and name == @name(after.player_at(:bye))
       "gives"
     }
     ["that", "swap", "avoids", "a", "rematch"] => {
-      expect more_rematches < 0 and asked_about is none and left_over is none
+      expect is_better and more_rematches < 0
       "avoids"
     }
     ["that", "swap", "spares", name, "another", "bye"] => {
-      expect more_byes < 0 and name == @name(@lineup.player_at(:bye))
+      expect is_better and more_byes < 0 and name == @name(@lineup.player_at(:bye))
       "spares"
     }
     ["that", "swap", "adds", "at", "least", amount, "to", "the", "penalty"] => {
@@ -204,10 +213,17 @@ fn Audit.expect_true(self, reason: Str, leaving: PlayerId, arriving: PlayerId) -
       "saves"
     }
     else => {
-      expect reason == "just as good, so it was a tie." and is_level and change == 0
+      tie = if is_moved { "that swap is just as good." } else { "just as good, so it was a tie." }
+      expect plain == tie and is_level and change == 0
       "tie"
     }
   }
+}
+
+// The first three things that the guide says the desk wants, in its order. Less is better.
+fn Audit.faults(self, lineup: Lineup) -> (Bool, Int, Int) {
+  rematches = repeated_games(@club, lineup)
+  (rematches > 0, byes_taken(@club, lineup), rematches)
 }
 
 fn opponent_in(lineup: Lineup, player: PlayerId) -> PlayerId? {

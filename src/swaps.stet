@@ -12,8 +12,9 @@ pub type Effect =
   | another_bye(PlayerId)
   | avoids_rematch
   | spares_bye(PlayerId)
-  // The rules have nothing to say, and the round's penalty would go up by this much, or down.
-  | penalty(change: Int)
+  // The rules have nothing to say, and the round's penalty would go up by this much, or down. One
+  // rematch may take the place of another.
+  | penalty(change: Int, moves_rematch: Bool)
 
 // Says what would come of giving `leaving`'s seat to `arriving`, and the other way round.
 pub fn effect(field: Field, lineup: Lineup, leaving: PlayerId, arriving: PlayerId) -> Effect {
@@ -27,20 +28,27 @@ pub fn effect(field: Field, lineup: Lineup, leaving: PlayerId, arriving: PlayerI
     == is_ahead(field, lineup.swapped(leaving, arriving), lineup)
 
   // The organizer's own swap doesn't choose sides again, and never costs less than the figure.
-  claim if result is :penalty(change) {
+  claim if result is :penalty(change, _) {
     field.penalty(lineup.swapped(leaving, arriving)) >= field.penalty(lineup) + change
   }
 
   swapped = lineup.swapped(leaving, arriving)
-  if rematch_of(field, swapped, arriving) is some(board) { return :rematch(board) }
-  if rematch_of(field, swapped, leaving) is some(board) { return :leaves_rematch(board) }
-
+  (had, has) = (field.rematches(lineup), field.rematches(swapped))
   more_byes = field.earlier_byes(swapped) - field.earlier_byes(lineup)
-  if more_byes > 0 { return :another_bye(swapped.player_at(:bye)) }
 
-  // Mending one of the organizer's own swaps matters more than any penalty.
-  if field.rematches(swapped) < field.rematches(lineup) { return :avoids_rematch }
-  if more_byes < 0 { return :spares_bye(lineup.player_at(:bye)) }
+  // As in pairing, only having no rematch at all comes before the byes.
+  if (had == 0) == (has == 0) {
+    if more_byes > 0 { return :another_bye(swapped.player_at(:bye)) }
+    if more_byes < 0 { return :spares_bye(lineup.player_at(:bye)) }
+  }
+
+  if has < had { return :avoids_rematch }
+  asked_about = rematch_of(field, swapped, arriving)
+  left_over = rematch_of(field, swapped, leaving)
+  if has > had {
+    if asked_about is some(board) { return :rematch(board) }
+    return :leaves_rematch(left_over else panic("a swap only changes its own players' boards"))
+  }
 
   boards = swapped.boards.map(board => {
     if board.seats(leaving) or board.seats(arriving) {
@@ -55,10 +63,9 @@ pub fn effect(field: Field, lineup: Lineup, leaving: PlayerId, arriving: PlayerI
   prove swapped.boards.sum(board => least_penalty(field, board, leaving, arriving))
     <= swapped.boards.sum(board => penalties.of_board(field.forms(), board))
 
-  :penalty(
-    weights.lineup_penalty(field, Lineup { ..swapped, boards })
-      - weights.lineup_penalty(field, lineup)
-  )
+  change = weights.lineup_penalty(field, Lineup { ..swapped, boards })
+    - weights.lineup_penalty(field, lineup)
+  :penalty(change, asked_about is not none or left_over is not none)
 }
 
 fn rematch_of(field: Field, lineup: Lineup, player: PlayerId) -> Board? {
@@ -100,12 +107,19 @@ pub spec fn is_true(
   arriving: PlayerId,
 ) -> Bool {
   match effect {
-    :rematch(board) => after.boards.has(board) and is_rematch_for(field, board, arriving)
-    :leaves_rematch(board) => after.boards.has(board) and is_rematch_for(field, board, leaving)
+    :rematch(board) => field.rematch_count(after) > field.rematch_count(before)
+      and after.boards.has(board)
+      and is_rematch_for(field, board, arriving)
+    :leaves_rematch(board) => field.rematch_count(after) > field.rematch_count(before)
+      and after.boards.has(board)
+      and is_rematch_for(field, board, leaving)
     :another_bye(player) => after.bye == player and field.bye_count(after) > field.bye_count(before)
     :avoids_rematch => field.rematch_count(after) < field.rematch_count(before)
     :spares_bye(player) => before.bye == player and field.bye_count(after) < field.bye_count(before)
-    :penalty(change) => field.rematch_count(after) == field.rematch_count(before)
+    :penalty(change, moves_rematch) => field.rematch_count(after) == field.rematch_count(before)
+      and moves_rematch == after.boards.any(board => {
+        is_rematch_for(field, board, arriving) or is_rematch_for(field, board, leaving)
+      })
       and field.bye_count(after) == field.bye_count(before)
       and field.penalty(before) + change
         == after.boards.sum(board => least_penalty(field, board, leaving, arriving))
