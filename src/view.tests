@@ -94,6 +94,18 @@ test "a withdrawal that's made again after catching up is of the same player" {
   expect bench.press(escape + "x").contains("Saved: Di is withdrawn")
 }
 
+test "a withdrawal that the file holds already isn't called unsaved" {
+  var bench = Bench.new(two_rounds_in())
+  _ = bench.press("\t")
+
+  // The disk fails at the last step of the save, and is then put right.
+  Fs.syncs_before_failure = 1
+  expect bench.press("x").contains("the system reported an error")
+  Fs.syncs_before_failure = none
+  expect bench.press(escape + "x").contains("Saved: Ann is withdrawn")
+  expect storage.load("club.json").active_players() == [1, 2, 3, 4]
+}
+
 test "catching up keeps the swaps if it can, and says so if it can't" {
   var bench = Bench.new(two_rounds_in()), elsewhere = two_rounds_in()
   _ = bench.press("p12")
