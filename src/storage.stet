@@ -19,6 +19,9 @@ pub fn load(path: Path) -> Tournament {
 // When this returns, `after` will survive a power cut. It only replaces `before`, so that two desks
 // on one file can't erase each other's results.
 pub fn save(path: Path, before: Tournament, after: Tournament) {
+  // A change is never refused for a file that holds just what it would have saved.
+  claim never (fails Overtaken { found: after })
+
   replace_file(path, before, after) catch e {
     match e {
       Overtaken(_) => make_durable(path)
