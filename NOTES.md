@@ -24,9 +24,9 @@
 - An unconfirmed round isn't saved. A new result, a latecomer or a withdrawal pairs it afresh, which undoes any swaps. It's dropped if fewer than two players are left, or if the file now has another number of rounds. The desk says so each time.
 - A withdrawn player keeps any board that's already confirmed, and can come back later. Missed rounds score nothing.
 - Names can't be blank or contain control characters, and have to differ by more than case. A player can be renamed or withdrawn, but not deleted.
-- A change that can't be saved isn't made, and a dialog says so until Esc is pressed. If a disk keeps failing at the very last step of a save, the file may hold the change all the same. The desk then treats it as a change made elsewhere.
+- A change that can't be saved isn't made, and a dialog says so until Esc is pressed. If a disk keeps failing at the very last step of a save, the file may hold the change all the same. Entering it again then succeeds, and any other change finds it there as one made elsewhere.
 - The desk makes sure that a file is on the disk before it shows what's in it, and doesn't open one if that fails.
-- If something else has changed the file, the desk's next change is refused, and it shows what the file now holds. The selection stays where it was. The desk says so if rounds or players that it had are gone from the file.
+- If something else has changed the file, the desk's next change is refused, unless it's that very change, and the desk shows what the file now holds. The selection stays where it was. The desk says so if rounds or players that it had are gone from the file.
 - A file that isn't a sound tournament is never overwritten, and `--demo` refuses any file that exists.
 - A key that's pressed with Alt is never a command. In a name, Alt-B, Alt-F and Alt-D work on words. A key within 50 ms of Esc counts as that key with Alt, since a terminal sends the two alike.
 - The exit code is 0 after `q`, 130 after Ctrl-C, 1 if the file or the terminal can't be used, and 2 for a wrong command line.

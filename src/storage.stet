@@ -24,7 +24,10 @@ pub fn save(path: Path, before: Tournament, after: Tournament) {
 
   replace_file(path, before, after) catch e {
     match e {
-      Overtaken(_) => make_durable(path)
+      Overtaken(other) => {
+        make_durable(path)
+        if other.found == after { return }
+      }
       // The last sync comes after the new file is in place, so the change may have been made.
       io.Error(_) => if holds(path, after) { return }
       Damaged(_) => {}
