@@ -10,6 +10,14 @@ test "a name is trimmed, and can't be blank, unprintable or someone else's" {
   expect club.players.map(player => player.name) == ["Ann", "Bo", "Zoë"]
 }
 
+test "a pasted name can't pass for blank or for someone else's" {
+  var club = club_of(0)
+  _ = club.add_player("Ann Lee")
+  expect club.add_player("Ann\u{a0}Lee") fails NameError.taken
+  expect club.add_player("\u{feff}Ann Lee") fails NameError.taken
+  expect club.add_player("\u{200b}") fails NameError.blank
+}
+
 test "a player can change the spelling of their own name" {
   var club = club_of(2)
   club.rename(0, "ANN")
