@@ -23,7 +23,7 @@
 - Under "why", a swap's figure is for the better sides on the boards that it changes. If a swap would add or remove a rematch or a repeated bye, that's given as the reason, and not a penalty. If it would do both, the reason is the one that comes first in the guide. A swap that trades one rematch for another says so, and gives its figure.
 - An unconfirmed round isn't saved. A new result, a latecomer or a withdrawal pairs it afresh, which undoes any swaps. It's dropped if fewer than two players are left, or if the file now has another number of rounds. The desk says so each time.
 - A withdrawn player keeps any board that's already confirmed, and can come back later. Missed rounds score nothing.
-- Names can't be blank or contain control characters, and have to differ by more than case. A player can be renamed or withdrawn, but not deleted.
+- Names can't be blank or contain control characters, and have to differ by more than case, the kind or number of spaces between words, and characters that aren't drawn. A file whose names differ only in those last two ways still opens. A player can be renamed or withdrawn, but not deleted.
 - A change that can't be saved isn't made, and a dialog says so until Esc is pressed. If a disk keeps failing at the very last step of a save, the file may hold the change all the same. Entering it again then succeeds, and any other change finds it there as one made elsewhere.
 - The desk makes sure that a file is on the disk before it shows what's in it, and doesn't open one if that fails.
 - If something else has changed the file, the desk's next change is refused, unless it's that very change, and the desk shows what the file now holds. The selection stays where it was. The desk says so if rounds or players that it had are gone from the file.

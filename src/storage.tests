@@ -35,6 +35,8 @@ test "a file that isn't a sound tournament is refused, and never overwritten" {
     (good.replace(`[0,0,0,0,0]`, `[0,0,0,0,1]`), "missing or impossible score"),
     (good.replace(`"scores"`, `"proposal":{"boards":[]},"scores"`), "other players"),
     (good.replace("Bo", "ann"), "repeated name"),
+    (good.replace("Bo", " "), "blank"),
+    (good.replace("Bo", `B\no`), "unprintable"),
   )
   Fs.files["club.json"] = copy text.bytes
   _ = load("club.json") catch Damaged(e) {
@@ -45,6 +47,12 @@ test "a file that isn't a sound tournament is refused, and never overwritten" {
   }
 
   panic("it was read")
+}
+
+test "a file whose names only look alike, or look blank, still opens" {
+  name = each("Ann\u{200b}", "\u{200b}")
+  Fs.files["club.json"] = copy json.encode(played_club()).replace("Bo", name).bytes
+  expect load("club.json").players[1].name == name
 }
 
 test "a file isn't loaded, or called saved, while the disk can't keep it" {

@@ -125,8 +125,11 @@ pub fn Tournament.carries_on(self, earlier: Tournament) -> Bool {
 
 // Says what's wrong with a tournament that was read from a file, which someone may have edited.
 pub fn Tournament.damage(self) -> Text? {
+  // This asks less than `free_name`, since a saved file may hold names that only look alike.
+  var keys = Set<Text>()
   for id, player in @players {
-    _ = free_name(@players[..id], player.name, owner: none) catch _ {
+    name = unicode.trim(player.name)
+    if name.is_empty() or is_unprintable(name) or not keys.add(unicode.name_key(name)) {
       return "player {id} has a blank, unprintable or repeated name"
     }
   }
@@ -154,17 +157,29 @@ pub fn Tournament.damage(self) -> Text? {
 
 pub fn Round.missing_results(self) -> Size { @outcomes.count(outcome => outcome is none) }
 
-// Returns the name as it will be stored. Players find their boards by name, so no two may share
-// one.
+// Returns the name as it will be stored. Players find their boards by name, so no two may read the
+// same.
 fn free_name(players: [Player], typed: Str, owner: PlayerId?) -> Text {
   name = unicode.trim(typed)
-  if name.is_empty() { fail NameError.blank }
-  if name.char_list().any(char => char.is_unsafe_to_print()) { fail NameError.unprintable }
+  words = as_read(name)
+  if words.is_empty() { fail NameError.blank }
+  if is_unprintable(name) { fail NameError.unprintable }
 
-  key = unicode.name_key(name)
   for id, player in players {
-    if owner != id and unicode.name_key(player.name) == key { fail NameError.taken }
+    if owner != id and as_read(player.name) == words { fail NameError.taken }
   }
 
   name
+}
+
+fn is_unprintable(name: Str) -> Bool { name.char_list().any(char => char.is_unsafe_to_print()) }
+
+// The name's words, apart from their case, the spaces between them and whatever isn't drawn.
+fn as_read(name: Str) -> Text {
+  var drawn = ""
+  for char in unicode.name_key(name).chars {
+    if not unicode.is_default_ignorable(char) { drawn.push_char(char) }
+  }
+
+  unicode.words(drawn).join(" ")
 }

@@ -46,10 +46,10 @@ fn disguised(words: [Text], edit rng: random.Rng) -> Text {
 test "a name is refused exactly when it reads as nothing, or as someone else's" {
   readings: List<List<Text>> = [
     [],
-    ["Ann"],
-    ["Ann", "Lee"],
-    ["AnnLee"],
-    ["Ann", "Lée"],
+    ["Eve"],
+    ["Eve", "Lee"],
+    ["EveLee"],
+    ["Eve", "Lée"],
     ["李", "安"],
   ]
   var rng = random.new(3)
