@@ -152,11 +152,15 @@ test "what a desk shows when it's reopened after a crash survives a power cut" w
 }
 
 test "what a desk catches up with after another has crashed survives a power cut" with scenarios {
+  change = each(Change.result, Change.withdrawal)
   scenarios.run(main.main, autostart: false, () => {
     write_file("club.json", json.encode(two_rounds_in()))
-    other = desk_ready_for(:result)
+    other = desk_ready_for(change)
     enter_result_and_crash()
-    other.type_text(Change.result.key + escape)
+
+    // With nothing in the file to catch up with, a different change would simply be saved.
+    if change != :result and saved_club() == two_rounds_in() { return }
+    other.type_text(change.key + escape)
 
     // If the fault was a power cut or a SIGTERM, that has ended this desk too.
     was_shown = shows(other, Change.result.sign)
