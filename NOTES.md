@@ -1,8 +1,10 @@
 # Notes
 
 ## Open questions
-- **Which gives way when the rematch rule and the bye rule collide?** Sometimes every pairing without a rematch gives someone a second bye. The spec's rematch rule has no exception, and its bye rule says "could take", so the desk reads that as "could take without forcing a rematch". It gives the second bye, and says so before the round is confirmed. If a rematch can't be avoided anyway, the bye rule holds with no exception.
+- **Which gives way when the rematch rule and the bye rule collide?** Sometimes every pairing without a rematch gives someone a second bye. The spec's rematch rule has no exception, and its bye rule says "could take", so the desk reads that as "could take without forcing a rematch". It gives the second bye, and says so before the round is confirmed. If a rematch can't be avoided anyway, the bye rule holds with no exception. This is common in tiny fields, since the desk pairs one round at a time: with five players and five rounds, about a quarter of simulated tournaments had a second bye.
 - **May the organizer overrule those two rules by swapping?** The spec says "nobody", so no. A swap that breaks one is shown, since it may be a step toward a good pairing, but the round can't be confirmed like that.
+- **Which wins if an older copy replaces the file while the desk is open,** as a sync tool or a restored backup might do? The file does, and whatever was entered since that copy is lost. The desk says that the file changed, and whether rounds or players are gone. The alternative is to offer to write the desk's own version back.
+- **Should the boards always show names in full?** At 80 columns they cut a name at about 14 characters, so Alexander Petrov and Alexander Petrova look alike there. The line of keys below names the selected board's players in full, and a wider terminal shows more. The alternative is to wrap names, and show fewer boards at once.
 
 ## Rules that must always hold
 1. Nobody gets a rematch while a complete pairing without one exists. If none exists, the desk says so before I confirm.
