@@ -1,16 +1,23 @@
 // A desk that tests can type into and read, with no terminal.
 import extra/term_ui as ui
+import extra/tui
 import ./app { App }
 import ./storage
 import ./tournament { Tournament }
 import ./view
 
 pub const escape = "\x1b"
+pub const up = "\x1b[A"
 pub const down = "\x1b[B"
 pub const right = "\x1b[C"
 pub const left = "\x1b[D"
 
-pub data Bench { desk: App, session: ui.Session, rows: List<Text> = [] }
+pub data Bench {
+  desk: App,
+  session: ui.Session,
+  frame: tui.Frame = tui.Frame.new((0, 0)),
+  rows: List<Text> = [],
+}
 
 pub fn Bench.new(club: Tournament, size: (Int, Int) = (80, 24)) -> Bench {
   storage.save("club.json", Tournament.new(), club)
@@ -21,8 +28,8 @@ pub fn Bench.new(club: Tournament, size: (Int, Int) = (80, 24)) -> Bench {
 // always a key of its own here, as if there were a pause after it.
 pub fn Bench.press(edit self, keys: Str) -> Text {
   @session.send_keys(keys, uses_alt: false)
-  frame = @session.render((edit provider) => with ui.View = edit provider { view.show(edit @desk) })
-  @rows = frame.text().replace("\u{a0}", " ").lines().map(line => "{line}")
+  @frame = @session.render((edit provider) => with ui.View = edit provider { view.show(edit @desk) })
+  @rows = @frame.text().replace("\u{a0}", " ").lines().map(line => "{line}")
   @rows.map(row => squeezed(row)).join("\n")
 }
 

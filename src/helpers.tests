@@ -15,6 +15,12 @@ pub fn club_of(count: Size) -> Tournament {
   club
 }
 
+pub fn club_named(typed: [Text]) -> Tournament {
+  var club = Tournament.new()
+  for name in typed { _ = club.add_player(name) }
+  club
+}
+
 pub fn lineup_of(boards: [(PlayerId, PlayerId)], bye: PlayerId? = none) -> Lineup {
   Lineup { boards: boards.map(((first, second)) => Board { first, second }), bye }
 }
