@@ -158,15 +158,5 @@ fn board_rows(
 
 // A panel's first line is its headings.
 fn expect_rows(panel: List<Text>?, expected: [Text]) {
-  shown = (panel else panic("the panel isn't on the screen"))[1..]
-  expect shown.size == expected.size
-  for at, row in shown { expect spelled_out(row, expected[at]) == expected[at] }
-}
-
-// A name that's too long for its column ends in an ellipsis.
-fn spelled_out(row: Str, whole: Str) -> Text {
-  (start, some(end)) = row.cut_text("…") else return row
-  if not whole.starts_with(start) { return row }
-  rest_of_name = whole[start.size..].cut(' ').0
-  "{start}{rest_of_name}{spelled_out(end, whole[start.size + rest_of_name.size..])}"
+  expect (panel else panic("the panel isn't on the screen"))[1..] == expected
 }

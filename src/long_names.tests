@@ -1,9 +1,12 @@
 // These tests read names off the boards and the standings.
+import random
 import system { FakeDisk, FakeLog }
-import ./bench { Bench, down }
+import extra/tui
+import ./bench { Bench, down, left, right, up }
 import ./helpers { club_named }
-import ./reader
+import ./reader { Row }
 import ./storage
+import ./tournament { Outcome, Tournament }
 
 with Fs, Disk, FileInfo, FileControl = FakeDisk.new(), Log = FakeLog.new()
 
@@ -51,4 +54,116 @@ test "16 boards of short names are in view at once, one line each" {
   var bench = Bench.new(club_named(List.filled_by(32, id => "Playerno{id.zero_pad(2)}")))
   _ = bench.press("p")
   expect reader.boards(bench.frame).map(row => row.height()) == List.filled(16, Size(1))
+}
+
+const pieces: List<Text> = [
+  " ",
+  " ",
+  "  ",
+  "\u{a0}",
+  "-",
+  ". ",
+  "i",
+  "Li",
+  "Maria",
+  "Fernandez",
+  "Wolfeschlegel",
+  "Zoe\u{308}",
+  "李安",
+  "🙂",
+]
+
+// The id keeps the names apart. Most are 40 columns or fewer, and a few are far longer.
+fn drawn_name(id: Size, edit rng: random.Rng) -> Text {
+  widths = [8, 13, 14, 20, 30, 40, 40, 40, 41, 70]
+  width = widths[rng.below(widths.size)]
+  var name = "N"
+  for _ in 0..width {
+    longer = name + pieces[rng.below(pieces.size)]
+    if tui.display_width(longer) + 2 <= width { name = longer }
+  }
+
+  name + id.zero_pad(2)
+}
+
+fn drawn_size(edit rng: random.Rng) -> (Int, Int) {
+  if rng.below(2) == 0 { (80, 24) } else { (80 + rng.below(120), 24 + rng.below(12)) }
+}
+
+// Page Up, Page Down, Home, End, the wheel both ways, and a click on each panel.
+const jumps =
+  "\x1b[5~ \x1b[6~ \x1b[H \x1b[F \x1b[<64;9;9M \x1b[<65;9;9M \x1b[<0;9;11M \x1b[<0;70;8M"
+
+test "whatever the names, the screen and the keys, names are in full and keys act on what's selected" (
+  seed: u64,
+) {
+  var rng = random.new(seed)
+  club = club_named(List.filled_by(2 + rng.below(24), id => drawn_name(id, edit rng)))
+  var bench = Bench.new(club, drawn_size(edit rng))
+  choices = "{up} {down} {down} {down} {left} {right} {jumps} \t 1 1 2 d x p pc\r".split(' ').list()
+  _ = bench.press("pc\r")
+  for _ in 0..40 {
+    keys = rng.choice(choices) else panic("there are keys")
+    (before, round) = (bench.desk.tournament, bench.desk.round)
+    (row, rank) = read_selection(bench)
+    is_on_boards = bench.session.focused_name() == "boards"
+    is_confirmed = bench.desk.shown_draft() is none
+    _ = bench.press(keys)
+
+    (new_row, new_rank) = read_selection(bench)
+    if keys == up or keys == down {
+      step = if keys == up { -1 } else { 1 }
+      if is_on_boards {
+        expect new_row == (row + step).clamp(0, (bench.desk.lineup()?.row_count() else 1) - 1)
+      } else {
+        expect new_rank == (rank + step).clamp(0, club.players.size - 1)
+      }
+    }
+
+    if outcome_for(keys) is some(outcome) {
+      var expected = copy before
+      if is_on_boards and is_confirmed and row < before.rounds[round].outcomes.size {
+        expected.record(round, row, outcome)
+      }
+
+      expect storage.load("club.json") == expected
+    }
+
+    if rng.below(10) == 0 {
+      bench.session.resize(drawn_size(edit rng))
+      _ = bench.press("")
+    }
+  }
+}
+
+table outcome_for(key: Str) -> Outcome? {
+  "1"  => :first_won
+  "2"  => :second_won
+  "d"  => :draw
+  else => none
+}
+
+// Checks the names in both panels, and says which board and which rank they show as selected.
+fn read_selection(bench: Bench) -> (Size, Size) {
+  (desk, club) = (bench.desk, bench.desk.tournament)
+  lineup = desk.lineup() else panic("a round is confirmed")
+  picked = if desk.shown_draft() is none { none } else { desk.picked }
+  (
+    find_selected(reader.boards(bench.frame), lineup.row_count(), (row, at) => {
+      row.seats(club, lineup, at, picked)
+    }),
+    find_selected(reader.standings(bench.frame), club.players.size, (row, at) => {
+      row.lists(club.players[desk.standings[at].player])
+    }),
+  )
+}
+
+// The selected row has to be whole, and so do the others, apart from the last in view.
+fn find_selected(rows: [Row], count: Size, is_item: fn(Row, Size) -> Bool) -> Size {
+  chosen = reader.selected(rows)
+  item = List.filled_by(count, at => is_item(chosen, at)).find(true)
+  expect item is not none
+  first = (item else 0) - (rows.find(chosen) else 0)
+  for at, row in rows[..rows.size - 1] { expect is_item(row, first + at) }
+  item else 0
 }

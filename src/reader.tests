@@ -1,6 +1,8 @@
 // Reads the boards and the standings off a frame, as someone in the room would.
 import unicode
 import extra/tui { Frame }
+import ./lineup { Lineup, PlayerId }
+import ./tournament { Player, Tournament }
 
 // What a row has under one heading, line by line.
 pub data Cell { lines: List<Text> = [], width: Size }
@@ -19,6 +21,21 @@ pub fn selected(rows: [Row]) -> Row {
 
 pub fn Row.height(self) -> Size { @cells.map(cell => cell.lines.size).max() else 0 }
 
+// True if this has the number and the players of the lineup's board `at`, or else of its bye.
+pub fn Row.seats(self, club: Tournament, lineup: Lineup, at: Size, picked: PlayerId?) -> Bool {
+  board = lineup.boards.get(at)
+  seats = [(1, board?.first else lineup.bye), (3, board?.second)]
+  @cells[0].shows(if board is none { "" } else { "{at + 1}" }) and seats.all(((column, seat)) => {
+    player = seat else return @cells[column].shows("")
+    @cells[column].names(club.players[player].name, mark: if picked == player { "▸" } else { "" })
+  })
+}
+
+// True if this has the player's name, and says whether they're out.
+pub fn Row.lists(self, player: Player) -> Bool {
+  @cells[1].names(player.name, mark: if player.is_active { "" } else { "(out) " })
+}
+
 // True if the cell has all of the text and nothing else: on one line if it fits there, and
 // otherwise on several that a bracket joins.
 pub fn Cell.shows(self, text: Str) -> Bool {
@@ -33,6 +50,16 @@ pub fn Cell.shows(self, text: Str) -> Bool {
   }
 
   rest.is_empty()
+}
+
+// Like `shows`, for a name after its mark. Only one of over 40 columns may be cut, if it doesn't fit.
+fn Cell.names(self, name: Str, mark: Str = "") -> Bool {
+  whole = "{mark}{name}"
+  if tui.display_width(name) <= 40 or tui.display_width(whole) <= @width { return @shows(whole) }
+
+  // The cut leaves 38 columns or more, since a wide character may not fit before the ellipsis.
+  widths = List.filled_by(max(@width - 38, 3), at => Size(38 + at + tui.display_width(mark)))
+  widths.any(width => @shows(tui.truncate(whole, width + 1)))
 }
 
 // One column of one line. The second column of a wide character is empty.
