@@ -4,7 +4,6 @@
 - **Which gives way when the rematch rule and the bye rule collide?** Sometimes every pairing without a rematch gives someone a second bye. The spec's rematch rule has no exception, and its bye rule says "could take", so the desk reads that as "could take without forcing a rematch". It gives the second bye, and says so before the round is confirmed. If a rematch can't be avoided anyway, the bye rule holds with no exception. This is common in tiny fields, since the desk pairs one round at a time: with five players and five rounds, about a quarter of simulated tournaments had a second bye.
 - **May the organizer overrule those two rules by swapping?** The spec says "nobody", so no. A swap that breaks one is shown, since it may be a step toward a good pairing, but the round can't be confirmed like that.
 - **Which wins if an older copy replaces the file while the desk is open,** as a sync tool or a restored backup might do? The file does, and whatever was entered since that copy is lost. The desk says that the file changed, and whether rounds or players are gone. The alternative is to offer to write the desk's own version back.
-- **Should the boards always show names in full?** At 80 columns they cut a name at about 14 characters, so Alexander Petrov and Alexander Petrova look alike there. The line of keys below names the selected board's players in full, and a wider terminal shows more. The alternative is to wrap names, and show fewer boards at once.
 
 ## Rules that must always hold
 1. Nobody gets a rematch while a complete pairing without one exists. If none exists, the desk says so before I confirm.
@@ -13,6 +12,8 @@
 4. A result that the screen shows is already saved.
 5. Correcting an old result updates the standings, and never changes who played whom.
 6. The reasons that the desk gives for a pairing are the ones it had at the time.
+7. At 80 by 24 or larger, I can read in full every name of up to 40 columns on the boards and in the standings.
+8. A result key acts on the board that's shown as selected, however many lines it takes.
 
 ## Other rules
 - A round can be paired while results are missing. The desk warns before it's confirmed, and those games score nothing until they're entered.
@@ -26,6 +27,7 @@
 - An unconfirmed round isn't saved. A new result, a latecomer or a withdrawal pairs it afresh, which undoes any swaps. It's dropped if fewer than two players are left, or if the file now has another number of rounds. The desk says so each time.
 - A withdrawn player keeps any board that's already confirmed, and can come back later. Missed rounds score nothing.
 - Names can't be blank or contain control characters, and have to differ by more than case, the kind or number of spaces between words, and characters that aren't drawn. A file whose names differ only in those last two ways still opens. A player can be renamed or withdrawn, but not deleted.
+- A board or a player whose names fit takes one line. "(out)" and the mark of a picked player don't count toward a name's 40 columns. Up and Down move by one board or player, and the selected one is wholly in view. Another may be partly scrolled out of sight, and its bracket is then open at that end.
 - A change that can't be saved isn't made, and a dialog says so until Esc is pressed. If a disk keeps failing at the very last step of a save, the file may hold the change all the same. Entering it again then succeeds, and any other change finds it there as one made elsewhere.
 - The desk makes sure that a file is on the disk before it shows what's in it, and doesn't open one if that fails.
 - If something else has changed the file, the desk's next change is refused, unless it's that very change, and the desk shows what the file now holds. The selection stays where it was. The desk says so if rounds or players that it had are gone from the file.

@@ -28,7 +28,8 @@ pub fn Bench.new(club: Tournament, size: (Int, Int) = (80, 24)) -> Bench {
 // always a key of its own here, as if there were a pause after it.
 pub fn Bench.press(edit self, keys: Str) -> Text {
   @session.send_keys(keys, uses_alt: false)
-  @frame = @session.render((edit provider) => with ui.View = edit provider { view.show(edit @desk) })
+  @frame =
+    @session.render((edit provider) => with ui.View = edit provider { view.show(edit @desk) })
   @rows = @frame.text().replace("\u{a0}", " ").lines().map(line => "{line}")
   @rows.map(row => squeezed(row)).join("\n")
 }

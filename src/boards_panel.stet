@@ -3,6 +3,7 @@ import extra/term_ui as ui
 import extra/tui { Style }
 import ./app { App }
 import ./lineup { Lineup, Side }
+import ./name_cell
 import ./styles { Hint, hint }
 import ./tournament { Outcome }
 
@@ -64,9 +65,9 @@ fn board_cell(desk: App, lineup: Lineup, row: Size, column: Size) {
   board = lineup.boards[row]
   match column {
     0 => ui.label("{row + 1}", align: :right)
-    1 => ui.label(desk.name_of(board.first), style: name_style(:first, outcome))
+    1 => name_cell.show(desk.name_of(board.first), style: name_style(:first, outcome))
     2 => ui.label(outcome_text(outcome), align: :center)
-    else => ui.label(desk.name_of(board.second), style: name_style(:second, outcome))
+    else => name_cell.show(desk.name_of(board.second), style: name_style(:second, outcome))
   }
 }
 
@@ -78,7 +79,7 @@ table name_style(side: Side, outcome: Outcome?) -> Style {
 
 fn bye_cell(desk: App, lineup: Lineup, column: Size) {
   match column {
-    1 => ui.label(desk.name_of(lineup.player_at(:bye)))
+    1 => name_cell.show(desk.name_of(lineup.player_at(:bye)))
     2 => ui.label("bye", align: :center)
     else => ui.label("")
   }

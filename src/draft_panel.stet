@@ -5,6 +5,7 @@ import ./app { App }
 import ./boards_panel
 import ./draft { Draft }
 import ./lineup { PlayerId }
+import ./name_cell
 import ./standings { points_text }
 import ./styles { Hint, hint }
 
@@ -55,26 +56,30 @@ fn board_cell(desk: App, draft: Draft, row: Size, column: Size) {
   board = draft.lineup.boards[row]
   match column {
     0 => ui.label("{row + 1}", align: :right)
-    1 => name_cell(desk, board.first)
+    1 => player_cell(desk, board.first)
     2 if draft.field.is_rematch(board) => ui.label("rematch", style: styles.bad, align: :center)
     2 => {
       first = points_text(draft.field.entrants[board.first].score)
       second = points_text(draft.field.entrants[board.second].score)
       ui.label("{unicode.pad_start(first, 2)} v {unicode.pad_end(second, 2)}", align: :center)
     }
-    else => name_cell(desk, board.second)
+    else => player_cell(desk, board.second)
   }
 }
 
 fn bye_cell(desk: App, draft: Draft, column: Size) {
   match column {
-    1 => name_cell(desk, draft.lineup.player_at(:bye))
+    1 => player_cell(desk, draft.lineup.player_at(:bye))
     2 => ui.label("bye", align: :center)
     else => ui.label("")
   }
 }
 
-fn name_cell(desk: App, player: PlayerId) {
+fn player_cell(desk: App, player: PlayerId) {
   name = desk.name_of(player)
-  if desk.picked == player { ui.label("▸{name}", style: styles.caution) } else { ui.label(name) }
+  if desk.picked == player {
+    name_cell.show(name, "▸", styles.caution)
+  } else {
+    name_cell.show(name)
+  }
 }

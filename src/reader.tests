@@ -52,7 +52,8 @@ pub fn Cell.shows(self, text: Str) -> Bool {
   rest.is_empty()
 }
 
-// Like `shows`, for a name after its mark. Only one of over 40 columns may be cut, if it doesn't fit.
+// Like `shows`, for a name after its mark. Only one of over 40 columns may be cut, if it doesn't
+// fit.
 fn Cell.names(self, name: Str, mark: Str = "") -> Bool {
   whole = "{mark}{name}"
   if tui.display_width(name) <= 40 or tui.display_width(whole) <= @width { return @shows(whole) }

@@ -1,6 +1,7 @@
 // The right of the screen: everyone's place, score and tiebreaks.
 import extra/term_ui as ui
 import ./app { App }
+import ./name_cell
 import ./standings { Standing, points_text, quarters_text }
 import ./styles { Hint, hint }
 
@@ -42,7 +43,7 @@ fn cell(desk: App, row: Standing, column: Size) {
   style = if player.is_active { styles.plain } else { styles.muted }
   match column {
     0 => ui.label("{row.place}", style: style, align: :right)
-    1 => ui.label(if player.is_active { player.name } else { "(out) {player.name}" }, style: style)
+    1 => name_cell.show(player.name, if player.is_active { "" } else { "(out) " }, style)
     2 => ui.label(aligned(points_text(row.score)), style: styles.strong, align: :right)
     3 => ui.label(aligned(points_text(row.buchholz)), style: style, align: :right)
     4 => ui.label(aligned(quarters_text(row.sonneborn_berger)), style: style, align: :right)
