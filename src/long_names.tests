@@ -56,6 +56,13 @@ test "16 boards of short names are in view at once, one line each" {
   expect reader.boards(bench.frame).map(row => row.height()) == List.filled(16, Size(1))
 }
 
+test "a very long name below the boards doesn't push its opponent's off the screen" {
+  opponent = "Maria Fernandez-Castellanos"
+  var bench = Bench.new(club_named([opponent, "Ann Lee Bo Chen Cy Diaz ".repeat(25)]))
+  _ = bench.press("pc\r1")
+  expect reader.boards(bench.frame).any(row => row.cells[1].shows(opponent))
+}
+
 const pieces: List<Text> = [
   " ",
   " ",
