@@ -3,7 +3,7 @@ import random
 import system { FakeDisk, FakeLog }
 import extra/tui
 import ./bench { Bench, down, left, right, up }
-import ./helpers { club_named }
+import ./helpers { club_named, lineup_of }
 import ./reader { Row }
 import ./storage
 import ./tournament { Outcome, Tournament }
@@ -56,6 +56,17 @@ test "16 boards of short names are in view at once, one line each" {
   expect reader.boards(bench.frame).map(row => row.height()) == List.filled(16, Size(1))
 }
 
+test "a name of many lines is whole, below any number of warnings" {
+  tall = "A Bcdefghijkl M Nopqrstuvwx Y Zabcdefghi"
+  var club = club_named([tall, "Bo"])
+  for _ in 0..each(1, 30, 60, 120) { club.add_round(lineup_of([(1, 0)])) }
+
+  var bench = Bench.new(club)
+  expect bench.press("p1").contains("No complete pairing without a rematch exists.")
+  expect reader.boards(bench.frame).any(row => row.cells[1].shows("▸{tall}"))
+  expect reader.standings(bench.frame).any(row => row.cells[1].shows(tall))
+}
+
 test "a very long name below the boards doesn't push its opponent's off the screen" {
   opponent = "Maria Fernandez-Castellanos"
   var bench = Bench.new(club_named([opponent, "Ann Lee Bo Chen Cy Diaz ".repeat(25)]))
@@ -82,12 +93,14 @@ const pieces: List<Text> = [
 
 // The id keeps the names apart. Most are 40 columns or fewer, and a few are far longer.
 fn drawn_name(id: Size, edit rng: random.Rng) -> Text {
-  widths = [8, 13, 14, 20, 30, 40, 40, 40, 41, 70]
+  widths = [8, 13, 14, 20, 30, 40, 40, 40, 41, 70, 600]
   width = widths[rng.below(widths.size)]
-  var name = "N"
+  var name = "N", room = width - 3
   for _ in 0..width {
-    longer = name + pieces[rng.below(pieces.size)]
-    if tui.display_width(longer) + 2 <= width { name = longer }
+    piece = pieces[rng.below(pieces.size)]
+    if tui.display_width(piece) > room { continue }
+    name.add(piece)
+    room -= tui.display_width(piece)
   }
 
   name + id.zero_pad(2)
