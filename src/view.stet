@@ -8,6 +8,12 @@ import ./standings_panel
 import ./styles { hint, hints, notice_line }
 import ./warnings
 
+const usual_rows = 24
+
+// However much the footer has to say, it leaves these: one for the title, three for a panel's
+// border and headings, and nine for the tallest name that has to be shown in full.
+const rows_above_footer = 13
+
 // This runs again after every key, so the state only changes inside a handler.
 pub fn show(edit desk: App) {
   ui.intercept_keys(_ => {
@@ -15,18 +21,20 @@ pub fn show(edit desk: App) {
     false
   })
 
-  title_bar(desk)
-  ui.row(height: :fill, () => {
-    if desk.shown_draft() is none {
-      boards_panel.show(edit desk)
-    } else {
-      draft_panel.show(edit desk)
-    }
+  ui.with_size((_, rows) => {
+    title_bar(desk)
+    ui.row(height: :fill, () => {
+      if desk.shown_draft() is none {
+        boards_panel.show(edit desk)
+      } else {
+        draft_panel.show(edit desk)
+      }
 
-    standings_panel.show(edit desk)
+      standings_panel.show(edit desk)
+    })
+
+    ui.column(height: :at_most(max(rows, usual_rows) - rows_above_footer), () => footer(desk))
   })
-
-  footer(desk)
 
   if ui.is_pressed(:left) { desk.show_earlier_round() }
   if ui.is_pressed(:right) { desk.show_later_round() }
