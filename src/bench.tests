@@ -12,6 +12,9 @@ pub const down = "\x1b[B"
 pub const right = "\x1b[C"
 pub const left = "\x1b[D"
 
+// What a terminal sends for a paste.
+pub fn pasted(text: Str) -> Text { "\x1b[200~{text}\x1b[201~" }
+
 pub data Bench {
   desk: App,
   session: ui.Session,
