@@ -60,13 +60,14 @@ test "a result that was shown survives a crash, a bad disk or a power cut" with 
 }
 
 // `lead_up` takes the desk to where `key` makes the change, and `sign` is how the screen shows it.
-table Change    | lead_up: Str | key: Str | sign: Str {
-  result        | "\x1b[B"     | "1"      | "Bo 1–0 Cy"
-  correction    | "\x1b[D"     | "2"      | "Bo 1 1 1 1"
-  swapped_round | "p12c"       | "\r"     | "Round 3 of 3"
-  latecomer     | "aFlo"       | "\r"     | "6 players"
-  withdrawal    | "x"          | "x"      | "(out) Ann"
-  new_name      | "\tnabel"    | "\r"     | "0–1 Annabel"
+table Change    | lead_up: Str                       | key: Str | sign: Str {
+  result        | "\x1b[B"                           | "1"      | "Bo 1–0 Cy"
+  correction    | "\x1b[D"                           | "2"      | "Bo 1 1 1 1"
+  swapped_round | "p12c"                             | "\r"     | "Round 3 of 3"
+  latecomer     | "aFlo"                             | "\r"     | "6 players"
+  pasted_list   | "a\x1b[200~Flo\rGus\rHal\x1b[201~" | "\r"     | "8 players"
+  withdrawal    | "x"                                | "x"      | "(out) Ann"
+  new_name      | "\tnabel"                          | "\r"     | "0–1 Annabel"
 }
 
 fn Change.made_to(self, take club: Tournament) -> Tournament {
@@ -79,6 +80,7 @@ fn Change.made_to(self, take club: Tournament) -> Tournament {
       draft.confirm(edit club)
     }
     :latecomer => _ = club.add_player("Flo")
+    :pasted_list => for name in ["Flo", "Gus", "Hal"] { _ = club.add_player(name) }
     :withdrawal => club.set_active(0, false)
     :new_name => club.rename(0, "Annabel")
   }
@@ -204,7 +206,10 @@ test "two desks on one file can't erase each other's results" with scenarios {
 
 test "of two desks that make different changes at once, one is saved and the other is refused"
     with scenarios {
-  changes = [Change.swapped_round, each(Change.correction, Change.latecomer, Change.withdrawal)]
+  changes = [
+    Change.swapped_round,
+    each(Change.correction, Change.latecomer, Change.pasted_list, Change.withdrawal),
+  ]
   scenarios.run(main.main, autostart: false, () => {
     write_file("club.json", json.encode(two_rounds_in()))
     desks = changes.map(change => desk_ready_for(change))

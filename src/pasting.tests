@@ -51,3 +51,92 @@ test "a paste of one name goes into the field, at the cursor" {
   _ = bench.press(keys + "\x01" + pasted("Jo-" + each("", "\n", "\r", "\r\n", "\n\n")))
   expect bench.inside(title)?.first() == "Jo-Ann"
 }
+
+// `reading` is the same for the lines that name one person.
+table Sample | text: Str       | stored: Str    | reading: Str {
+  ann        | "ann  LEE"      | "ann  LEE"     | "ann"
+  bo         | "Bo Chen"       | "Bo Chen"      | "bo"
+  bo_again   | "BO\u{a0}Chen"  | "BO\u{a0}Chen" | "bo"
+  cy         | "  Cy Diaz\t"   | "Cy Diaz"      | "cy"
+  li         | "\u{3000}李安 " | "李安"         | "li"
+  keys       | "q 1"           | "q 1"          | "q"
+  columns    | "Ed\t1500"      | ""             | "unprintable"
+  empty      | ""              | ""             | ""
+  spaces     | " \t\u{a0}"     | ""             | ""
+  unseen     | "\u{200b}"      | ""             | ""
+}
+
+table Break | text: Str {
+  lf        | "\n"
+  cr        | "\r"
+  crlf      | "\r\n"
+}
+
+type Lines = List<(Sample, Break)> where it.size <= 8
+
+fn paste_of(lines: Lines, has_last_break: Bool) -> Text {
+  var text = ""
+  for at, (sample, ending) in lines {
+    text.add(sample.text)
+    if at + 1 == lines.size and not has_last_break { break }
+
+    // An LF straight after a CR wouldn't end a line of its own.
+    text.add(if text.ends_with("\r") and ending == :lf { "\r\n" } else { ending.text })
+  }
+
+  pasted(text)
+}
+
+// What the desk has to say about the first line that can't be added.
+fn first_fault(lines: Lines, has_ann: Bool) -> Text? {
+  for at, (sample, _) in lines {
+    if sample.reading.is_empty() { continue }
+    if sample == :columns {
+      return "Line {at + 1}: A name can't contain control characters."
+    }
+
+    is_repeat = lines[..at].any(((earlier, _)) => earlier.reading == sample.reading)
+    if is_repeat or (has_ann and sample == :ann) {
+      return "Line {at + 1}: Someone already has that name."
+    }
+  }
+
+  none
+}
+
+test "any list adds a player for each name, or nobody, and never reaches the field" (
+  lines: Lines,
+  has_last_break: Bool,
+  has_ann: Bool,
+  is_accepted: Bool,
+) {
+  names =
+    lines.filter(((sample, _)) => not sample.reading.is_empty()).map(line => "{line.0.stored}")
+  before: List<Text> = if has_ann { ["Ann Lee"] } else { [] }
+  var bench = Bench.new(club_named(before))
+  _ = bench.press("aDee" + paste_of(lines, has_last_break))
+  expect saved_names() == before
+  question = bench.inside("Add {names.size} players?")
+  expect (question is not none) == (names.size >= 2)
+  if names.size < 2 { return }
+
+  fault = first_fault(lines, has_ann)
+  said = (question else []).join(" ")
+  expect if fault is some(reason) { said.contains(reason) } else { not said.contains("Line ") }
+
+  _ = bench.press(if is_accepted { "\r" } else { escape })
+  expect saved_names() == if is_accepted and fault is none { before + names } else { before }
+  if is_accepted and fault is not none { _ = bench.press(escape) }
+  expect bench.inside("Add players")?.first() == "Dee"
+}
+
+test "no list reaches the field of a name that's being changed" (
+  lines: Lines,
+  has_last_break: Bool,
+) {
+  var bench = Bench.new(club_named(["Dee"]))
+  count = lines.count(((sample, _)) => not sample.reading.is_empty())
+  screen = bench.press("n" + paste_of(lines, has_last_break))
+  expect screen.contains("That's a list of {count} names.") == (count >= 2)
+  expect count < 2 or bench.desk.typed == "Dee"
+}
