@@ -43,6 +43,9 @@ pub table NameError | message: Str {
   taken             | "Someone already has that name. Add an initial to tell them apart."
 }
 
+// The first of several names that can't be added, by its position among them.
+pub data BadName { at: Size, problem: NameError }
+
 pub fn Tournament.new() -> Tournament { Tournament {} }
 
 pub fn Tournament.active_players(self) -> List<PlayerId> {
@@ -60,14 +63,32 @@ pub fn Tournament.active_players(self) -> List<PlayerId> {
 
 // A latecomer starts with no points, and is paired from the next round on.
 pub fn Tournament.add_player(edit self, typed: Str) -> PlayerId {
-  @players.push(Player { name: free_name(@players, typed, owner: none) })
+  @players.push(Player { name: free_name(taken_names(@players), typed) })
   @players.size - 1
+}
+
+// Each name has to be free among the players and the names before it.
+pub fn Tournament.add_players(edit self, typed: [Text]) {
+  // Everyone is added, in order, or else nobody is.
+  claim if fails { @players == old @players }
+  claim if succeeds {
+    @players == old @players + typed.map(name => Player { name: unicode.trim(name) })
+  }
+
+  var taken = taken_names(@players), joining = List<Player>()
+  for at, entry in typed {
+    name = free_name(taken, entry) catch problem { fail BadName { at, problem } }
+    taken.add(as_read(name))
+    joining.push(Player { name })
+  }
+
+  @players.append(joining)
 }
 
 pub fn Tournament.rename(edit self, id: PlayerId, typed: Str) {
   require id < @players.size
 
-  name = free_name(@players, typed, owner: id)
+  name = free_name(taken_names(@players, owner: id), typed)
   @players[id].name = name
 }
 
@@ -157,20 +178,27 @@ pub fn Tournament.damage(self) -> Text? {
 
 pub fn Round.missing_results(self) -> Size { @outcomes.count(outcome => outcome is none) }
 
-// Returns the name as it will be stored. Players find their boards by name, so no two may read the
-// same.
-fn free_name(players: [Player], typed: Str, owner: PlayerId?) -> Text {
-  name = unicode.trim(typed)
-  words = as_read(name)
-  if words.is_empty() { fail NameError.blank }
-  if is_unprintable(name) { fail NameError.unprintable }
-
+// How the players' names read, apart from that of `owner`.
+fn taken_names(players: [Player], owner: PlayerId? = none) -> Set<Text> {
+  var taken = Set<Text>()
   for id, player in players {
-    if owner != id and as_read(player.name) == words { fail NameError.taken }
+    if owner != id { taken.add(as_read(player.name)) }
   }
 
+  taken
+}
+
+// Returns the name as it will be stored. Players find their boards by name, so no two may read the
+// same.
+fn free_name(taken: Set<Text>, typed: Str) -> Text {
+  name = unicode.trim(typed)
+  if is_blank(name) { fail NameError.blank }
+  if is_unprintable(name) { fail NameError.unprintable }
+  if taken.has(as_read(name)) { fail NameError.taken }
   name
 }
+
+pub fn is_blank(name: Str) -> Bool { as_read(name).is_empty() }
 
 fn is_unprintable(name: Str) -> Bool { name.char_list().any(char => char.is_unsafe_to_print()) }
 

@@ -94,3 +94,13 @@ test "a correction changes one result and no pairing" {
   expect club.rounds.map(round => round.outcomes) == [[:second_won, :draw], [:second_won, none]]
   expect club.rounds.map(round => round.missing_results()) == [0, 1]
 }
+
+test "several players are added in order, or none of them is" {
+  var club = club_of(1)
+  expect club.add_players(["Bo", "ann", "\x07"]) fails BadName { at: 1, problem: :taken }
+  expect club.add_players(["Bo", "Cy", "BO"]) fails BadName { at: 2, problem: :taken }
+  expect club.add_players(["Bo", "\x07"]) fails BadName { at: 1, problem: :unprintable }
+  expect club == club_of(1)
+  club.add_players([" Bo ", "Cy"])
+  expect club == club_of(3)
+}
