@@ -14,6 +14,7 @@
 6. The reasons that the desk gives for a pairing are the ones it had at the time.
 7. At 80 by 24 or larger, I can read in full every name of up to 40 columns on the boards and in the standings.
 8. A result key acts on the board that's shown as selected, however many lines it takes.
+9. A pasted list is added whole or not at all, even if the desk is killed or the save fails.
 
 ## Other rules
 - A round can be paired while results are missing. The desk warns before it's confirmed, and those games score nothing until they're entered.
@@ -27,6 +28,10 @@
 - An unconfirmed round isn't saved. A new result, a latecomer or a withdrawal pairs it afresh, which undoes any swaps. It's dropped if fewer than two players are left, or if the file now has another number of rounds. The desk says so each time.
 - A withdrawn player keeps any board that's already confirmed, and can come back later. Missed rounds score nothing.
 - Names can't be blank or contain control characters, and have to differ by more than case, the kind or number of spaces between words, and characters that aren't drawn. A file whose names differ only in those last two ways still opens. A player can be renamed or withdrawn, but not deleted.
+- A paste with two or more lines that aren't blank is a list. Lines end in LF, CR or CRLF. Spaces around a name are ignored, and so is a blank line, or one with only characters that aren't drawn. Any other paste goes into the field.
+- In "Add players", a list is shown with its count. Enter adds it and selects its last player, and Esc adds nobody. Both go back to the field as it was. A waiting round is paired afresh, as for one latecomer. When a name is being changed, a list is refused.
+- Each name on a list has to pass the rules for a typed name, against the players and the earlier lines. If one doesn't, the list is shown with that line's number, counting blank lines, and the reason, and Enter does nothing.
+- While a list is shown, pasting another replaces it, and other text is ignored. If it can't be saved, it's shown again after the dialog that says so.
 - A board or a player whose names fit takes one line. "(out)" and the mark of a picked player don't count toward a name's 40 columns. Up and Down move by one board or player, and the selected one is wholly in view. Another may be partly scrolled out of sight, and its bracket is then open at that end.
 - The warnings, the notice and the keys below the lists always leave them nine lines. If there's more to say than that allows, the longest messages are cut, with "…".
 - A change that can't be saved isn't made, and a dialog says so until Esc is pressed. If a disk keeps failing at the very last step of a save, the file may hold the change all the same. Entering it again then succeeds, and any other change finds it there as one made elsewhere.

@@ -1,11 +1,13 @@
 // The state of the desk, and what the organizer can do at it. This module doesn't draw anything.
 import io
+import unicode
 import ./draft { Draft, Objection }
 import ./explain { Explanation }
 import ./lineup { Board, Lineup, PlayerId, Side }
+import ./sign_up { SignUp }
 import ./standings { Standing }
 import ./storage
-import ./tournament { Outcome, Tournament }
+import ./tournament { Outcome, Player, Tournament }
 
 pub type Dialog =
   | add_player
@@ -34,6 +36,8 @@ pub type App {
   pub dialog: Dialog? = none,
   // The name that's being typed in a dialog.
   pub typed: Text = "",
+  // A list that was pasted there, until it's added or turned down.
+  pub sign_up: SignUp? = none,
   // What the last key did, until the next one.
   pub notice: Text = "",
 }
@@ -205,6 +209,33 @@ pub fn App.add_player(edit self) {
 
   @typed.clear()
   @player = player
+}
+
+// Shows the list for the organizer to accept, along with any reason why it can't be added.
+pub fn App.offer_list(edit self, take list: SignUp) {
+  _ = list.try_on(@tournament)
+  @sign_up = list
+}
+
+// The list stays until it's saved, so a failed save doesn't lose it.
+pub fn App.add_list(edit self) {
+  // The list is saved in one piece, with everyone on it in order, and what was typed is left alone.
+  claim storage.save.calls.size <= 1
+  claim before storage.save(_, _, saved) {
+    old @sign_up is some(list)
+      and saved.players
+        == old @tournament.players + list.names().map(name => Player { name: unicode.trim(name) })
+  }
+
+  claim @typed == old @typed
+
+  edit list = @sign_up else return
+  changed = list.try_on(@tournament) else return
+  news = "{list.lines.size} players play from round {@tournament.rounds.size + 1}."
+  if not @commit(changed, news) { return }
+
+  @sign_up = none
+  @player = @tournament.players.size - 1
 }
 
 pub fn App.start_renaming(edit self) {

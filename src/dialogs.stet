@@ -3,19 +3,50 @@ import extra/term_ui as ui
 import ./app { App }
 import ./explain { Explanation }
 import ./guide
-import ./styles { hint, hints, notice_line }
+import ./sign_up { SignUp }
+import ./styles { Hint, hint, hints, notice_line }
 import ./warnings
 
 pub fn show(edit desk: App) {
   dialog = desk.dialog else return
   match dialog {
-    :add_player => if ask_name(edit desk, "Add players", "add") { desk.add_player() }
-    :rename => if ask_name(edit desk, "Change a name", "save") { desk.rename() }
+    :add_player => add_players(edit desk)
+    :rename => rename(edit desk)
     :confirm => confirm(edit desk)
     :why(explanation) => why(edit desk, explanation)
     :guide(page) => guide_pages(edit desk, page)
     :not_saved(reason) => not_saved(edit desk, reason)
   }
+}
+
+fn add_players(edit desk: App) {
+  if pasted_list() is some(list) {
+    desk.offer_list(list)
+    ui.scroll_to("names", 0)
+  }
+
+  // The field is still drawn under a list, so that it keeps its cursor.
+  if ask_name(edit desk, "Add players", "add") { desk.add_player() }
+  ask_about_list(edit desk)
+}
+
+fn rename(edit desk: App) {
+  if pasted_list() is some(list) {
+    desk.notice = "That's a list of {list.lines.size} names. Paste just one here."
+  }
+
+  if ask_name(edit desk, "Change a name", "save") { desk.rename() }
+}
+
+// Takes a list before the field can, since that would run its lines together.
+fn pasted_list() -> SignUp? {
+  var list: SignUp? = none
+  ui.intercept_keys(event => {
+    if event is :paste(text) { list = SignUp.from_paste(text) }
+    list is not none
+  })
+
+  list
 }
 
 // Returns true when the name is entered.
@@ -29,6 +60,31 @@ fn ask_name(edit desk: App, title: Str, action: Str) -> Bool {
   })
 
   is_entered
+}
+
+fn ask_about_list(edit desk: App) {
+  list = copy (desk.sign_up else return)
+  count = list.lines.size
+  digits = "{list.lines[count - 1].number}".size
+  ui.dialog("list", "Add {count} players?", width: :fixed(64), gap: 1, () => {
+    ui.text("{count} names, with their line numbers:")
+    ui.scroll_list("names", count, height: :at_most(12), item: at => ui.row(gap: 1, () => {
+      line = list.lines[at]
+      ui.label("{line.number}", style: styles.muted, align: :right, width: :fixed(digits))
+      ui.text(line.name, width: :fill)
+    }))
+
+    var keys: List<Hint> = [hint("↑↓", "scroll"), hint("Esc", "go back")]
+    if list.refusal is some(reason) {
+      ui.text("{reason} Nobody is added.", style: styles.bad)
+    } else {
+      keys.insert(0, hint("Enter", "add them all"))
+    }
+
+    hints(keys)
+    if ui.is_pressed(:enter) { desk.add_list() }
+    if ui.is_pressed(:escape) { desk.sign_up = none }
+  })
 }
 
 fn confirm(edit desk: App) {
@@ -83,6 +139,8 @@ fn not_saved(edit desk: App, reason: Str) {
     ui.text("That change wasn't saved.", style: styles.bad)
     ui.text(reason)
     hints([hint("Esc", "close")])
-    if ui.is_pressed(:escape) { desk.dialog = none }
+    if ui.is_pressed(:escape) {
+      desk.dialog = if desk.sign_up is none { none } else { :add_player }
+    }
   })
 }

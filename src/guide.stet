@@ -10,7 +10,7 @@ const keys = [
   ("← →", "Go to an earlier or a later round, as to correct a result"),
   ("1 2 d 0", "First player won, second player won, draw, no result"),
   ("w", "Ask why the players on this board were matched"),
-  ("a", "Add players, at the start or later"),
+  ("a", "Add players at any time, by typing or by pasting a list"),
   ("x n", "Withdraw or bring back the chosen player, or change the name"),
   ("p", "Pair the next round. Then, until it's confirmed:"),
   ("  1 2", "Pick this board's first or second player. Pick two to swap"),

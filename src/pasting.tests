@@ -1,6 +1,6 @@
 // These tests paste into the dialogs that ask for a name.
 import system { FakeDisk, FakeLog }
-import ./bench { Bench, escape, pasted }
+import ./bench { Bench, down, escape, pasted }
 import ./helpers { club_named, club_of }
 import ./storage
 
@@ -50,6 +50,45 @@ test "a paste of one name goes into the field, at the cursor" {
   (keys, title) = each(("aAnn", "Add players"), ("n", "Change a name"))
   _ = bench.press(keys + "\x01" + pasted("Jo-" + each("", "\n", "\r", "\r\n", "\n\n")))
   expect bench.inside(title)?.first() == "Jo-Ann"
+}
+
+test "a long list can be read to its end, and the cursor is where it was afterward" {
+  var bench = Bench.new(club_of(0))
+  names = List.filled_by(60, id => "{"W".repeat(38)}{id.zero_pad(2)}")
+  screen = bench.press("aee\x01" + pasted(names.join("\n")))
+  expect screen.contains("1 {names[0]}") and screen.contains("Enter add them all")
+  expect bench.press(down.repeat(60)).contains("60 {names[59]}")
+  expect bench.press("\r").contains("Saved: 60 players play from round 1.")
+  _ = bench.press("D\r")
+  expect saved_names() == names + ["Dee"]
+}
+
+test "a list that's waiting is replaced by another, and takes no other text" {
+  var bench = Bench.new(club_of(0))
+  _ = bench.press("a" + pasted("Ann\nann") + pasted("Bo\nCy") + pasted("Di") + "q\r")
+  expect saved_names() == ["Bo", "Cy"] and bench.desk.typed.is_empty()
+  expect bench.press("\r").contains("x withdraw Cy")
+}
+
+test "a list that can't be saved adds nobody, and waits to be entered again" {
+  var bench = Bench.new(club_of(0))
+  room = Fs.free_bytes
+  Fs.free_bytes = 0
+  expect bench.press("aDee" + pasted("Ann\nBo") + "\r").contains("That change wasn't saved.")
+  expect bench.press(escape).contains("0 players") and saved_names().is_empty()
+
+  Fs.free_bytes = room
+  _ = bench.press("\r")
+  expect saved_names() == ["Ann", "Bo"] and bench.inside("Add players")?.first() == "Dee"
+}
+
+test "a list is checked again once the desk has caught up with its file" {
+  var bench = Bench.new(club_of(0))
+  _ = bench.press("a" + pasted("Ann\nBo"))
+  storage.save("club.json", club_of(0), club_named(["Bo"]))
+  expect bench.press("\r").contains("The file had changed")
+  expect bench.press(escape + "\r").contains("Line 2: Someone already has that name.")
+  expect saved_names() == ["Bo"]
 }
 
 // `reading` is the same for the lines that name one person.
