@@ -1,9 +1,7 @@
 # Notes
 
 ## Open questions
-- **Which gives way when the rematch rule and the bye rule collide?** Sometimes every pairing without a rematch gives someone a second bye. The spec's rematch rule has no exception, and its bye rule says "could take", so the desk reads that as "could take without forcing a rematch". It gives the second bye, and says so before the round is confirmed. If a rematch can't be avoided anyway, the bye rule holds with no exception. This is common in tiny fields, since the desk pairs one round at a time: with five players and five rounds, about a quarter of simulated tournaments had a second bye.
-- **May the organizer overrule those two rules by swapping?** The spec says "nobody", so no. A swap that breaks one is shown, since it may be a step toward a good pairing, but the round can't be confirmed like that.
-- **Which wins if an older copy replaces the file while the desk is open,** as a sync tool or a restored backup might do? The file does, and whatever was entered since that copy is lost. The desk says that the file changed, and whether rounds or players are gone. The alternative is to offer to write the desk's own version back.
+None.
 
 ## Rules that must always hold
 1. Nobody gets a rematch while a complete pairing without one exists. If none exists, the desk says so before I confirm.
@@ -21,6 +19,8 @@
 - Two players count as having met once their round is confirmed, whether or not it has a result. There's no forfeit, so a no-show is entered as a loss or left with no result.
 - A confirmed round can't be taken back.
 - Pairing needs at least two active players. There's no set number of rounds.
+- Avoiding a rematch outranks avoiding a second bye. If every pairing without a rematch gives someone a second bye, the desk gives it, and says so before the round is confirmed. If a rematch can't be avoided anyway, the bye rule holds with no exception.
+- Swaps can't overrule either rule. A swap that breaks one is shown, since it may be a step toward a good pairing, but the round can't be confirmed like that.
 - The bye rule goes on past the second: nobody gets a third while someone else could take a second.
 - When a rematch can't be avoided, swaps may move it or add more. The desk says how many they added.
 - A swap exchanges the two players' seats as they are, and doesn't choose sides again.
@@ -28,7 +28,7 @@
 - An unconfirmed round isn't saved. A new result, a latecomer or a withdrawal pairs it afresh, which undoes any swaps. It's dropped if fewer than two players are left, or if the file now has another number of rounds. The desk says so each time.
 - A withdrawn player keeps any board that's already confirmed, and can come back later. Missed rounds score nothing.
 - Names can't be blank or contain control characters, and have to differ by more than case, the kind or number of spaces between words, and characters that aren't drawn. A file whose names differ only in those last two ways still opens. A player can be renamed or withdrawn, but not deleted.
-- A paste with two or more lines that aren't blank is a list. Lines end in LF, CR or CRLF. Spaces around a name are ignored, and so is a blank line, or one with only characters that aren't drawn. Any other paste goes into the field.
+- A paste with two or more lines that aren't blank is a list. Lines end in LF, CR or CRLF. Spaces around a name are ignored, and so is a blank line, or one with only characters that aren't drawn. Any other paste goes into the field. A terminal that doesn't mark pastes sends them as typing, and the desk takes them that way.
 - In "Add players", a list is shown with its count. Enter adds it and selects its last player, and Esc adds nobody. Both go back to the field as it was. A waiting round is paired afresh, as for one latecomer. When a name is being changed, a list is refused.
 - Each name on a list has to pass the rules for a typed name, against the players and the earlier lines. If one doesn't, the list is shown with that line's number, counting blank lines, and the reason, and Enter does nothing.
 - While a list is shown, pasting another replaces it, and other text is ignored. If it can't be saved, it's shown again after the dialog that says so.
@@ -37,6 +37,7 @@
 - A change that can't be saved isn't made, and a dialog says so until Esc is pressed. If a disk keeps failing at the very last step of a save, the file may hold the change all the same. Entering it again then succeeds, and any other change finds it there as one made elsewhere.
 - The desk makes sure that a file is on the disk before it shows what's in it, and doesn't open one if that fails.
 - If something else has changed the file, the desk's next change is refused, unless it's that very change, and the desk shows what the file now holds. The selection stays where it was. The desk says so if rounds or players that it had are gone from the file.
+- If an older copy replaces the file while the desk is open, the file wins, and whatever was entered since that copy is lost.
 - A file that isn't a sound tournament is never overwritten, and `--demo` refuses any file that exists.
 - A key that's pressed with Alt is never a command. In a name, Alt-B, Alt-F and Alt-D work on words. A key within 50 ms of Esc counts as that key with Alt, since a terminal sends the two alike.
 - The exit code is 0 after `q`, 130 after Ctrl-C, 1 if the file or the terminal can't be used, and 2 for a wrong command line.
