@@ -33,7 +33,7 @@ None.
 - Each name on a list has to pass the rules for a typed name, against the players and the earlier lines. If one doesn't, the list is shown with that line's number, counting blank lines, and the reason, and Enter does nothing.
 - While a list is shown, pasting another replaces it, and other text is ignored. If it can't be saved, it's shown again after the dialog that says so.
 - A board or a player whose names fit takes one line. "(out)" and the mark of a picked player don't count toward a name's 40 columns. Up and Down move by one board or player, and the selected one is wholly in view. Another may be partly scrolled out of sight, and its bracket is then open at that end.
-- The warnings, the notice and the keys below the lists always leave them nine lines. If there's more to say than that allows, the longest messages are cut, with "…".
+- At 24 rows or more, the warnings, the notice and the keys below the lists leave them at least nine lines. If there's more to say than that allows, the longest messages are cut, with "…".
 - A change that can't be saved isn't made, and a dialog says so until Esc is pressed. If a disk keeps failing at the very last step of a save, the file may hold the change all the same. Entering it again then succeeds, and any other change finds it there as one made elsewhere.
 - The desk makes sure that a file is on the disk before it shows what's in it, and doesn't open one if that fails.
 - If something else has changed the file, the desk's next change is refused, unless it's that very change, and the desk shows what the file now holds. The selection stays where it was. The desk says so if rounds or players that it had are gone from the file.

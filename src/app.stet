@@ -224,7 +224,8 @@ pub fn App.add_list(edit self) {
   claim before storage.save(_, _, saved) {
     old @sign_up is some(list)
       and saved.players
-        == old @tournament.players + list.names().map(name => Player { name: unicode.trim(name) })
+        == old @tournament.players
+          + list.lines.map(line => Player { name: unicode.trim(line.name) })
   }
 
   claim @typed == old @typed

@@ -26,11 +26,9 @@ pub fn SignUp.from_paste(paste: Str) -> SignUp? {
   if lines.size >= 2 { SignUp { lines } } else { none }
 }
 
-pub fn SignUp.names(self) -> List<Text> { @lines.map(line => line.name) }
-
 // Returns the tournament with everyone on the list in it, or else notes the reason why not.
 pub fn SignUp.try_on(edit self, take club: Tournament) -> Tournament? {
-  club.add_players(@names()) catch BadName { at, problem } {
+  club.add_players(@lines.map(line => line.name)) catch BadName { at, problem } {
     @refusal = "Line {@lines[at].number}: {problem.message}"
     return none
   }
