@@ -5,7 +5,7 @@ None.
 
 ## Rules that must always hold
 1. Nobody gets a rematch while a complete pairing without one exists. If none exists, the desk says so before I confirm.
-2. Every active player appears exactly once in a round, and nobody else does.
+2. Every active player appears exactly once in a round, on a board, with the bye or away, and nobody else does.
 3. Nobody gets a second bye while someone else could take a first.
 4. A result that the screen shows is already saved.
 5. Correcting an old result updates the standings, and never changes who played whom.
@@ -13,26 +13,36 @@ None.
 7. At 80 by 24 or larger, I can read in full every name of up to 40 columns on the boards and in the standings.
 8. A result key acts on the board that's shown as selected, however many lines it takes.
 9. A pasted list is added whole or not at all, even if the desk is killed or the save fails.
+10. A forfeited game never counts as played, for rematches, sides or tiebreaks. Changing a result to or from a forfeit never alters a confirmed round's pairing or its reasons.
+11. Taking back a round never loses a result.
 
 ## Other rules
 - A round can be paired while results are missing. The desk warns before it's confirmed, and those games score nothing until they're entered.
-- Two players count as having met once their round is confirmed, whether or not it has a result. There's no forfeit, so a no-show is entered as a loss or left with no result.
-- A confirmed round can't be taken back.
-- Pairing needs at least two active players. There's no set number of rounds.
+- Two players count as having met once their round is confirmed, whether or not it has a result, unless that result is a forfeit.
+- A forfeit is a result, and can be corrected or cleared. Its winner gets 1 point, which counts in their other opponents' tiebreaks, and an absent player gets none.
+- A forfeit win isn't a bye, but each one adds 2000 to the penalty for that player's bye. Someone whose only games were forfeited hasn't played yet.
+- Before a round is confirmed, the desk names those to be paired who were absent for a forfeit in the round before. That doesn't stop it being confirmed.
+- A player can be marked as away for the next round to be confirmed, any number of times. They aren't paired and can't be swapped, and the round lists them after its boards and bye, in order of entry. They get ½ when it's confirmed, and are back for the round after.
+- A round away isn't a bye, a game or a side, and adds nothing to the player's own tiebreaks. Its ½ is part of their score, so it counts in their opponents'.
+- Withdrawing a player cancels all their marks, and a withdrawn player can't be marked. They keep a round away that's already confirmed.
+- The last confirmed round can be taken back, as one saved change, if none of its boards has a result and no round is waiting. Otherwise the desk says why not. Its meetings, sides, bye and half points go. Players added, renamed or withdrawn since stay so, as do corrections to earlier rounds.
+- A mark stays with the round that it was made for. When a round is taken back, those who were away are marked again, unless they're withdrawn at that moment. A mark for a later round isn't shown, and `h` doesn't touch it, until that round is the next.
+- `f` and `u` work on the boards, and `h` in the standings. A result key in the standings, `f` included, enters nothing and says how to get to the boards.
+- Pairing needs at least two active players who aren't away. There's no set number of rounds.
 - Avoiding a rematch outranks avoiding a second bye. If every pairing without a rematch gives someone a second bye, the desk gives it, and says so before the round is confirmed. If a rematch can't be avoided anyway, the bye rule holds with no exception.
 - Swaps can't overrule either rule. A swap that breaks one is shown, since it may be a step toward a good pairing, but the round can't be confirmed like that.
 - The bye rule goes on past the second: nobody gets a third while someone else could take a second.
 - When a rematch can't be avoided, swaps may move it or add more. The desk says how many they added.
 - A swap exchanges the two players' seats as they are, and doesn't choose sides again.
 - Under "why", a swap's figure is for the better sides on the boards that it changes. If a swap would add or remove a rematch or a repeated bye, that's given as the reason, and not a penalty. If it would do both, the reason is the one that comes first in the guide. A swap that trades one rematch for another says so, and gives its figure.
-- An unconfirmed round isn't saved. A new result, a latecomer or a withdrawal pairs it afresh, which undoes any swaps. It's dropped if fewer than two players are left, or if the file now has another number of rounds. The desk says so each time.
-- A withdrawn player keeps any board that's already confirmed, and can come back later. Missed rounds score nothing.
+- An unconfirmed round isn't saved. A new result, a latecomer, a withdrawal or a change in who's away pairs it afresh, which undoes any swaps. It's dropped if fewer than two players are left to pair, or if the file now has another number of rounds. The desk says so each time.
+- A withdrawn player keeps any board that's already confirmed, and can come back later. Rounds that they miss while withdrawn score nothing.
 - Names can't be blank or contain control characters, and have to differ by more than case, the kind or number of spaces between words, and characters that aren't drawn. A file whose names differ only in those last two ways still opens. A player can be renamed or withdrawn, but not deleted.
 - A paste with two or more lines that aren't blank is a list. Lines end in LF, CR or CRLF. Spaces around a name are ignored, and so is a blank line, or one with only characters that aren't drawn. Any other paste goes into the field. A terminal that doesn't mark pastes sends them as typing, and the desk takes them that way.
 - In "Add players", a list is shown with its count. Enter adds it and selects its last player, and Esc adds nobody. Both go back to the field as it was. A waiting round is paired afresh, as for one latecomer. When a name is being changed, a list is refused.
 - Each name on a list has to pass the rules for a typed name, against the players and the earlier lines. If one doesn't, the list is shown with that line's number, counting blank lines, and the reason, and Enter does nothing.
 - While a list is shown, pasting another replaces it, and other text is ignored. If it can't be saved, it's shown again after the dialog that says so.
-- A board or a player whose names fit takes one line. "(out)" and the mark of a picked player don't count toward a name's 40 columns. Up and Down move by one board or player, and the selected one is wholly in view. Another may be partly scrolled out of sight, and its bracket is then open at that end.
+- A board or a player whose names fit takes one line. "(out)", "(away)" and the mark of a picked player don't count toward a name's 40 columns. Up and Down move by one board or player, and the selected one is wholly in view. Another may be partly scrolled out of sight, and its bracket is then open at that end.
 - At 24 rows or more, the warnings, the notice and the keys below the lists leave them at least nine lines. If there's more to say than that allows, the longest messages are cut, with "…".
 - A change that can't be saved isn't made, and a dialog says so until Esc is pressed. If a disk keeps failing at the very last step of a save, the file may hold the change all the same. Entering it again then succeeds, and any other change finds it there as one made elsewhere.
 - The desk makes sure that a file is on the disk before it shows what's in it, and doesn't open one if that fails.
