@@ -186,6 +186,9 @@ fn App.describe(self, board: Board, outcome: Outcome?) -> Text {
     :first_won => "{first} beat {second}"
     :second_won => "{second} beat {first}"
     :draw => "{first} drew with {second}"
+    :first_by_forfeit => "{first} beat {second} by forfeit"
+    :second_by_forfeit => "{second} beat {first} by forfeit"
+    :both_absent => "{first} and {second} were both absent"
     none => "no result for {first} and {second}"
   }
 }

@@ -17,10 +17,13 @@ const columns = [
 ]
 
 table outcome_text(outcome: Outcome?) -> Str {
-  :first_won  => "1–0"
-  :draw       => "½–½"
-  :second_won => "0–1"
-  none        => "·"
+  :first_won         => "1–0"
+  :draw              => "½–½"
+  :second_won        => "0–1"
+  :first_by_forfeit  => "1F–0F"
+  :second_by_forfeit => "0F–1F"
+  :both_absent       => "0F–0F"
+  none               => "·"
 }
 
 pub fn show(edit desk: App) {
@@ -72,9 +75,9 @@ fn board_cell(desk: App, lineup: Lineup, row: Size, column: Size) {
 }
 
 table name_style(side: Side, outcome: Outcome?) -> Style {
-  :first  | :first_won  => styles.good
-  :second | :second_won => styles.good
-  _       | _           => styles.plain
+  :first  | :first_won or :first_by_forfeit   => styles.good
+  :second | :second_won or :second_by_forfeit => styles.good
+  _       | _                                 => styles.plain
 }
 
 fn bye_cell(desk: App, lineup: Lineup, column: Size) {

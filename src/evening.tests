@@ -123,10 +123,13 @@ fn expect_true_screen(bench: Bench, screen: Str, club: Tournament) {
 }
 
 table result_text(outcome: Outcome?) -> Str {
-  :first_won  => "1–0"
-  :draw       => "½–½"
-  :second_won => "0–1"
-  none        => "·"
+  :first_won         => "1–0"
+  :draw              => "½–½"
+  :second_won        => "0–1"
+  :first_by_forfeit  => "1F–0F"
+  :second_by_forfeit => "0F–1F"
+  :both_absent       => "0F–0F"
+  none               => "·"
 }
 
 fn standings_rows(club: Tournament) -> List<Text> {

@@ -63,6 +63,14 @@ pub fn club_with_forced_bye() -> Tournament {
   club
 }
 
+pub const played: [Outcome; 3] = [:first_won, :draw, :second_won]
+
+// Any result, or none. One in five is a forfeit.
+pub fn random_outcome(edit rng: random.Rng) -> Outcome? {
+  forfeits: [Outcome; 3] = [:first_by_forfeit, :second_by_forfeit, :both_absent]
+  if rng.below(5) == 0 { rng.choice(forfeits) } else { played.get(rng.below(4)) }
+}
+
 // Up to seven players, who come and go over up to six rounds that are paired at random.
 pub fn random_club(edit rng: random.Rng) -> Tournament {
   var club = club_of(2 + rng.below(6))
@@ -70,7 +78,7 @@ pub fn random_club(edit rng: random.Rng) -> Tournament {
     var waiting = club.active_players(), games = List<(PlayerId, PlayerId, Outcome?)>()
     rng.shuffle(edit waiting)
     for at in 0..waiting.size / 2 {
-      games.push((waiting[2 * at], waiting[2 * at + 1], Outcome.all.get(rng.below(4))))
+      games.push((waiting[2 * at], waiting[2 * at + 1], played.get(rng.below(4))))
     }
 
     play(edit club, games, bye: waiting.get(2 * games.size))

@@ -15,10 +15,13 @@ pub table Verdict | score: HalfPoints {
 }
 
 const bye_score: HalfPoints = 2
+const forfeit_score: HalfPoints = 2
 
 // `round` is counted from 0.
 pub data Game { round: Size, opponent: PlayerId, side: Side, verdict: Verdict }
-pub data History { games: List<Game>, byes: Size }
+
+// A forfeited game was never played, so it isn't among the games.
+pub data History { games: List<Game>, byes: Size, forfeit_wins: Size }
 
 table verdict_for(side: Side, outcome: Outcome?) -> Verdict {
   _       | none        => :pending
@@ -35,20 +38,29 @@ pub fn History.of(player: PlayerId, rounds: [Round]) -> History {
 
   claim result.byes == rules.byes_of(rounds, player)
   claim result.appearances() == scoring.appearances(rounds, player)
+  claim result.forfeit_wins == scoring.forfeit_wins(rounds, player)
 
-  var games = List<Game>()
+  var games = List<Game>(), forfeit_wins: Size = 0
   for number, round in rounds {
     for at, board in round.lineup.boards {
       invariant games.map(game => game.appearance())
         == scoring.appearances(rounds[..number], player) + scoring.appearances_in(round, at, player)
+      invariant forfeit_wins
+        == scoring.forfeit_wins(rounds[..number], player)
+          + scoring.forfeit_wins_in(round, at, player)
       invariant every other: PlayerId {
         games.any(game => game.opponent == other)
           == (rules.have_met(rounds[..number], player, other)
-            or round.lineup.boards[..at].any(earlier => rules.joins(earlier, player, other)))
+            or rules.meet_in(round, at, player, other))
       }
 
       if board.first != player and board.second != player { continue }
       side: Side = if board.first == player { :first } else { :second }
+      if round.outcomes[at] is some(outcome) and outcome.is_forfeit {
+        if outcome.is_forfeit_win(side) { forfeit_wins += 1 }
+        continue
+      }
+
       games.push(Game {
         round: number,
         opponent: board.player(side.opposite()),
@@ -58,7 +70,7 @@ pub fn History.of(player: PlayerId, rounds: [Round]) -> History {
     }
   }
 
-  History { games, byes: rounds.count(round => round.lineup.bye == player) }
+  History { games, byes: rounds.count(round => round.lineup.bye == player), forfeit_wins }
 }
 
 pub spec fn History.has_met(self, other: PlayerId) -> Bool {
@@ -73,9 +85,10 @@ pub spec fn Game.appearance(self) -> Appearance {
 pub spec fn History.appearances(self) -> [Appearance] { @games.map(game => game.appearance()) }
 
 pub fn History.score(self) -> HalfPoints {
-  claim result == @appearances().sum(game => game.half_points else 0) + 2 * @byes
+  claim result
+    == @appearances().sum(game => game.half_points else 0) + 2 * @byes + 2 * @forfeit_wins
 
-  @games.sum(game => game.verdict.score) + @byes * bye_score
+  @games.sum(game => game.verdict.score) + @byes * bye_score + @forfeit_wins * forfeit_score
 }
 
 pub fn History.count_of(self, verdict: Verdict) -> Size {

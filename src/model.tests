@@ -2,7 +2,7 @@
 // mustn't call the code that it checks.
 import ./helpers { lineup_of }
 import ./lineup { Board, Lineup, PlayerId, Side }
-import ./tournament { Outcome, Tournament }
+import ./tournament { Outcome, Round, Tournament }
 
 // Lists every complete lineup, with its boards in order of their lowest ids.
 pub fn every_lineup(players: [PlayerId]) -> List<Lineup> {
@@ -23,11 +23,25 @@ pub fn every_lineup(players: [PlayerId]) -> List<Lineup> {
   lineups
 }
 
+pub fn is_forfeit(outcome: Outcome?) -> Bool {
+  outcome is some(:first_by_forfeit | :second_by_forfeit | :both_absent)
+}
+
+// The boards whose games were played, or still may be.
+pub fn unforfeited(round: Round) -> List<Board> {
+  var boards = List<Board>()
+  for at, board in round.lineup.boards {
+    if not is_forfeit(round.outcomes[at]) { boards.push(board) }
+  }
+
+  boards
+}
+
 pub fn repeated_games(club: Tournament, lineup: Lineup) -> Int {
-  lineup.boards.count(board => club.rounds.any(round => {
-    round.lineup.boards.has(board)
-      or round.lineup.boards.has(Board { first: board.second, second: board.first })
-  }))
+  played = club.rounds.flat_map(round => unforfeited(round))
+  lineup.boards.count(board => {
+    played.has(board) or played.has(Board { first: board.second, second: board.first })
+  })
 }
 
 pub fn byes_taken(club: Tournament, lineup: Lineup) -> Int {
@@ -36,16 +50,21 @@ pub fn byes_taken(club: Tournament, lineup: Lineup) -> Int {
 
 // The half points that the first and the second player get.
 table shares(outcome: Outcome) -> (Int, Int) {
-  :first_won  => (2, 0)
-  :draw       => (1, 1)
-  :second_won => (0, 2)
+  :first_won         => (2, 0)
+  :draw              => (1, 1)
+  :second_won        => (0, 2)
+  :first_by_forfeit  => (2, 0)
+  :second_by_forfeit => (0, 2)
+  :both_absent       => (0, 0)
 }
 
-// Lists each finished game twice, as the player, the opponent and the player's half points.
-fn results(club: Tournament) -> List<(PlayerId, PlayerId, Int)> {
+// Lists each finished game twice, as the player, the opponent and the player's half points. These
+// are either the games that were played, or those that were forfeited.
+fn results(club: Tournament, are_forfeits: Bool = false) -> List<(PlayerId, PlayerId, Int)> {
   var found = List<(PlayerId, PlayerId, Int)>()
   for round in club.rounds {
     for at, board in round.lineup.boards {
+      if is_forfeit(round.outcomes[at]) != are_forfeits { continue }
       (first, second) = shares(round.outcomes[at] else continue)
       found.push((board.first, board.second, first))
       found.push((board.second, board.first, second))
@@ -58,7 +77,10 @@ fn results(club: Tournament) -> List<(PlayerId, PlayerId, Int)> {
 // Everyone's half points, by id.
 pub fn scores(club: Tournament) -> List<Int> {
   var totals = List.filled(club.players.size, 0)
-  for (player, _, share) in results(club) { totals[player] += share }
+  for (player, _, share) in results(club) + results(club, are_forfeits: true) {
+    totals[player] += share
+  }
+
   for round in club.rounds {
     if round.lineup.bye is some(player) { totals[player] += 2 }
   }
@@ -96,7 +118,7 @@ pub data Form { score: Int, sides: List<Side> = [], opponents: List<PlayerId> = 
 pub fn forms(club: Tournament) -> List<Form> {
   var all = scores(club).map(score => Form { score })
   for round in club.rounds {
-    for board in round.lineup.boards {
+    for board in unforfeited(round) {
       all[board.first].sides.push(:first)
       all[board.first].opponents.push(board.second)
       all[board.second].sides.push(:second)

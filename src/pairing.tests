@@ -28,6 +28,17 @@ test "the leaders are kept apart if their game would force a rematch further dow
   expect next_lineup(club) == lineup_of([(3, 0), (1, 2)])
 }
 
+test "two players haven't met by a forfeit, and neither had a side" {
+  var club = club_of(2)
+  play(edit club, [(0, 1, each(:first_by_forfeit, :second_by_forfeit, :both_absent))])
+  field = Field.for_next_round(club)
+  expect not field.is_rematch(Board { first: 0, second: 1 })
+  expect field.entrants.all(entrant => entrant.last_side() is none)
+
+  club.record(0, 0, none)
+  expect Field.for_next_round(club).is_rematch(Board { first: 0, second: 1 })
+}
+
 test "a field that has all gone home has an empty lineup" {
   var club = club_of(1)
   club.set_active(0, false)
@@ -95,9 +106,7 @@ test "over nine rounds of forty players, nobody is more than two games out of ba
     lineup = next_lineup(club)
     expect repeated_games(club, lineup) == 0
     club.add_round(lineup)
-    for board in 0..20 {
-      club.record(round, board, rng.choice(tournament.Outcome.all))
-    }
+    for board in 0..20 { club.record(round, board, rng.choice(helpers.played)) }
 
     for form in model.forms(club) {
       expect form.sides.sum(side => if side == :first { 1 } else { -1 }).abs() <= 2

@@ -1,7 +1,7 @@
 // The spec's rules on pairing, stated over the confirmed rounds. Only claims use these, and they
 // share no code with the pairing that they judge.
 import ./lineup { Board, Lineup, PlayerId }
-import ./tournament { Player, Round }
+import ./tournament { Outcome, Player, Round }
 
 pub spec fn seated(lineup: Lineup) -> [PlayerId] {
   games = lineup.boards.map(board => board.first) + lineup.boards.map(board => board.second)
@@ -24,8 +24,23 @@ pub spec fn joins(board: Board, a: PlayerId, b: PlayerId) -> Bool {
   (board.first == a and board.second == b) or (board.first == b and board.second == a)
 }
 
+pub spec fn is_forfeit(outcome: Outcome?) -> Bool {
+  outcome is some(:first_by_forfeit | :second_by_forfeit | :both_absent)
+}
+
+// The two share one of the round's first `count` boards, and its game isn't forfeited.
+pub spec fn meet_in(round: Round, count: Int, a: PlayerId, b: PlayerId) -> Bool {
+  range_list(0, count).any(at => meet_at(round, at, a, b))
+}
+
+pub spec fn meet_at(round: Round, at: Int, a: PlayerId, b: PlayerId) -> Bool {
+  board = round.lineup.boards.get(at) else return false
+  outcome = round.outcomes.get(at) else return false
+  joins(board, a, b) and not is_forfeit(outcome)
+}
+
 pub spec fn have_met(rounds: [Round], a: PlayerId, b: PlayerId) -> Bool {
-  rounds.any(round => round.lineup.boards.any(board => joins(board, a, b)))
+  rounds.any(round => meet_in(round, round.lineup.boards.size, a, b))
 }
 
 pub spec fn has_rematch(rounds: [Round], lineup: Lineup) -> Bool {

@@ -9,7 +9,9 @@ import ./tournament { Outcome, Round }
 // One player's part in one game. `half_points` is none until the game has a result.
 pub spec data Appearance { opponent: PlayerId, side: Side, half_points: Int? }
 
+// A forfeited game was never played.
 pub spec fn appearance_on(board: Board, outcome: Outcome?, player: PlayerId) -> [Appearance] {
+  if rules.is_forfeit(outcome) { return [] }
   if board.first == player {
     [Appearance { opponent: board.second, side: :first, half_points: share(outcome, :first_won) }]
   } else if board.second == player {
@@ -40,9 +42,29 @@ pub spec fn appearances(rounds: [Round], player: PlayerId) -> [Appearance] {
   rounds.flat_map(round => appearances_in(round, round.lineup.boards.size, player))
 }
 
+pub spec fn is_forfeit_win(round: Round, at: Int, player: PlayerId) -> Bool {
+  board = round.lineup.boards.get(at) else return false
+  outcome = round.outcomes.get(at) else return false
+  if board.first == player {
+    outcome == :first_by_forfeit
+  } else {
+    board.second == player and outcome == :second_by_forfeit
+  }
+}
+
+// How many of a round's first `count` boards the player won by forfeit.
+pub spec fn forfeit_wins_in(round: Round, count: Int, player: PlayerId) -> Int {
+  range_list(0, count).count(at => is_forfeit_win(round, at, player))
+}
+
+pub spec fn forfeit_wins(rounds: [Round], player: PlayerId) -> Int {
+  rounds.sum(round => forfeit_wins_in(round, round.lineup.boards.size, player))
+}
+
 // In half points.
 pub spec fn score_of(rounds: [Round], player: PlayerId) -> Int {
   appearances(rounds, player).sum(game => game.half_points else 0)
+    + 2 * forfeit_wins(rounds, player)
     + 2 * rules.byes_of(rounds, player)
 }
 
@@ -87,9 +109,9 @@ pub spec fn award(round: Round, at: Int, player: PlayerId) -> Int {
   outcome = round.outcomes.get(at) else return 0
   if player != board.first and player != board.second { return 0 }
   match outcome {
-    :first_won => if player == board.first { 2 } else { 0 }
-    :second_won => if player == board.first { 0 } else { 2 }
+    :first_won | :first_by_forfeit => if player == board.first { 2 } else { 0 }
+    :second_won | :second_by_forfeit => if player == board.first { 0 } else { 2 }
     :draw => 1
-    none => 0
+    :both_absent | none => 0
   }
 }

@@ -1,7 +1,6 @@
 import random
-import ./helpers { club_of, play, random_club }
+import ./helpers { club_of, play, random_club, random_outcome }
 import ./model { TableRow }
-import ./tournament { Outcome }
 
 // Each row is the place, the name, the score, Buchholz and Sonneborn-Berger.
 fn table_of(club: Tournament) -> List<Text> {
@@ -54,6 +53,14 @@ test "correcting an old result moves the scores and the tiebreaks" {
   expect table_of(club) == ["1 Bo 1½ 1½ 1¼", "2 Ann 1 2½ 1", "3 Cy 1 1½ ½", "4 Di ½ 2½ ¾"]
 }
 
+test "a forfeit's point counts for the winner's other opponents, and its game for nobody" {
+  var club = club_of(4)
+  play(edit club, [(0, 1, :second_by_forfeit), (2, 3, :draw)])
+  play(edit club, [(2, 1, :first_won), (0, 3, :both_absent)])
+  expect table_of(club) == ["1 Cy 1½ 1½ 1¼", "2 Bo 1 1½ 0", "3 Di ½ 1½ ¾", "4 Ann 0 0 0"]
+  expect rank(club).map(row => row.history.count_of(:won)) == [1, 0, 0, 0]
+}
+
 fn Standing.as_table_row(self) -> TableRow {
   figures: List<Int> = [@score, @buchholz, @sonneborn_berger, @history.count_of(:won)]
   TableRow { place: @place, player: @player, figures }
@@ -70,7 +77,7 @@ test "the standings agree with the model, before and after any result is correct
 
       boards = club.rounds.get(round)?.outcomes.size else 0
       if boards > 0 {
-        club.record(round, rng.below(boards), Outcome.all.get(rng.below(4)))
+        club.record(round, rng.below(boards), random_outcome(edit rng))
       }
     }
   }

@@ -3,11 +3,19 @@
 import json { Json }
 import unicode
 import ./history { HalfPoints, History }
-import ./lineup { Lineup, PlayerId }
+import ./lineup { Lineup, PlayerId, Side }
 import ./rules
 import ./scoring
 
-pub type Outcome = first_won | draw | second_won
+// A forfeit is a result, but its game was never played.
+pub table Outcome   | is_forfeit: Bool {
+  first_won         | false
+  draw              | false
+  second_won        | false
+  first_by_forfeit  | true
+  second_by_forfeit | true
+  both_absent       | true
+}
 
 pub data Player { name: Text, is_active: Bool = true }
 
@@ -45,6 +53,12 @@ pub table NameError | message: Str {
 
 // The first of several names that can't be added, by its position among them.
 pub data BadName { at: Size, problem: NameError }
+
+pub table Outcome.is_forfeit_win(self, side: Side) -> Bool {
+  :first_by_forfeit  | :first  => true
+  :second_by_forfeit | :second => true
+  _                  | _       => false
+}
 
 pub fn Tournament.new() -> Tournament { Tournament {} }
 

@@ -36,6 +36,7 @@ spec fn awards_in(round: Round, count: Int, player: PlayerId) -> Int {
 
 proof fn score_by_rounds(rounds: [Round], player: PlayerId) {
   claim appearances(rounds, player).sum(game => game.half_points else 0)
+      + 2 * forfeit_wins(rounds, player)
     == rounds.sum(round => awards_in(round, round.lineup.boards.size, player))
 
   if rounds.last() is some(last) {
@@ -46,5 +47,6 @@ proof fn score_by_rounds(rounds: [Round], player: PlayerId) {
 
 proof fn score_by_boards(round: Round, count: Size, player: PlayerId) {
   claim appearances_in(round, count, player).sum(game => game.half_points else 0)
+      + 2 * forfeit_wins_in(round, count, player)
     == awards_in(round, count, player)
 }
