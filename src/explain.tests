@@ -1,5 +1,5 @@
 import random
-import ./helpers { club_of, club_with_forced_bye, play, random_club }
+import ./helpers { club_of, club_with_forced_bye, play, random_club, random_outcome }
 
 fn lines_of(explanation: Explanation) -> List<Text> {
   [explanation.title] + explanation.sections.flat_map(section => [section.heading] + section.lines)
@@ -140,7 +140,9 @@ test "the reasons stay as they were, whatever is corrected afterward" {
 
     draft.confirm(edit club)
     for round in 0..club.rounds.size {
-      for board in 0..club.rounds[round].outcomes.size { club.record(round, board, :second_won) }
+      for board in 0..club.rounds[round].outcomes.size {
+        club.record(round, board, random_outcome(edit rng))
+      }
     }
 
     club.set_active(0, false)

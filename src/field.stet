@@ -49,14 +49,15 @@ pub fn Field.for_past_round(tournament: Tournament, number: Size) -> Field {
   claim result.entrants.size == tournament.rounds[number].scores.size
   claim every id, score in tournament.rounds[number].scores {
     result.forms()[id]
-      == penalties.form_from(score, scoring.appearances(tournament.rounds[..number], id))
+      == penalties.form_from(score, scoring.appearances(tournament.rounds_before(number), id))
   }
 
   round = tournament.rounds[number]
+  earlier = tournament.rounds_before(number)
   Field {
     players: round.lineup.players().sorted_by(id => (-round.scores[id], id)),
     entrants: List.filled_by(round.scores.size, id => Entrant {
-      history: History.of(id, tournament.rounds[..number]),
+      history: History.of(id, earlier),
       score: round.scores[id],
     }),
   }

@@ -78,7 +78,7 @@ pub fn random_club(edit rng: random.Rng) -> Tournament {
     var waiting = club.active_players(), games = List<(PlayerId, PlayerId, Outcome?)>()
     rng.shuffle(edit waiting)
     for at in 0..waiting.size / 2 {
-      games.push((waiting[2 * at], waiting[2 * at + 1], played.get(rng.below(4))))
+      games.push((waiting[2 * at], waiting[2 * at + 1], random_outcome(edit rng)))
     }
 
     play(edit club, games, bye: waiting.get(2 * games.size))

@@ -124,8 +124,11 @@ fn Audit.record(self, player: PlayerId) -> Text {
 
 // The latest round in which the two met, counted from 1.
 fn Audit.last_met(self, a: PlayerId, b: PlayerId?) -> Int? {
-  (try @club.rounds.find_last_where(round => b is not none and opponent_in(round.lineup, a) == b))
-    + 1
+  met = try @club.rounds.find_last_where(round => {
+    b is not none and opponent_in(Lineup { boards: model.unforfeited(round) }, a) == b
+  })
+
+  met + 1
 }
 
 fn Audit.meeting(self, board: Board) -> Text {

@@ -1,7 +1,7 @@
 // The spec's rules on pairing, stated over the confirmed rounds. Only claims use these, and they
 // share no code with the pairing that they judge.
 import ./lineup { Board, Lineup, PlayerId }
-import ./tournament { Outcome, Player, Round }
+import ./tournament { Forfeit, Outcome, Player, Round }
 
 pub spec fn seated(lineup: Lineup) -> [PlayerId] {
   games = lineup.boards.map(board => board.first) + lineup.boards.map(board => board.second)
@@ -26,6 +26,12 @@ pub spec fn joins(board: Board, a: PlayerId, b: PlayerId) -> Bool {
 
 pub spec fn is_forfeit(outcome: Outcome?) -> Bool {
   outcome is some(:first_by_forfeit | :second_by_forfeit | :both_absent)
+}
+
+pub spec fn has_forfeit(rounds: [Round], forfeit: Forfeit) -> Bool {
+  round = rounds.get(forfeit.round) else return false
+  outcome = round.outcomes.get(forfeit.board) else return false
+  is_forfeit(outcome) and outcome == forfeit.outcome
 }
 
 // The two share one of the round's first `count` boards, and its game isn't forfeited.

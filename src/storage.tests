@@ -1,6 +1,6 @@
 import file_details
 import system { FakeDisk, FakeLog }
-import ./helpers { club_of, play }
+import ./helpers { club_of, play, two_rounds_in }
 
 with Fs, Disk, FileInfo, FileControl = FakeDisk.new(), Log = FakeLog.new()
 
@@ -47,6 +47,32 @@ test "a file that isn't a sound tournament is refused, and never overwritten" {
   }
 
   panic("it was read")
+}
+
+test "a round can't have been paired from a forfeit that no earlier board could have" {
+  var club = club_of(2)
+  play(edit club, [(0, 1, :both_absent)])
+  play(edit club, [(1, 0, none)])
+  good = json.encode(club)
+  expect decode(good) == club
+
+  (part, spoiled) = each(
+    (`"round":0`, `"round":1`),
+    (`"board":0`, `"board":1`),
+    (`"outcome":"both_absent"`, `"outcome":"draw"`),
+  )
+  expect decode(good.replace(part, spoiled)) fails Damaged {
+    reason: "round 2 was paired from an impossible forfeit",
+  }
+}
+
+test "a file from before there were absences opens as the same tournament" {
+  players = `{"name":"Ann"},{"name":"Bo"},{"name":"Cy"},{"name":"Di"},{"name":"Ed"}`
+  first = `{"lineup":{"boards":[{"first":0,"second":1},{"first":2,"second":3}],"bye":4},`
+    + `"outcomes":["first_won","draw"],"scores":[0,0,0,0,0]}`
+  second = `{"lineup":{"boards":[{"first":4,"second":0},{"first":1,"second":2}],"bye":3},`
+    + `"outcomes":["second_won",null],"scores":[2,0,1,1,2]}`
+  expect decode("\{\"players\":[{players}],\"rounds\":[{first},{second}]}") == two_rounds_in()
 }
 
 test "a file whose names only look alike, or look blank, still opens" {

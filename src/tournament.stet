@@ -19,6 +19,9 @@ pub table Outcome   | is_forfeit: Bool {
 
 pub data Player { name: Text, is_active: Bool = true }
 
+// One board's result. `round` and `board` are counted from 0.
+pub data Forfeit { round: Size, board: Size, outcome: Outcome }
+
 pub data Round {
   lineup: Lineup,
   // Has an item for each board, which is none until its result is entered.
@@ -26,6 +29,8 @@ pub data Round {
   // Each player's score when the round was paired. A later correction doesn't change these, so the
   // desk can still give the reasons that it had.
   scores: List<HalfPoints>,
+  // The forfeits that the earlier rounds had then, which are kept for the same reason.
+  earlier_forfeits: List<Forfeit> = [],
   // The desk's own lineup, if the organizer changed it.
   proposal: Lineup? = none,
 }
@@ -39,6 +44,7 @@ pub type Tournament {
     @rounds.size >= (old @rounds).size and every at, was in old @rounds {
       @rounds[at].lineup == was.lineup
         and @rounds[at].scores == was.scores
+        and @rounds[at].earlier_forfeits == was.earlier_forfeits
         and @rounds[at].proposal == was.proposal
     }
   }
@@ -128,9 +134,45 @@ pub fn Tournament.add_round(edit self, take lineup: Lineup, take proposal: Lineu
       score == scoring.score_of(old @rounds, id)
     }
 
+  // It keeps the forfeits too.
+  claim every forfeit: Forfeit {
+    @rounds[@rounds.size - 1].earlier_forfeits.has(forfeit)
+      == rules.has_forfeit(old @rounds, forfeit)
+  }
+
   scores = List.filled_by(@players.size, id => History.of(id, @rounds).score())
   outcomes = List<Outcome?>.filled(lineup.boards.size, none)
-  @rounds.push(Round { lineup, outcomes, scores, proposal })
+  @rounds.push(Round { lineup, outcomes, scores, earlier_forfeits: forfeits_in(@rounds), proposal })
+}
+
+fn forfeits_in(rounds: [Round]) -> List<Forfeit> {
+  claim every forfeit: Forfeit { result.has(forfeit) == rules.has_forfeit(rounds, forfeit) }
+
+  var forfeits = List<Forfeit>()
+  for number, round in rounds {
+    for board, entered in round.outcomes {
+      if entered is some(outcome) and outcome.is_forfeit {
+        forfeits.push(Forfeit { round: number, board, outcome })
+      }
+    }
+  }
+
+  forfeits
+}
+
+// The rounds before this one, with the forfeits that they had when it was paired. Their other
+// results are left out, since the round has its own copy of the scores.
+pub fn Tournament.rounds_before(self, number: Size) -> List<Round> {
+  var earlier = @rounds[..number].map(round => Round {
+    ..round,
+    outcomes: List.filled(round.outcomes.size, none),
+  })
+
+  for forfeit in @rounds[number].earlier_forfeits {
+    earlier[forfeit.round].outcomes[forfeit.board] = forfeit.outcome
+  }
+
+  earlier
 }
 
 // Enters, corrects or clears the result on one board of any round.
@@ -180,6 +222,13 @@ pub fn Tournament.damage(self) -> Text? {
     has_scores = round.scores.size <= @players.size and seated.all(id => id < round.scores.size)
     if not has_scores or round.scores.any(score => not 0 <= score <= 2 * at) {
       return "round {at + 1} has a missing or impossible score"
+    }
+
+    for forfeit in round.earlier_forfeits {
+      is_known = forfeit.round < at and forfeit.board < @rounds[forfeit.round].outcomes.size
+      if not is_known or not forfeit.outcome.is_forfeit {
+        return "round {at + 1} was paired from an impossible forfeit"
+      }
     }
 
     if round.proposal is some(proposal) and not proposal.is_complete(seated) {
