@@ -3,7 +3,6 @@ import ./history { HalfPoints, History }
 import ./lineup { Board, Lineup, PlayerId, Side }
 import ./penalties { Form }
 import ./rules
-import ./scoring
 import ./standings
 import ./tournament { Round, Tournament }
 
@@ -25,7 +24,10 @@ pub spec fn Field.follows(self, rounds: [Round]) -> Bool {
   }
 }
 
-pub spec fn Entrant.form(self) -> Form { penalties.form_from(@score, @history.appearances()) }
+pub spec fn Entrant.form(self) -> Form {
+  penalties.form_from(@score, @history.appearances(), @history.forfeit_wins)
+}
+
 pub spec fn Field.forms(self) -> [Form] { @entrants.map(entrant => entrant.form()) }
 
 pub fn Field.for_next_round(tournament: Tournament) -> Field {
@@ -48,8 +50,7 @@ pub fn Field.for_past_round(tournament: Tournament, number: Size) -> Field {
   claim is_permutation(result.players, rules.seated(tournament.rounds[number].lineup))
   claim result.entrants.size == tournament.rounds[number].scores.size
   claim every id, score in tournament.rounds[number].scores {
-    result.forms()[id]
-      == penalties.form_from(score, scoring.appearances(tournament.rounds_before(number), id))
+    result.forms()[id] == penalties.form_in(tournament.rounds_before(number), id, score)
   }
 
   round = tournament.rounds[number]

@@ -113,10 +113,19 @@ pub fn standings_table(club: Tournament) -> List<TableRow> {
 }
 
 // What the penalties depend on, by id. The lists have an item for each game, oldest first.
-pub data Form { score: Int, sides: List<Side> = [], opponents: List<PlayerId> = [] }
+pub data Form {
+  score: Int,
+  sides: List<Side> = [],
+  opponents: List<PlayerId> = [],
+  forfeit_wins: Int = 0,
+}
 
 pub fn forms(club: Tournament) -> List<Form> {
   var all = scores(club).map(score => Form { score })
+  for (player, _, share) in results(club, are_forfeits: true) {
+    if share == 2 { all[player].forfeit_wins += 1 }
+  }
+
   for round in club.rounds {
     for board in unforfeited(round) {
       all[board.first].sides.push(:first)
@@ -157,6 +166,7 @@ pub fn bye_penalties(all: [Form], lineup: Lineup) -> List<(Text, Int)> {
   [
     ("bye's score gap", 100 * lead * lead),
     ("bye before a game", if all[player].sides.is_empty() { 2000 } else { 0 }),
+    ("bye's forfeit wins", 2000 * all[player].forfeit_wins),
   ]
 }
 

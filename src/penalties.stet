@@ -3,24 +3,33 @@
 import ./lineup { Board, Lineup, PlayerId, Side }
 import ./rules
 import ./scoring { Appearance }
-import ./tournament { Tournament }
+import ./tournament { Round, Tournament }
 
 // What a player's penalties depend on. The lists have an item for each game, oldest first.
-pub spec data Form { score: Int, sides: List<Side>, opponents: List<PlayerId> }
+pub spec data Form { score: Int, sides: List<Side>, opponents: List<PlayerId>, forfeit_wins: Int }
 
-pub spec fn form_from(score: Int, games: [Appearance]) -> Form {
-  Form { score, sides: games.map(game => game.side), opponents: games.map(game => game.opponent) }
+pub spec fn form_from(score: Int, games: [Appearance], forfeit_wins: Int) -> Form {
+  Form {
+    score,
+    sides: games.map(game => game.side),
+    opponents: games.map(game => game.opponent),
+    forfeit_wins,
+  }
+}
+
+pub spec fn form_in(rounds: [Round], player: PlayerId, score: Int) -> Form {
+  form_from(score, scoring.appearances(rounds, player), scoring.forfeit_wins(rounds, player))
 }
 
 // Everyone's form before the next round, by id.
 pub spec fn forms_after(tournament: Tournament) -> [Form] {
   rounds = tournament.rounds
   range_list(0, tournament.players.size)
-    .map(id => form_from(scoring.score_of(rounds, id), scoring.appearances(rounds, id)))
+    .map(id => form_in(rounds, id, scoring.score_of(rounds, id)))
 }
 
 pub spec fn form_of(forms: [Form], player: PlayerId) -> Form {
-  forms.get(player) else form_from(0, [])
+  forms.get(player) else form_from(0, [], 0)
 }
 
 pub spec fn squared(number: Int) -> Int { number * number }
@@ -57,7 +66,9 @@ pub spec fn lead_over_lowest(forms: [Form], players: [PlayerId], score: Int) -> 
 // `players` are all those who are being paired.
 pub spec fn of_bye(forms: [Form], players: [PlayerId], player: PlayerId) -> Int {
   form = form_of(forms, player)
-  100 * squared(lead_over_lowest(forms, players, form.score)) + 2000 * Int(form.sides.size == 0)
+  100 * squared(lead_over_lowest(forms, players, form.score))
+    + 2000 * Int(form.sides.size == 0)
+    + 2000 * form.forfeit_wins
 }
 
 pub spec fn of_lineup(forms: [Form], players: [PlayerId], lineup: Lineup) -> Int {

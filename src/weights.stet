@@ -6,13 +6,14 @@ import ./penalties
 
 // Two boards that are each half a point apart cost 200. That's more than two players going one
 // game further out of balance (160), and less than one going from two games out to three (260).
-pub table Factor | weight: Int | title: Str          | unit: Str {
-  score_gap      | 100         | "Score gap"         | "× (gap in half points)²"
-  uneven_sides   | 60          | "Uneven sides"      | "× (surplus of games on that side)²"
-  same_side      | 20          | "Same side again"   | "for repeating the last game's side"
-  met_before     | 2000        | "Met before"        | "× earlier meetings"
-  bye_score      | 100         | "Bye's score gap"   | "× (half points above the lowest)²"
-  bye_unplayed   | 2000        | "Bye before a game" | "for someone who hasn't played yet"
+pub table Factor | weight: Int | title: Str           | unit: Str {
+  score_gap      | 100         | "Score gap"          | "× (gap in half points)²"
+  uneven_sides   | 60          | "Uneven sides"       | "× (surplus of games on that side)²"
+  same_side      | 20          | "Same side again"    | "for repeating the last game's side"
+  met_before     | 2000        | "Met before"         | "× earlier meetings"
+  bye_score      | 100         | "Bye's score gap"    | "× (half points above the lowest)²"
+  bye_unplayed   | 2000        | "Bye before a game"  | "for someone who hasn't played yet"
+  bye_forfeits   | 2000        | "Bye's forfeit wins" | "× wins by forfeit"
 }
 
 pub data Charge { factor: Factor, units: Int }
@@ -32,11 +33,12 @@ pub fn board_charges(field: Field, board: Board) -> [Charge; 4] {
   ]
 }
 
-pub fn bye_charges(field: Field, player: PlayerId) -> [Charge; 2] {
+pub fn bye_charges(field: Field, player: PlayerId) -> [Charge; 3] {
   entrant = field.entrants[player]
   [
     Charge { factor: :bye_score, units: lead_over_lowest(field, entrant.score).pow(2) },
     Charge { factor: :bye_unplayed, units: Int(entrant.history.games.is_empty()) },
+    Charge { factor: :bye_forfeits, units: entrant.history.forfeit_wins },
   ]
 }
 

@@ -36,6 +36,16 @@ test "a bye is cheapest for a low scorer who has already played" {
   expect lineup_penalty(after_two_rounds(), lineup_of([(3, 0), (1, 4)], bye: 2)) == 1420
 }
 
+test "each forfeit win adds to the penalty for a bye, but isn't a bye" {
+  var club = club_of(2)
+  play(edit club, [(0, 1, :second_won)])
+  play(edit club, [(0, 1, :first_by_forfeit)])
+  play(edit club, [(1, 0, :second_by_forfeit)])
+  field = Field.for_next_round(club)
+  expect bye_charges(field, 0).map(charge => charge.penalty()) == [400, 0, 4000]
+  expect bye_penalty(field, 1) == 0 and field.byes_of(0) == 0
+}
+
 test "the player who is further out of balance gets the side that they're due" {
   field = after_two_rounds()
   expect with_best_sides(field, Board { first: 0, second: 3 }) == Board { first: 3, second: 0 }
