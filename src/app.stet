@@ -12,6 +12,7 @@ import ./tournament { Outcome, Player, Tournament }
 pub type Dialog =
   | add_player
   | rename
+  | forfeit
   | confirm
   | why(Explanation)
   | guide(page: Size)
@@ -167,7 +168,7 @@ pub fn App.board(self) -> Board? { (try @lineup()).boards.get(@row) }
 pub fn App.record(edit self, outcome: Outcome?) {
   claim if storage.save returned _ { @tournament.rounds[old @round].outcomes[old @row] == outcome }
 
-  board = @board() else return @notice.add("A bye is worth a point, and needs no result.")
+  board = @board() else return @refuse_result()
   previous = @tournament.rounds[@round].outcomes[@row]
   var changed = @tournament
   changed.record(@round, @row, outcome)
@@ -179,6 +180,12 @@ pub fn App.record(edit self, outcome: Outcome?) {
 
   _ = @commit(changed, news)
 }
+
+pub fn App.ask_about_forfeit(edit self) {
+  if @board() is none { @refuse_result() } else { @dialog = :forfeit }
+}
+
+fn App.refuse_result(edit self) { @notice = "A bye is worth a point, and needs no result." }
 
 fn App.describe(self, board: Board, outcome: Outcome?) -> Text {
   (first, second) = (@name_of(board.first), @name_of(board.second))

@@ -27,6 +27,11 @@ pub fn Bench.new(club: Tournament, size: (Int, Int) = (80, 24)) -> Bench {
   Bench { desk: App.new("club.json", club), session: ui.Session.new(size) }
 }
 
+// A new desk on the same file, as after the old one was killed.
+pub fn Bench.reopened() -> Bench {
+  Bench { desk: App.new("club.json", storage.load("club.json")), session: ui.Session.new((80, 24)) }
+}
+
 // Types the keys, and returns the screen with each run of spaces squeezed to one. An Esc is
 // always a key of its own here, as if there were a pause after it.
 pub fn Bench.press(edit self, keys: Str) -> Text {

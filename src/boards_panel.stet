@@ -41,6 +41,7 @@ pub fn show(edit desk: App) {
     if ui.is_pressed(:char('2')) { desk.record(:second_won) }
     if ui.is_pressed(:char('d')) { desk.record(:draw) }
     if ui.is_pressed(:char('0')) { desk.record(none) }
+    if ui.is_pressed(:char('f')) { desk.ask_about_forfeit() }
   })
 }
 
@@ -51,6 +52,7 @@ pub fn row_hints(desk: App) -> List<Hint> {
     hint("1", "{desk.name_of(board.first)} won"),
     hint("2", "{desk.name_of(board.second)} won"),
     hint("d", "draw"),
+    hint("f", "forfeit"),
     hint("0", "no result"),
   ]
 }

@@ -5,6 +5,7 @@ import ./explain { Explanation }
 import ./guide
 import ./sign_up { SignUp }
 import ./styles { Hint, hint, hints, notice_line }
+import ./tournament { Outcome }
 import ./warnings
 
 pub fn show(edit desk: App) {
@@ -12,6 +13,7 @@ pub fn show(edit desk: App) {
   match dialog {
     :add_player => add_players(edit desk)
     :rename => rename(edit desk)
+    :forfeit => forfeit(edit desk)
     :confirm => confirm(edit desk)
     :why(explanation) => why(edit desk, explanation)
     :guide(page) => guide_pages(edit desk, page)
@@ -84,6 +86,33 @@ fn ask_about_list(edit desk: App) {
     hints(keys)
     if ui.is_pressed(:enter) { desk.add_list() }
     if ui.is_pressed(:escape) { desk.sign_up = none }
+  })
+}
+
+fn forfeit(edit desk: App) {
+  board = desk.board() else panic("only a game is forfeited")
+  choices: [(Char, Outcome, Text); 3] = [
+    ('1', :first_by_forfeit, "{desk.name_of(board.first)} wins by forfeit"),
+    ('2', :second_by_forfeit, "{desk.name_of(board.second)} wins by forfeit"),
+    ('b', :both_absent, "Both are absent"),
+  ]
+  ui.dialog("forfeit", "Forfeit on board {desk.row + 1}", width: :fixed(64), gap: 1, () => {
+    ui.column(() => {
+      for (key, outcome, meaning) in choices {
+        ui.row(gap: 1, () => {
+          ui.label("{key}", style: styles.accent, width: :fixed(1))
+          ui.text(meaning, width: :fill)
+        })
+
+        if ui.is_pressed(:char(key)) {
+          desk.dialog = none
+          desk.record(outcome)
+        }
+      }
+    })
+
+    hints([hint("Esc", "no change")])
+    if ui.is_pressed(:escape) { desk.dialog = none }
   })
 }
 

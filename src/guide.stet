@@ -3,12 +3,13 @@ import extra/term_ui as ui
 import ./styles
 import ./weights { Factor }
 
-pub const titles: [Str; 3] = ["Pairing", "Standings", "Keys"]
+pub const titles: [Str; 4] = ["Pairing", "Standings", "Keys", "Absences"]
 
 const keys = [
   ("↑ ↓ Tab", "Choose a board or a player, and move between the two lists"),
   ("← →", "Go to an earlier or a later round, as to correct a result"),
   ("1 2 d 0", "First player won, second player won, draw, no result"),
+  ("f", "Enter a forfeit: then 1 or 2 wins, or b if both are absent"),
   ("w", "Ask why the players on this board were matched"),
   ("a", "Add players at any time, by typing or by pasting a list"),
   ("x n", "Withdraw or bring back the chosen player, or change the name"),
@@ -22,9 +23,10 @@ pub fn show(page: Size) {
   match page {
     0 => pairing()
     1 => standings()
-    else => ui.column(() => {
+    2 => ui.column(() => {
       for (key, action) in keys { entry(key, action, indent: 9) }
     })
+    else => absences()
   }
 }
 
@@ -51,18 +53,26 @@ fn pairing() {
 fn standings() {
   ui.text("Players are ranked by these, in order. If all four are level, they share a place.")
   ui.column(() => {
-    entry("Pts", "1 for a win or a bye, and ½ for a draw.", indent: 6)
+    entry("Pts", "1 for a win, a forfeit win or a bye, and ½ for a draw.", indent: 6)
     entry("Buch", "Buchholz: the sum of the opponents' points.", indent: 6)
     entry(
       "SB",
       "Sonneborn-Berger: the points of each opponent beaten, plus half those of each one drawn.",
       indent: 6,
     )
-    entry("W", "Games won.", indent: 6)
+    entry("W", "Games won, not counting forfeits.", indent: 6)
   })
 
   ui.text(
-    "A bye, a missed round or a game with no result adds nothing to a tiebreak. A latecomer starts at 0. A withdrawn player keeps their points, and is marked (out)."
+    "A bye, a forfeit, a missed round or a game with no result adds nothing to a tiebreak. A latecomer starts at 0. A withdrawn player keeps their points, and is marked (out)."
+  )
+}
+
+fn absences() {
+  entry(
+    "Forfeit",
+    "Press f on the board. The winner gets 1, and an absent player 0. The game was never played: the two haven't met, neither had a side, and it adds nothing to their own tiebreaks. A forfeit win isn't a bye, but it makes one less likely.",
+    indent: 11,
   )
 }
 

@@ -75,6 +75,7 @@ table Place  | lead_up: Str | stray: Str {
   draft      | "p"          | "1"
   adding     | "a"          | "d"
   renaming   | "\tn"        | "x"
+  forfeiting | "f"          | "d"
   confirming | "pc"         | "xx"
   why        | "w"          | "d"
 }

@@ -281,6 +281,8 @@ test "? explains the weights, the tiebreaks and the keys, and each page fits 80 
   expect standings.contains("Buchholz: the sum") and standings.contains("Esc close")
   keys = bench.press(right)
   expect keys.contains("q Quit.") and keys.contains("Esc close")
+  absences = bench.press(right)
+  expect absences.contains("never played") and absences.contains("Esc close")
   expect not bench.press(escape).contains("How the desk works")
 }
 

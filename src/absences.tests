@@ -1,0 +1,92 @@
+// These tests type in forfeits, at 80 by 24 and on a new file.
+import system { FakeDisk, FakeLog }
+import ./bench { Bench, down, escape }
+import ./helpers { club_of }
+import ./storage
+
+with Fs, Disk, FileInfo, FileControl = FakeDisk.new(), Log = FakeLog.new()
+
+fn desk_with(names: Str) -> Bench {
+  var bench = Bench.new(club_of(0))
+  _ = bench.press("a{names.replace(" ", "\r")}\r\r")
+  bench
+}
+
+// The rows of a panel, without its headings.
+fn rows_in(edit bench: Bench, title: Str) -> List<Text> {
+  _ = bench.press("")
+  copy (bench.inside(title) else panic("{title} isn't on the screen"))[1..]
+}
+
+fn standings(edit bench: Bench) -> List<Text> { rows_in(edit bench, "Standings") }
+fn boards(edit bench: Bench) -> List<Text> { rows_in(edit bench, "Round") }
+
+fn standings_on_reopening() -> List<Text> {
+  var bench = Bench.reopened()
+  standings(edit bench)
+}
+
+// What w says about the selected row.
+fn why(edit bench: Bench) -> Text {
+  _ = bench.press("w")
+  words = (bench.inside("Why") else panic("w didn't answer")).join(" ")
+  _ = bench.press(escape)
+  words
+}
+
+test "f names the players, and 1, 2 or b enters the forfeit" {
+  (key, row, news) = each(
+    ("1", "1 Ann 1F–0F Bo", "Saved: Ann beat Bo by forfeit."),
+    ("2", "1 Ann 0F–1F Bo", "Saved: Bo beat Ann by forfeit."),
+    ("b", "1 Ann 0F–0F Bo", "Saved: Ann and Bo were both absent."),
+  )
+  var bench = desk_with("Ann Bo")
+  expect bench.press("pc\r").contains("f forfeit")
+  _ = bench.press("f")
+  expect bench.inside("Forfeit on board 1")
+    == ["1 Ann wins by forfeit", "2 Bo wins by forfeit", "b Both are absent", "Esc no change"]
+  expect bench.press(key).contains(news) and boards(edit bench) == [row]
+  expect bench.press("0").contains("1 result to come") and boards(edit bench) == ["1 Ann · Bo"]
+}
+
+test "only a confirmed game can be forfeited" {
+  var bench = desk_with("Ann Bo Cy")
+  _ = bench.press("pf")
+  expect bench.desk.dialog is none
+  expect bench.press("c\r" + down + "f").contains("needs no result") and bench.desk.dialog is none
+}
+
+test "a forfeit that can't be saved isn't shown" {
+  var bench = desk_with("Ann Bo")
+  _ = bench.press("pc\r")
+  Fs.free_bytes = 0
+  expect bench.press("f1").contains("That change wasn't saved.")
+  _ = bench.press(escape)
+  expect boards(edit bench) == ["1 Ann · Bo"]
+    and storage.load("club.json").rounds[0].outcomes == [none]
+}
+
+test "a forfeit scores its point and no tiebreak, until it's corrected to a played game" {
+  var bench = desk_with("Ann Bo Cy Dee")
+  expect bench.press("pc\rf1" + down + "1").contains("all results in")
+  expect boards(edit bench) == ["1 Ann 1F–0F Bo", "2 Cy 1–0 Dee"]
+  expected: List<Text> = ["1 Cy 1 0 0 1", "2 Ann 1 0 0 0", "3 Dee 0 1 0 0", "4 Bo 0 0 0 0"]
+  expect standings(edit bench) == expected and standings_on_reopening() == expected
+
+  bench = Bench.reopened()
+  _ = bench.press("1")
+  expect standings(edit bench) == ["1 Ann 1 0 0 1", "1 Cy 1 0 0 1", "3 Bo 0 1 0 0", "3 Dee 0 1 0 0"]
+}
+
+test "a forfeit win raises the penalty for a bye, which is still a first one" {
+  var bench = desk_with("Ann Bo Cy")
+  _ = bench.press("pc\rf1p")
+  expect boards(edit bench) == ["1 Ann 1 v 1 Cy", "Bo bye"]
+
+  _ = bench.press("1" + down + "1")
+  reasons = why(edit bench)
+  expect reasons.contains("It's their first bye. Penalty 4400 of")
+  expect reasons.contains("bye's score gap 400, bye before a game 2000, bye's forfeit wins 2000.")
+  expect bench.press("c\r").contains("Saved: round 2 is confirmed.")
+  expect boards(edit bench) == ["1 Bo · Cy", "Ann bye"]
+}
