@@ -1,6 +1,6 @@
 // These tests type in forfeits, at 80 by 24 and on a new file.
 import system { FakeDisk, FakeLog }
-import ./bench { Bench, down, escape }
+import ./bench { Bench, down, escape, left, right }
 import ./helpers { club_of }
 import ./storage
 
@@ -89,4 +89,41 @@ test "a forfeit win raises the penalty for a bye, which is still a first one" {
   expect reasons.contains("bye's score gap 400, bye before a game 2000, bye's forfeit wins 2000.")
   expect bench.press("c\r").contains("Saved: round 2 is confirmed.")
   expect boards(edit bench) == ["1 Bo · Cy", "Ann bye"]
+}
+
+test "a forfeit isn't a meeting, and correcting it leaves the next round's reasons alone" {
+  var bench = desk_with("Ann Bo")
+  screen = bench.press("pc\rf2p")
+  expect not screen.lower_ascii().contains("rematch") and screen.contains("Absent in round 1: Ann.")
+  reasons = why(edit bench)
+  expect reasons.contains("They hadn't met. Penalty 400 of the round's 400: score gap 400.")
+
+  _ = bench.press("c\r")
+  paired = boards(edit bench)
+  _ = bench.press(left + "d" + right)
+  expect standings(edit bench) == ["1 Ann ½ ½ ¼ 0", "1 Bo ½ ½ ¼ 0"]
+  expect boards(edit bench) == paired and why(edit bench) == reasons
+
+  bench = Bench.reopened()
+  expect why(edit bench) == reasons
+  expect bench.press("dp").contains("No complete pairing without a rematch exists.")
+}
+
+test "two absent players score nothing, and are named before the next round is confirmed" {
+  var bench = desk_with("Ann Bo Cy Dee")
+  _ = bench.press("pc\r")
+  before = storage.load("club.json")
+  _ = bench.press("f" + escape)
+  expect bench.desk.dialog is none and storage.load("club.json") == before
+
+  _ = bench.press("fb" + down + "d")
+  expect boards(edit bench) == ["1 Ann 0F–0F Bo", "2 Cy ½–½ Dee"]
+  expect standings(edit bench) == ["1 Cy ½ ½ ¼ 0", "1 Dee ½ ½ ¼ 0", "3 Ann 0 0 0 0", "3 Bo 0 0 0 0"]
+
+  expect bench.press("p").contains("Absent in round 1: Ann, Bo.")
+  expect why(edit bench).contains("of the round's 200")
+  _ = bench.press("c")
+  expect (bench.inside("Confirm round 2?") else []).join(" ")
+    .contains("Absent in round 1: Ann, Bo.")
+  expect bench.press("\r").contains("Saved: round 2 is confirmed.")
 }

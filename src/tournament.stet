@@ -241,6 +241,19 @@ pub fn Tournament.damage(self) -> Text? {
 
 pub fn Round.missing_results(self) -> Size { @outcomes.count(outcome => outcome is none) }
 
+// Those who didn't turn up for a game that was forfeited.
+pub fn Round.absentees(self) -> List<PlayerId> {
+  var absent = List<PlayerId>()
+  for at, board in @lineup.boards {
+    outcome = @outcomes[at] else continue
+    for side in Side.all {
+      if outcome.is_forfeit and not outcome.is_forfeit_win(side) { absent.push(board.player(side)) }
+    }
+  }
+
+  absent
+}
+
 // How the players' names read, apart from that of `owner`.
 fn taken_names(players: [Player], owner: PlayerId? = none) -> Set<Text> {
   var taken = Set<Text>()

@@ -22,6 +22,7 @@ pub fn about(draft: Draft, tournament: Tournament) -> List<Text> {
   [
     rematch_warning(draft, tournament),
     bye_warning(draft, tournament),
+    absence_warning(draft, tournament),
     results_warning(tournament),
   ].filter_map(warning => warning)
 }
@@ -63,6 +64,13 @@ fn bye_warning(draft: Draft, tournament: Tournament) -> Text? {
   } else {
     "{again} Nobody has had fewer."
   }
+}
+
+fn absence_warning(draft: Draft, tournament: Tournament) -> Text? {
+  absent = (try tournament.rounds.last()).absentees().filter(id => draft.field.players.has(id))
+  if absent.is_empty() { return none }
+  names = absent.map(id => tournament.players[id].name).join(", ")
+  "Absent in round {tournament.rounds.size}: {names}. You may want to withdraw them."
 }
 
 fn results_warning(tournament: Tournament) -> Text? {

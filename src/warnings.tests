@@ -45,3 +45,18 @@ test "it says which rule a swap has broken, and which results are missing" {
     "Results are missing (1 in round 1). Those games score nothing for now.",
   ]
 }
+
+test "it names those to be paired who were absent in the round before, and in no earlier one" {
+  var club = club_of(8)
+  play(edit club, [
+    (0, 1, :first_by_forfeit),
+    (2, 3, :second_by_forfeit),
+    (4, 5, :both_absent),
+    (6, 7, :first_won),
+  ])
+  club.set_active(4, false)
+  expect warnings_for(club) == ["Absent in round 1: Bo, Cy, Flo. You may want to withdraw them."]
+
+  club.add_round(Draft.new(club).lineup)
+  expect not warnings_for(club).any(warning => warning.starts_with("Absent"))
+}
