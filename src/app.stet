@@ -270,13 +270,13 @@ pub fn App.toggle_withdrawn(edit self) {
   _ = @commit(changed, "{@name_of(@player)} {change} from round {@tournament.rounds.size + 1}.")
 }
 
-fn App.can_pair(self) -> Bool { @tournament.active_players().size >= 2 }
+fn App.can_pair(self) -> Bool { @tournament.players_to_pair().size >= 2 }
 
 // Pairs the next round, or starts it over. From an earlier round, it goes back to the draft as it
 // is.
 pub fn App.pair(edit self) {
   if not @can_pair() {
-    return @notice.add("Pairing needs at least two active players.")
+    return @notice.add("Pairing needs at least two active players who aren't away.")
   }
 
   if @draft is none or @shown_draft() is not none { @draft = Draft.new(@tournament) }

@@ -21,9 +21,11 @@ pub type Draft {
 
 pub type Objection = avoidable_rematch | avoidable_bye
 
-// The draft is for the tournament's active players, and knows their scores and their games.
+// The draft is for the tournament's active players, and knows their scores, their games and who's
+// away.
 pub spec fn Draft.follows(self, tournament: Tournament) -> Bool {
-  rules.are_the_active(@field.players, tournament.players)
+  rules.are_to_be_paired(@field.players, tournament)
+    and rules.are_away(@field.away, tournament)
     and @field.follows(tournament.rounds)
     and @field.forms() == penalties.forms_after(tournament)
 }
@@ -31,8 +33,8 @@ pub spec fn Draft.follows(self, tournament: Tournament) -> Bool {
 pub fn Draft.new(tournament: Tournament) -> Draft {
   claim result.follows(tournament)
   claim result.lineup == result.proposal
-  claim rules.is_fair(tournament.rounds, tournament.active_players(), result.proposal)
-  claim penalties.is_best(tournament, tournament.active_players(), result.proposal)
+  claim rules.is_fair(tournament.rounds, tournament.players_to_pair(), result.proposal)
+  claim penalties.is_best(tournament, tournament.players_to_pair(), result.proposal)
 
   field = Field.for_next_round(tournament)
   proposal = pairing.propose(field)
@@ -45,15 +47,15 @@ pub fn Draft.new(tournament: Tournament) -> Draft {
 
   prove every other: Lineup {
     field.penalty(other)
-      == penalties.of_lineup(penalties.forms_after(tournament), tournament.active_players(), other)
+      == penalties.of_lineup(penalties.forms_after(tournament), tournament.players_to_pair(), other)
   } by {
-    order_is_ignored(field.forms(), field.players, tournament.active_players(), other)
+    order_is_ignored(field.forms(), field.players, tournament.players_to_pair(), other)
   }
 
   Draft { field, proposal, lineup: proposal }
 }
 
-// False once a result or the list of active players has changed.
+// False once a result, the list of active players or who's away has changed.
 pub fn Draft.is_current(self, tournament: Tournament) -> Bool {
   claim if result { @follows(tournament) }
 
@@ -99,17 +101,17 @@ pub fn Draft.confirm(self, edit tournament: Tournament) {
 
   // A round is confirmed exactly when it keeps the rules on rematches and byes.
   claim succeeds
-    == rules.is_fair((old tournament).rounds, (old tournament).active_players(), @lineup)
+    == rules.is_fair((old tournament).rounds, (old tournament).players_to_pair(), @lineup)
 
   // The desk calls a rematch unavoidable exactly when it is.
   claim @needs_rematch() == every other: Lineup {
-    if is_complete(other, (old tournament).active_players()) {
+    if is_complete(other, (old tournament).players_to_pair()) {
       rules.has_rematch((old tournament).rounds, other)
     }
   }
 
   prove every other: Lineup {
-    is_complete(other, @field.players) == is_complete(other, tournament.active_players())
+    is_complete(other, @field.players) == is_complete(other, tournament.players_to_pair())
   }
 
   prove every other: Lineup {

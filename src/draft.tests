@@ -53,7 +53,7 @@ test "after any swaps, a round is confirmed exactly when it keeps the spec's rul
   var rng = random.new(5)
   for _ in 0..600 {
     var club = random_club(edit rng), draft = Draft.new(club)
-    active = club.active_players()
+    active = model.to_pair(club)
     for _ in 0..rng.below(4) {
       draft.swap(rng.choice(active) else break, rng.choice(active) else break)
     }

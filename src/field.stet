@@ -11,6 +11,8 @@ pub data Entrant { history: History, score: HalfPoints }
 pub data Field {
   // Those who are to be paired, from the leader down.
   players: List<PlayerId>,
+  // Those who have asked to be away, in order of entry.
+  away: List<PlayerId>,
   // Has an item for every id, including those of withdrawn players.
   entrants: List<Entrant>,
 }
@@ -33,14 +35,16 @@ pub spec fn Field.forms(self) -> [Form] { @entrants.map(entrant => entrant.form(
 pub fn Field.for_next_round(tournament: Tournament) -> Field {
   claim result.follows(tournament.rounds)
   claim result.forms() == penalties.forms_after(tournament)
-  claim is_permutation(result.players, tournament.active_players())
+  claim is_permutation(result.players, tournament.players_to_pair())
+  claim rules.are_away(result.away, tournament)
 
   var places = List.filled(tournament.players.size, 0)
   for row in standings.rank(tournament) { places[row.player] = row.place }
 
   histories = List.filled_by(tournament.players.size, id => History.of(id, tournament.rounds))
   Field {
-    players: tournament.active_players().sorted_by(id => places[id]),
+    players: tournament.players_to_pair().sorted_by(id => places[id]),
+    away: tournament.away_players(),
     entrants: histories.map(history => Entrant { history, score: history.score() }),
   }
 }
@@ -57,6 +61,7 @@ pub fn Field.for_past_round(tournament: Tournament, number: Size) -> Field {
   earlier = tournament.rounds_before(number)
   Field {
     players: round.lineup.players().sorted_by(id => (-round.scores[id], id)),
+    away: round.away,
     entrants: List.filled_by(round.scores.size, id => Entrant {
       history: History.of(id, earlier),
       score: round.scores[id],

@@ -71,11 +71,11 @@ pub fn random_outcome(edit rng: random.Rng) -> Outcome? {
   if rng.below(5) == 0 { rng.choice(forfeits) } else { played.get(rng.below(4)) }
 }
 
-// Up to seven players, who come and go over up to six rounds that are paired at random.
+// Up to seven players, who come, go and are away over up to six rounds that are paired at random.
 pub fn random_club(edit rng: random.Rng) -> Tournament {
   var club = club_of(2 + rng.below(6))
   for _ in 0..rng.below(7) {
-    var waiting = club.active_players(), games = List<(PlayerId, PlayerId, Outcome?)>()
+    var waiting = club.players_to_pair(), games = List<(PlayerId, PlayerId, Outcome?)>()
     rng.shuffle(edit waiting)
     for at in 0..waiting.size / 2 {
       games.push((waiting[2 * at], waiting[2 * at + 1], random_outcome(edit rng)))
@@ -83,6 +83,7 @@ pub fn random_club(edit rng: random.Rng) -> Tournament {
 
     play(edit club, games, bye: waiting.get(2 * games.size))
     for id in 0..club.players.size { club.set_active(id, rng.below(6) > 0) }
+    for id in club.active_players() { club.set_away(id, rng.below(10) == 0) }
   }
 
   club

@@ -16,12 +16,13 @@ pub table Verdict | score: HalfPoints {
 
 const bye_score: HalfPoints = 2
 const forfeit_score: HalfPoints = 2
+const away_score: HalfPoints = 1
 
 // `round` is counted from 0.
 pub data Game { round: Size, opponent: PlayerId, side: Side, verdict: Verdict }
 
 // A forfeited game was never played, so it isn't among the games.
-pub data History { games: List<Game>, byes: Size, forfeit_wins: Size }
+pub data History { games: List<Game>, byes: Size, forfeit_wins: Size, rounds_away: Size }
 
 table verdict_for(side: Side, outcome: Outcome?) -> Verdict {
   _       | none        => :pending
@@ -39,6 +40,7 @@ pub fn History.of(player: PlayerId, rounds: [Round]) -> History {
   claim result.byes == rules.byes_of(rounds, player)
   claim result.appearances() == scoring.appearances(rounds, player)
   claim result.forfeit_wins == scoring.forfeit_wins(rounds, player)
+  claim result.rounds_away == scoring.rounds_away(rounds, player)
 
   var games = List<Game>(), forfeit_wins: Size = 0
   for number, round in rounds {
@@ -70,7 +72,12 @@ pub fn History.of(player: PlayerId, rounds: [Round]) -> History {
     }
   }
 
-  History { games, byes: rounds.count(round => round.lineup.bye == player), forfeit_wins }
+  History {
+    games,
+    byes: rounds.count(round => round.lineup.bye == player),
+    forfeit_wins,
+    rounds_away: rounds.count(round => round.away.has(player)),
+  }
 }
 
 pub spec fn History.has_met(self, other: PlayerId) -> Bool {
@@ -86,9 +93,15 @@ pub spec fn History.appearances(self) -> [Appearance] { @games.map(game => game.
 
 pub fn History.score(self) -> HalfPoints {
   claim result
-    == @appearances().sum(game => game.half_points else 0) + 2 * @byes + 2 * @forfeit_wins
+    == @appearances().sum(game => game.half_points else 0)
+      + 2 * @byes
+      + 2 * @forfeit_wins
+      + @rounds_away
 
-  @games.sum(game => game.verdict.score) + @byes * bye_score + @forfeit_wins * forfeit_score
+  @games.sum(game => game.verdict.score)
+    + @byes * bye_score
+    + @forfeit_wins * forfeit_score
+    + @rounds_away * away_score
 }
 
 pub fn History.count_of(self, verdict: Verdict) -> Size {

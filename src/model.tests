@@ -4,6 +4,15 @@ import ./helpers { lineup_of }
 import ./lineup { Board, Lineup, PlayerId, Side }
 import ./tournament { Outcome, Round, Tournament }
 
+pub fn away(club: Tournament) -> List<PlayerId> {
+  club.marks.keys().filter(mark => mark.round == club.rounds.size).map(mark => mark.player).sorted()
+}
+
+pub fn to_pair(club: Tournament) -> List<PlayerId> {
+  marked = away(club)
+  club.active_players().filter(id => not marked.has(id))
+}
+
 // Lists every complete lineup, with its boards in order of their lowest ids.
 pub fn every_lineup(players: [PlayerId]) -> List<Lineup> {
   first = players.first() else return [lineup_of([])]
@@ -83,6 +92,7 @@ pub fn scores(club: Tournament) -> List<Int> {
 
   for round in club.rounds {
     if round.lineup.bye is some(player) { totals[player] += 2 }
+    for player in round.away { totals[player] += 1 }
   }
 
   totals

@@ -75,7 +75,7 @@ test "the proposal is the best of all the lineups, by the spec's rules and then 
   for _ in 0..600 {
     club = random_club(edit rng)
     forms = model.forms(club)
-    all = every_lineup(club.active_players())
+    all = every_lineup(model.to_pair(club))
     fresh = all.filter(lineup => repeated_games(club, lineup) == 0)
     allowed = if fresh.is_empty() { all } else { fresh }
     ranks = allowed.map(lineup => rank_of(club, forms, lineup))

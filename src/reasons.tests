@@ -20,7 +20,7 @@ test "every figure and reason is true, whatever the organizer has swapped" {
   var rng = random.new(10), kinds = Set<Text>()
   for _ in 0..1500 {
     club = random_club(edit rng)
-    active = club.active_players()
+    active = model.to_pair(club)
     var draft = Draft.new(club)
     for _ in 0..rng.below(3) {
       draft.swap(rng.choice(active) else break, rng.choice(active) else break)
@@ -63,7 +63,7 @@ fn Audit.board(edit self, why: Explanation, board: Board) {
     (for_second, board.second, board.first),
   ] {
     expect section.heading == "Why didn't {@name(player)} get…"
-    others = @club.active_players().filter(id => id != player and id != opponent)
+    others = model.to_pair(@club).filter(id => id != player and id != opponent)
     @alternatives(
       section.lines,
       opponent,
@@ -93,7 +93,7 @@ fn Audit.bye(edit self, why: Explanation, player: PlayerId) {
   expect facts.lines
     == [@record(player), count, @penalty(model.bye_penalties(@forms, @lineup), if_free)]
 
-  others = @club.active_players().filter(id => id != player)
+  others = model.to_pair(@club).filter(id => id != player)
   @alternatives(rest.lines, player, others.sorted_by(id => @forms[id].score))
 }
 
@@ -133,7 +133,7 @@ fn Audit.last_met(self, a: PlayerId, b: PlayerId?) -> Int? {
 
 fn Audit.meeting(self, board: Board) -> Text {
   round = @last_met(board.first, board.second) else return "They hadn't met."
-  if every_lineup(@club.active_players()).any(lineup => repeated_games(@club, lineup) == 0) {
+  if every_lineup(model.to_pair(@club)).any(lineup => repeated_games(@club, lineup) == 0) {
     "They met in round {round}, and needn't meet again."
   } else {
     "They met in round {round}, but no complete pairing was free of rematches."

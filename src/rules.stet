@@ -1,7 +1,7 @@
 // The spec's rules on pairing, stated over the confirmed rounds. Only claims use these, and they
 // share no code with the pairing that they judge.
 import ./lineup { Board, Lineup, PlayerId }
-import ./tournament { Forfeit, Outcome, Player, Round }
+import ./tournament { Forfeit, Mark, Outcome, Round, Tournament }
 
 pub spec fn seated(lineup: Lineup) -> [PlayerId] {
   games = lineup.boards.map(board => board.first) + lineup.boards.map(board => board.second)
@@ -13,10 +13,26 @@ pub spec fn is_complete(lineup: Lineup, players: [PlayerId]) -> Bool {
   is_permutation(seated(lineup), players)
 }
 
-// Lists each active player once, and nobody else.
-pub spec fn are_the_active(ids: [PlayerId], players: [Player]) -> Bool {
+pub spec fn is_active(tournament: Tournament, id: PlayerId) -> Bool {
+  id < tournament.players.size and tournament.players[id].is_active
+}
+
+// The player has asked to be away for the next round.
+pub spec fn is_marked(tournament: Tournament, id: PlayerId) -> Bool {
+  tournament.marks.has(Mark { player: id, round: tournament.rounds.size })
+}
+
+// Lists once each active player who isn't marked, and nobody else.
+pub spec fn are_to_be_paired(ids: [PlayerId], tournament: Tournament) -> Bool {
   every id: PlayerId {
-    ids.count_of(id) == Int(id < players.size and players[id].is_active)
+    ids.count_of(id) == Int(is_active(tournament, id) and not is_marked(tournament, id))
+  }
+}
+
+// Lists once each active player who is marked, and nobody else.
+pub spec fn are_away(ids: [PlayerId], tournament: Tournament) -> Bool {
+  every id: PlayerId {
+    ids.count_of(id) == Int(is_active(tournament, id) and is_marked(tournament, id))
   }
 }
 

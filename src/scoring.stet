@@ -61,11 +61,16 @@ pub spec fn forfeit_wins(rounds: [Round], player: PlayerId) -> Int {
   rounds.sum(round => forfeit_wins_in(round, round.lineup.boards.size, player))
 }
 
+pub spec fn rounds_away(rounds: [Round], player: PlayerId) -> Int {
+  rounds.count(round => round.away.has(player))
+}
+
 // In half points.
 pub spec fn score_of(rounds: [Round], player: PlayerId) -> Int {
   appearances(rounds, player).sum(game => game.half_points else 0)
     + 2 * forfeit_wins(rounds, player)
     + 2 * rules.byes_of(rounds, player)
+    + rounds_away(rounds, player)
 }
 
 // In half points. A game with no result adds nothing.

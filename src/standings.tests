@@ -61,6 +61,15 @@ test "a forfeit's point counts for the winner's other opponents, and its game fo
   expect rank(club).map(row => row.history.count_of(:won)) == [1, 0, 0, 0]
 }
 
+test "a round away is ½ once it's confirmed, which only counts in the opponents' tiebreaks" {
+  var club = club_of(3)
+  play(edit club, [(0, 1, :first_won)], bye: 2)
+  club.set_away(1, true)
+  expect table_of(club) == ["1 Ann 1 0 0", "2 Cy 1 0 0", "3 Bo 0 1 0"]
+  play(edit club, [(2, 0, none)])
+  expect table_of(club) == ["1 Ann 1 ½ ½", "2 Cy 1 0 0", "3 Bo ½ 1 0"]
+}
+
 fn Standing.as_table_row(self) -> TableRow {
   figures: List<Int> = [@score, @buchholz, @sonneborn_berger, @history.count_of(:won)]
   TableRow { place: @place, player: @player, figures }

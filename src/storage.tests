@@ -66,6 +66,25 @@ test "a round can't have been paired from a forfeit that no earlier board could 
   }
 }
 
+test "a file can't have someone away who's unknown, seated or withdrawn, or a mark for a past round" {
+  var club = club_of(3)
+  club.set_away(2, true)
+  play(edit club, [(0, 1, none)])
+  club.set_away(2, true)
+  club.set_active(0, false)
+  good = json.encode(club)
+  expect decode(good) == club
+
+  (part, spoiled, reason) = each(
+    (`"away":[2]`, `"away":[3]`, "round 1 seats an unknown player"),
+    (`"away":[2]`, `"away":[1]`, "round 1 seats a player twice"),
+    (`"player":2`, `"player":3`, "player 3 has an impossible mark for a round away"),
+    (`"player":2`, `"player":0`, "player 0 has an impossible mark for a round away"),
+    (`"round":1`, `"round":0`, "player 2 has an impossible mark for a round away"),
+  )
+  expect decode(good.replace(part, spoiled)) fails Damaged { reason }
+}
+
 test "a file from before there were absences opens as the same tournament" {
   players = `{"name":"Ann"},{"name":"Bo"},{"name":"Cy"},{"name":"Di"},{"name":"Ed"}`
   first = `{"lineup":{"boards":[{"first":0,"second":1},{"first":2,"second":3}],"bye":4},`

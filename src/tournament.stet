@@ -19,11 +19,16 @@ pub table Outcome   | is_forfeit: Bool {
 
 pub data Player { name: Text, is_active: Bool = true }
 
+// A player has asked to be away for a round that isn't confirmed yet. It's counted from 0.
+pub data Mark { player: PlayerId, round: Size }
+
 // One board's result. `round` and `board` are counted from 0.
 pub data Forfeit { round: Size, board: Size, outcome: Outcome }
 
 pub data Round {
   lineup: Lineup,
+  // Those who asked to be away, and so aren't in the lineup.
+  away: List<PlayerId> = [],
   // Has an item for each board, which is none until its result is entered.
   outcomes: List<Outcome?>,
   // Each player's score when the round was paired. A later correction doesn't change these, so the
@@ -38,11 +43,13 @@ pub data Round {
 pub type Tournament {
   pub readonly players: List<Player> = [],
   pub readonly rounds: List<Round> = [],
+  pub readonly marks: Set<Mark> = Set(),
 }
   // Nothing removes a confirmed round, or changes who sat where or what they were paired from.
   claim every method {
     @rounds.size >= (old @rounds).size and every at, was in old @rounds {
       @rounds[at].lineup == was.lineup
+        and @rounds[at].away == was.away
         and @rounds[at].scores == was.scores
         and @rounds[at].earlier_forfeits == was.earlier_forfeits
         and @rounds[at].proposal == was.proposal
@@ -81,6 +88,23 @@ pub fn Tournament.active_players(self) -> List<PlayerId> {
   active
 }
 
+// True if the player is marked as away for the next round to be confirmed.
+pub fn Tournament.is_away(self, player: PlayerId) -> Bool {
+  @marks.has(Mark { player, round: @rounds.size })
+}
+
+pub fn Tournament.players_to_pair(self) -> List<PlayerId> {
+  claim rules.are_to_be_paired(result, self)
+
+  @active_players().filter(id => not @is_away(id))
+}
+
+pub fn Tournament.away_players(self) -> List<PlayerId> {
+  claim rules.are_away(result, self)
+
+  @active_players().filter(id => @is_away(id))
+}
+
 // A latecomer starts with no points, and is paired from the next round on.
 pub fn Tournament.add_player(edit self, typed: Str) -> PlayerId {
   @players.push(Player { name: free_name(taken_names(@players), typed) })
@@ -116,16 +140,46 @@ pub fn Tournament.rename(edit self, id: PlayerId, typed: Str) {
 pub fn Tournament.set_active(edit self, id: PlayerId, is_active: Bool) {
   require id < @players.size
 
+  // A withdrawal cancels that player's marks, and nobody else's.
+  claim every mark: Mark {
+    @marks.has(mark) == ((old @marks).has(mark) and (is_active or mark.player != id))
+  }
+
   @players[id].is_active = is_active
+  if not is_active { @marks.retain(mark => mark.player != id) }
+}
+
+// Marks a player as away for the next round to be confirmed, or removes that mark.
+pub fn Tournament.set_away(edit self, id: PlayerId, is_away: Bool) {
+  require id < @players.size and @players[id].is_active
+  claim @rounds == old @rounds and @players == old @players
+  claim every other: Mark {
+    @marks.has(other)
+      == if other.player == id and other.round == @rounds.size {
+        is_away
+      } else {
+        (old @marks).has(other)
+      }
+  }
+
+  mark = Mark { player: id, round: @rounds.size }
+  if is_away { @marks.add(mark) } else { @marks.swap_remove(mark) }
 }
 
 pub fn Tournament.add_round(edit self, take lineup: Lineup, take proposal: Lineup? = none) {
-  require lineup.is_complete(@active_players())
+  require lineup.is_complete(@players_to_pair())
   claim @rounds.size == (old @rounds).size + 1 and @rounds[@rounds.size - 1].lineup == old lineup
 
-  // Every active player appears exactly once, and nobody else does.
+  // Every active player appears exactly once, seated or away, and nobody else does.
   claim every id: PlayerId {
-    rules.seated(old lineup).count_of(id) == Int(id < @players.size and @players[id].is_active)
+    rules.seated(old lineup).count_of(id) + @rounds[@rounds.size - 1].away.count_of(id)
+      == Int(id < @players.size and @players[id].is_active)
+  }
+
+  // Those who were marked for this round are away, and only those marks are used up.
+  claim rules.are_away(@rounds[@rounds.size - 1].away, old self)
+  claim every mark: Mark {
+    @marks.has(mark) == ((old @marks).has(mark) and mark.round != (old @rounds).size)
   }
 
   // The round keeps the scores that it was paired from.
@@ -142,7 +196,17 @@ pub fn Tournament.add_round(edit self, take lineup: Lineup, take proposal: Lineu
 
   scores = List.filled_by(@players.size, id => History.of(id, @rounds).score())
   outcomes = List<Outcome?>.filled(lineup.boards.size, none)
-  @rounds.push(Round { lineup, outcomes, scores, earlier_forfeits: forfeits_in(@rounds), proposal })
+  away = @away_players()
+  number = @rounds.size
+  @marks.retain(mark => mark.round != number)
+  @rounds.push(Round {
+    lineup,
+    away,
+    outcomes,
+    scores,
+    earlier_forfeits: forfeits_in(@rounds),
+    proposal,
+  })
 }
 
 fn forfeits_in(rounds: [Round]) -> List<Forfeit> {
@@ -211,10 +275,17 @@ pub fn Tournament.damage(self) -> Text? {
     }
   }
 
+  for mark in @marks {
+    if @players.get(mark.player)?.is_active != true or mark.round < @rounds.size {
+      return "player {mark.player} has an impossible mark for a round away"
+    }
+  }
+
   for at, round in @rounds {
     seated = round.lineup.players()
-    if seated.any(id => id >= @players.size) { return "round {at + 1} seats an unknown player" }
-    if Set.of(seated).size < seated.size { return "round {at + 1} seats a player twice" }
+    listed = seated + round.away
+    if listed.any(id => id >= @players.size) { return "round {at + 1} seats an unknown player" }
+    if Set.of(listed).size < listed.size { return "round {at + 1} seats a player twice" }
     if round.outcomes.size != round.lineup.boards.size {
       return "round {at + 1} doesn't have one outcome for each board"
     }

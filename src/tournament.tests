@@ -83,6 +83,22 @@ test "a withdrawn player keeps the board they have, and can come back" {
   expect club.active_players() == [0, 1, 2]
 }
 
+test "a mark is used up by its round, and cancelled by a withdrawal" {
+  var club = club_of(4)
+  club.set_away(3, true)
+  club.set_away(1, true)
+  expect club.players_to_pair() == [0, 2] and club.away_players() == [1, 3]
+
+  play(edit club, [(0, 2, none)])
+  expect club.rounds[0].away == [1, 3] and club.players_to_pair() == [0, 1, 2, 3]
+
+  club.set_away(1, true)
+  club.set_away(2, true)
+  club.set_active(1, false)
+  club.set_active(1, true)
+  expect club.away_players() == [2] and club.rounds[0].away == [1, 3]
+}
+
 test "a correction changes one result and no pairing" {
   var club = club_of(4)
   play(edit club, [(0, 1, :first_won), (2, 3, :draw)])

@@ -65,7 +65,7 @@ test "a lineup's penalty is the model's, whatever has been played" {
   for _ in 0..200 {
     club = random_club(edit rng)
     (field, forms) = (Field.for_next_round(club), model.forms(club))
-    for lineup in model.every_lineup(club.active_players()) {
+    for lineup in model.every_lineup(model.to_pair(club)) {
       expect lineup_penalty(field, lineup) == model.penalty(forms, lineup)
     }
   }

@@ -11,6 +11,7 @@ pub proof fn one_result_changes(
   require number < before.size and after.size == before.size
   require after == before.with_item_at(number, after[number])
   require after[number].lineup == before[number].lineup
+  require after[number].away == before[number].away
   require at < before[number].outcomes.size and at < after[number].outcomes.size
   require after[number].outcomes
     == before[number].outcomes.with_item_at(at, after[number].outcomes[at])
