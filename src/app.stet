@@ -30,7 +30,7 @@ pub type App {
   pub picked: PlayerId? = none,
   // The round on the screen, counted from 0. The draft comes after the confirmed ones.
   pub readonly round: Size = 0,
-  // The selected row of that round. The bye comes after the boards.
+  // The selected row of that round. The bye comes after the boards, and then those who are away.
   pub row: Size = 0,
   // The selection in the standings, which stays with the player as they move up or down.
   pub player: PlayerId = 0,
@@ -77,6 +77,15 @@ pub fn App.shown_draft(self) -> read Draft? {
 pub fn App.lineup(self) -> Lineup? {
   if @shown_draft() is some(draft) { draft.lineup } else { @tournament.rounds.get(@round)?.lineup }
 }
+
+// Those who are away for the round on the screen.
+pub fn App.away(self) -> [PlayerId] {
+  if @shown_draft() is some(draft) { return draft.field.away }
+  if @tournament.rounds.get(@round) is some(round) { round.away } else { [] }
+}
+
+// The player in the selected row, if it's that of someone who's away.
+pub fn App.selected_away(self) -> PlayerId? { @away().get(@row - (try @lineup()).row_count()) }
 
 fn App.show_round(edit self, round: Size) {
   @round = round
@@ -161,7 +170,7 @@ fn App.keep_or_redo(edit self, take draft: Draft, round: Size) -> Text {
   " Round {round + 1} is paired afresh{undone}."
 }
 
-// The selected game, or none if the bye is selected.
+// The selected game, or none if the bye or someone who's away is selected.
 pub fn App.board(self) -> Board? { (try @lineup()).boards.get(@row) }
 
 // Enters, corrects or clears the selected board's result.
@@ -185,7 +194,15 @@ pub fn App.ask_about_forfeit(edit self) {
   if @board() is none { @refuse_result() } else { @dialog = :forfeit }
 }
 
-fn App.refuse_result(edit self) { @notice = "A bye is worth a point, and needs no result." }
+fn App.refuse_result(edit self) {
+  worth = if @selected_away() is none {
+    "A bye is worth a point"
+  } else {
+    "A round away is worth ½"
+  }
+
+  @notice = "{worth}, and needs no result."
+}
 
 fn App.describe(self, board: Board, outcome: Outcome?) -> Text {
   (first, second) = (@name_of(board.first), @name_of(board.second))
@@ -270,6 +287,20 @@ pub fn App.toggle_withdrawn(edit self) {
   _ = @commit(changed, "{@name_of(@player)} {change} from round {@tournament.rounds.size + 1}.")
 }
 
+// Marks the selected player as away for the next round, or removes that mark.
+pub fn App.toggle_away(edit self) {
+  name = @name_of(@player)
+  if not @tournament.players[@player].is_active {
+    return @notice.add("{name} is withdrawn, and so can't be away. Press x to bring them back.")
+  }
+
+  is_leaving = not @tournament.is_away(@player)
+  var changed = @tournament
+  changed.set_away(@player, is_leaving)
+  change = if is_leaving { "is away" } else { "is no longer away" }
+  _ = @commit(changed, "{name} {change} for round {@tournament.rounds.size + 1}.")
+}
+
 fn App.can_pair(self) -> Bool { @tournament.players_to_pair().size >= 2 }
 
 // Pairs the next round, or starts it over. From an earlier round, it goes back to the draft as it
@@ -290,6 +321,10 @@ pub fn App.discard_draft(edit self) {
 
 // Picks a player in the selected row of the draft. Picking a second one swaps the two.
 pub fn App.pick(edit self, side: Side) {
+  if @selected_away() is some(away) {
+    return @notice.add("{@name_of(away)} is away, and can't be swapped.")
+  }
+
   edit draft = @draft else return
   player =
     draft.lineup.player_at(if @row < draft.lineup.boards.size { :at(@row, side) } else { :bye })
@@ -329,7 +364,7 @@ pub fn App.confirm(edit self) {
 
 pub fn App.ask_why(edit self) {
   lineup = @lineup() else return
-  if @row >= lineup.row_count() { return }
+  if @row >= lineup.row_count() + @away().size { return }
   @dialog = :why(
     if @shown_draft() is some(draft) {
       explain.in_draft(@tournament, draft, @row)

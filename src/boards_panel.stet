@@ -29,11 +29,14 @@ table outcome_text(outcome: Outcome?) -> Str {
 pub fn show(edit desk: App) {
   lineup = desk.lineup() else return welcome()
   ui.panel("Round {desk.round + 1}", width: :weighted(11), () => {
-    desk.row = ui.table_list(name, columns, lineup.row_count(), desk.row, (row, column) => {
+    rows = lineup.row_count() + desk.away().size
+    desk.row = ui.table_list(name, columns, rows, desk.row, (row, column) => {
       if row < lineup.boards.size {
         board_cell(desk, lineup, row, column)
-      } else {
+      } else if row < lineup.row_count() {
         bye_cell(desk, lineup, column)
+      } else {
+        away_cell(desk, row - lineup.row_count(), column)
       }
     })
 
@@ -86,6 +89,15 @@ fn bye_cell(desk: App, lineup: Lineup, column: Size) {
   match column {
     1 => name_cell.show(desk.name_of(lineup.player_at(:bye)))
     2 => ui.label("bye", align: :center)
+    else => ui.label("")
+  }
+}
+
+// `at` counts from the first of those who are away.
+pub fn away_cell(desk: App, at: Size, column: Size) {
+  match column {
+    1 => name_cell.show(desk.name_of(desk.away()[at]))
+    2 => ui.label("away", align: :center)
     else => ui.label("")
   }
 }

@@ -19,12 +19,14 @@ const columns = [
 pub fn show(edit desk: App) {
   draft = copy (desk.shown_draft() else return)
   ui.panel("Round {desk.round + 1}, proposed", width: :weighted(11), () => {
-    rows = draft.lineup.row_count()
+    rows = draft.lineup.row_count() + desk.away().size
     desk.row = ui.table_list(boards_panel.name, columns, rows, desk.row, (row, column) => {
       if row < draft.lineup.boards.size {
         board_cell(desk, draft, row, column)
-      } else {
+      } else if row < draft.lineup.row_count() {
         bye_cell(desk, draft, column)
+      } else {
+        boards_panel.away_cell(desk, row - draft.lineup.row_count(), column)
       }
     })
 
@@ -39,8 +41,10 @@ pub fn row_hints(desk: App, draft: Draft) -> List<Hint> {
   verb = if desk.picked is none { "swap" } else { "with" }
   players: List<PlayerId> = if draft.lineup.boards.get(desk.row) is some(board) {
     [board.first, board.second]
-  } else {
+  } else if desk.row < draft.lineup.row_count() {
     [draft.lineup.player_at(:bye)]
+  } else {
+    []
   }
 
   var items = List<Hint>()

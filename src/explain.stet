@@ -1,4 +1,4 @@
-// Puts into words why two players were matched, or why one has the bye.
+// Puts into words why two players were matched, or why one has the bye or is away.
 import ./draft { Draft }
 import ./field { Field }
 import ./lineup { Board, Lineup, PlayerId }
@@ -14,7 +14,7 @@ pub data Explanation { title: Text, sections: List<Section> }
 
 type Case { players: [Player], field: Field, proposal: Lineup, lineup: Lineup }
 
-// `row` is a board, or the row after the last board for the bye.
+// `row` counts the boards, then the bye, and then those who are away.
 pub fn in_draft(tournament: Tournament, draft: Draft, row: Size) -> Explanation {
   case = Case {
     players: tournament.players,
@@ -39,7 +39,9 @@ pub fn in_round(tournament: Tournament, number: Size, row: Size) -> Explanation 
 }
 
 fn Case.explain(self, row: Size) -> Explanation {
-  if @lineup.boards.get(row) is some(board) { @board(board) } else { @bye(@lineup.player_at(:bye)) }
+  if @lineup.boards.get(row) is some(board) { return @board(board) }
+  if row < @lineup.row_count() { return @bye(@lineup.player_at(:bye)) }
+  @away(@field.away[row - @lineup.row_count()])
 }
 
 fn Case.name(self, player: PlayerId) -> Str { @players[player].name }
@@ -83,6 +85,15 @@ fn Case.bye(self, player: PlayerId) -> Explanation {
       Section { heading: "Why not the lowest of the others?", lines: @swaps(player, others) },
     ],
   }
+}
+
+fn Case.away(self, player: PlayerId) -> Explanation {
+  section = Section {
+    heading: "{@name(player)} asked to be away for this round.",
+    lines: ["That's worth ½ once the round is confirmed. It isn't a bye, a game or a side."],
+  }
+
+  Explanation { title: "Why isn't {@name(player)} playing?", sections: [section] }
 }
 
 fn Case.origin(self, board: Board) -> Text {

@@ -13,6 +13,7 @@ const keys = [
   ("w", "Ask why the players on this board were matched"),
   ("a", "Add players at any time, by typing or by pasting a list"),
   ("x n", "Withdraw or bring back the chosen player, or change the name"),
+  ("h", "Mark the chosen player as away for the next round, or unmark"),
   ("p", "Pair the next round. Then, until it's confirmed:"),
   ("  1 2", "Pick this board's first or second player. Pick two to swap"),
   ("  c p u", "Confirm the round, start it over, or unpair it"),
@@ -53,7 +54,11 @@ fn pairing() {
 fn standings() {
   ui.text("Players are ranked by these, in order. If all four are level, they share a place.")
   ui.column(() => {
-    entry("Pts", "1 for a win, a forfeit win or a bye, and ½ for a draw.", indent: 6)
+    entry(
+      "Pts",
+      "1 for a win, a forfeit win or a bye, and ½ for a draw or a round away.",
+      indent: 6,
+    )
     entry("Buch", "Buchholz: the sum of the opponents' points.", indent: 6)
     entry(
       "SB",
@@ -64,7 +69,7 @@ fn standings() {
   })
 
   ui.text(
-    "A bye, a forfeit, a missed round or a game with no result adds nothing to a tiebreak. A latecomer starts at 0. A withdrawn player keeps their points, and is marked (out)."
+    "A bye, a forfeit, a round away, a missed round or a game with no result adds nothing to a tiebreak. A latecomer starts at 0. A withdrawn player keeps their points, and is marked (out)."
   )
 }
 
@@ -72,6 +77,11 @@ fn absences() {
   entry(
     "Forfeit",
     "Press f on the board. The winner gets 1, and an absent player 0. The game was never played: the two haven't met, neither had a side, and it adds nothing to their own tiebreaks. A forfeit win isn't a bye, but it makes one less likely.",
+    indent: 11,
+  )
+  entry(
+    "Away",
+    "Press h in the standings. The player is marked (away), sits out the next round, gets ½ when it's confirmed, and is back for the one after. It isn't a bye, a game or a side. Withdrawing cancels the mark.",
     indent: 11,
   )
 }

@@ -27,6 +27,7 @@ pub fn show(edit desk: App) {
     if rows.get(selected) is some(row) {
       desk.player = row.player
       if ui.is_pressed(:char('x')) { desk.toggle_withdrawn() }
+      if ui.is_pressed(:char('h')) { desk.toggle_away() }
       if ui.is_pressed(:char('n')) { desk.start_renaming() }
     }
   })
@@ -35,7 +36,10 @@ pub fn show(edit desk: App) {
 pub fn row_hints(desk: App) -> List<Hint> {
   player = desk.tournament.players.get(desk.player) else return []
   action = if player.is_active { "withdraw" } else { "bring back" }
-  [hint("x", "{action} {player.name}"), hint("n", "change the name")]
+  items: List<Hint> = [hint("x", "{action} {player.name}"), hint("n", "change the name")]
+  if not player.is_active { return items }
+  presence = if desk.tournament.is_away(desk.player) { "not away" } else { "away" }
+  items + [hint("h", "{presence} for round {desk.tournament.rounds.size + 1}")]
 }
 
 fn cell(desk: App, row: Standing, column: Size) {
@@ -43,12 +47,22 @@ fn cell(desk: App, row: Standing, column: Size) {
   style = if player.is_active { styles.plain } else { styles.muted }
   match column {
     0 => ui.label("{row.place}", style: style, align: :right)
-    1 => name_cell.show(player.name, if player.is_active { "" } else { "(out) " }, style)
+    1 => name_cell.show(
+      player.name,
+      mark(player.is_active, desk.tournament.is_away(row.player)),
+      style,
+    )
     2 => ui.label(aligned(points_text(row.score)), style: styles.strong, align: :right)
     3 => ui.label(aligned(points_text(row.buchholz)), style: style, align: :right)
     4 => ui.label(aligned(quarters_text(row.sonneborn_berger)), style: style, align: :right)
     else => ui.label("{row.history.count_of(:won)}", style: style, align: :right)
   }
+}
+
+table mark(is_active: Bool, is_away: Bool) -> Str {
+  false | _     => "(out) "
+  true  | true  => "(away) "
+  true  | false => ""
 }
 
 // Leaves room for a fraction after a whole number, so that the digits line up.
