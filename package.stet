@@ -6,3 +6,5 @@ limits src/main.stet
   only src/storage may use files
   only src/draft may use src/tournament.Tournament.add_round
   only src/dialogs may use src/app.App.confirm
+  only src/dialogs may use src/app.App.take_back
+  only src/app may use src/tournament.Tournament.take_back

@@ -14,6 +14,7 @@ pub type Dialog =
   | rename
   | forfeit
   | confirm
+  | take_back
   | why(Explanation)
   | guide(page: Size)
   | not_saved(reason: Text)
@@ -360,6 +361,50 @@ pub fn App.confirm(edit self) {
   var changed = @tournament
   draft.confirm(edit changed) catch objection { return @refuse(objection) }
   if @commit(changed, "round {changed.rounds.size} is confirmed.") { @show_round(@last_round()) }
+}
+
+// Why the confirmed round on the screen can't be taken back, if it can't.
+pub fn App.take_back_refusal(self) -> Text? {
+  last = @tournament.rounds.size
+  if @draft is not none {
+    return "round {last + 1} is waiting. Go to it and unpair it first."
+  }
+
+  if @round + 1 != last { return "it isn't the last round. Round {last} is." }
+  if @tournament.rounds[@round].has_results() {
+    return "it has a result. Clear each one with 0 first."
+  }
+
+  none
+}
+
+fn App.refuses_take_back(edit self) -> Bool {
+  reason = @take_back_refusal() else return false
+  @notice = "Can't take back round {@round + 1}: {reason}"
+  true
+}
+
+pub fn App.ask_to_take_back(edit self) {
+  if not @refuses_take_back() { @dialog = :take_back }
+}
+
+pub fn App.take_back(edit self) {
+  // It's one save, which only drops the round on the screen. That's the last, and has no result.
+  claim storage.save.calls.size <= 1
+  claim before storage.save(_, was, saved) {
+    was == old @tournament
+      and old @draft is none
+      and was.rounds.size == old @round + 1
+      and was.rounds[old @round].outcomes.all(outcome => outcome is none)
+      and saved.rounds == was.rounds[..old @round]
+      and saved.players == was.players
+  }
+
+  @dialog = none
+  if @refuses_take_back() { return }
+  var changed = @tournament
+  changed.take_back()
+  _ = @commit(changed, "round {@round + 1} is taken back.")
 }
 
 pub fn App.ask_why(edit self) {

@@ -45,18 +45,22 @@ pub fn show(edit desk: App) {
     if ui.is_pressed(:char('d')) { desk.record(:draw) }
     if ui.is_pressed(:char('0')) { desk.record(none) }
     if ui.is_pressed(:char('f')) { desk.ask_about_forfeit() }
+    if ui.is_pressed(:char('u')) { desk.ask_to_take_back() }
   })
 }
 
 // The keys name the players, so that the organizer needn't work out who went first.
 pub fn row_hints(desk: App) -> List<Hint> {
-  board = desk.board() else return []
+  // A round that can be taken back has no result to clear, so one hint takes the other's place.
+  take_back: Hint? = if desk.take_back_refusal() is none { hint("u", "take back") } else { none }
+
+  board = desk.board() else return [take_back].filter_map(item => item)
   [
     hint("1", "{desk.name_of(board.first)} won"),
     hint("2", "{desk.name_of(board.second)} won"),
     hint("d", "draw"),
     hint("f", "forfeit"),
-    hint("0", "no result"),
+    take_back else hint("0", "no result"),
   ]
 }
 

@@ -15,6 +15,7 @@ pub fn show(edit desk: App) {
     :rename => rename(edit desk)
     :forfeit => forfeit(edit desk)
     :confirm => confirm(edit desk)
+    :take_back => take_back(edit desk)
     :why(explanation) => why(edit desk, explanation)
     :guide(page) => guide_pages(edit desk, page)
     :not_saved(reason) => not_saved(edit desk, reason)
@@ -130,9 +131,22 @@ fn confirm(edit desk: App) {
     }
 
     boards = draft.lineup.boards.size.with_noun("board", "boards")
-    ui.text("{boards}{bye}. Once it's confirmed, this pairing can't be changed.")
+    ui.text(
+      "{boards}{bye}. Once it's confirmed, this pairing can only be taken back while it has no result."
+    )
     hints([hint("Enter", "confirm"), hint("Esc", "go back")])
     if ui.is_pressed(:enter) { desk.confirm() }
+    if ui.is_pressed(:escape) { desk.dialog = none }
+  })
+}
+
+fn take_back(edit desk: App) {
+  ui.dialog("take back", "Take back round {desk.round + 1}?", width: :fixed(64), gap: 1, () => {
+    ui.text(
+      "Its boards, its bye and its half points go. Anyone who was away for it is marked again, unless they're withdrawn."
+    )
+    hints([hint("Enter", "take it back"), hint("Esc", "keep it")])
+    if ui.is_pressed(:enter) { desk.take_back() }
     if ui.is_pressed(:escape) { desk.dialog = none }
   })
 }

@@ -33,10 +33,16 @@ test "the rules hold through a long evening of random keys" {
       before = bench.desk.tournament
       question = bench.inside("Confirm round")
       expected = outcomes_after(keys, screen, before)
+      is_taken_back = bench.inside("Take back round") is not none and keys.contains("\r")
       screen = bench.press(keys)
 
       after = storage.load("club.json")
       expect bench.desk.tournament == after and bench.desk.standings == standings.rank(after)
+      if is_taken_back {
+        expect_taken_back(before, after)
+        continue
+      }
+
       for at, round in before.rounds {
         expect after.rounds[at].lineup == round.lineup and after.rounds[at].outcomes == expected[at]
       }
@@ -54,6 +60,12 @@ test "the rules hold through a long evening of random keys" {
 
   // Rounds have to have been confirmed both with and without the announcement.
   expect announced.size == 2
+}
+
+fn expect_taken_back(before: Tournament, after: Tournament) {
+  last = before.rounds.size - 1
+  expect before.rounds[last].outcomes.all(outcome => outcome is none)
+  expect after.rounds == before.rounds[..last] and after.players == before.players
 }
 
 fn expect_fair(club: Tournament, lineup: Lineup) {

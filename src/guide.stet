@@ -17,6 +17,7 @@ const keys = [
   ("p", "Pair the next round. Then, until it's confirmed:"),
   ("  1 2", "Pick this board's first or second player. Pick two to swap"),
   ("  c p u", "Confirm the round, start it over, or unpair it"),
+  ("u", "Take back the last confirmed round, if it has no result"),
   ("q", "Quit. Everything but an unconfirmed round is already saved"),
 ]
 
@@ -82,6 +83,11 @@ fn absences() {
   entry(
     "Away",
     "Press h in the standings. The player is marked (away), sits out the next round, gets ½ when it's confirmed, and is back for the one after. It isn't a bye, a game or a side. Withdrawing cancels the mark.",
+    indent: 11,
+  )
+  entry(
+    "Take back",
+    "Press u on the last confirmed round, while it has no result and no round is waiting. Its meetings, sides, bye and half points go. Each mark stays with the round that it was made for.",
     indent: 11,
   )
 }

@@ -45,8 +45,9 @@ pub type Tournament {
   pub readonly rounds: List<Round> = [],
   pub readonly marks: Set<Mark> = Set(),
 }
-  // Nothing removes a confirmed round, or changes who sat where or what they were paired from.
-  claim every method {
+  // Only `take_back` removes a confirmed round, and nothing changes who sat where or what they were
+  // paired from.
+  claim every method except [take_back] {
     @rounds.size >= (old @rounds).size and every at, was in old @rounds {
       @rounds[at].lineup == was.lineup
         and @rounds[at].away == was.away
@@ -209,6 +210,34 @@ pub fn Tournament.add_round(edit self, take lineup: Lineup, take proposal: Lineu
   })
 }
 
+// Removes the last round, which has to be without a result.
+pub fn Tournament.take_back(edit self) {
+  require @rounds.last() is some(round) and not round.has_results()
+  claim @rounds == (old @rounds)[..(old @rounds).size - 1] and @players == old @players
+
+  // No result is lost.
+  claim every number, was in old @rounds {
+    every board, outcome in was.outcomes {
+      outcome is none or (number < @rounds.size and @rounds[number].outcomes[board] == outcome)
+    }
+  }
+
+  // Those who were away are marked for that round again, unless they're withdrawn. Every other mark
+  // stays with its own round.
+  claim every mark: Mark {
+    @marks.has(mark)
+      == ((old @marks).has(mark)
+        or (mark.round == @rounds.size
+          and (old @rounds)[mark.round].away.has(mark.player)
+          and rules.is_active(self, mark.player)))
+  }
+
+  last = @rounds.pop() else panic("there's a round")
+  for player in last.away {
+    if @players[player].is_active { @marks.add(Mark { player, round: @rounds.size }) }
+  }
+}
+
 fn forfeits_in(rounds: [Round]) -> List<Forfeit> {
   claim every forfeit: Forfeit { result.has(forfeit) == rules.has_forfeit(rounds, forfeit) }
 
@@ -311,6 +340,8 @@ pub fn Tournament.damage(self) -> Text? {
 }
 
 pub fn Round.missing_results(self) -> Size { @outcomes.count(outcome => outcome is none) }
+
+pub fn Round.has_results(self) -> Bool { @outcomes.any(outcome => outcome is not none) }
 
 // Those who didn't turn up for a game that was forfeited.
 pub fn Round.absentees(self) -> List<PlayerId> {

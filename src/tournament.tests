@@ -99,6 +99,33 @@ test "a mark is used up by its round, and cancelled by a withdrawal" {
   expect club.away_players() == [2] and club.rounds[0].away == [1, 3]
 }
 
+test "taking back rounds keeps all that was changed since, and marks nobody who's withdrawn" {
+  var club = club_of(5)
+  play(edit club, [(0, 1, :draw), (2, 3, :draw)], bye: 4)
+  var expected = copy club
+  for id in [Size(2), 3, 4] { club.set_away(id, true) }
+  play(edit club, [(1, 0, none)])
+  club.set_away(4, true)
+  play(edit club, [(0, 2, none), (1, 3, none)])
+
+  club.set_active(2, false)
+  club.set_active(3, false)
+  club.set_active(3, true)
+  club.rename(0, "Annabel")
+  club.record(0, 0, :both_absent)
+  club.take_back()
+  club.take_back()
+
+  expected.set_active(2, false)
+  expected.rename(0, "Annabel")
+  expected.record(0, 0, :both_absent)
+  expect club.players == expected.players and club.rounds == expected.rounds
+  expect club.marks.map(mark => (mark.round, mark.player)).sorted() == [(1, 3), (1, 4), (2, 4)]
+
+  club.set_active(4, false)
+  expect club.marks.keys() == [Mark { player: 3, round: 1 }]
+}
+
 test "a correction changes one result and no pairing" {
   var club = club_of(4)
   play(edit club, [(0, 1, :first_won), (2, 3, :draw)])
