@@ -244,6 +244,8 @@ test "only the last round is taken back, with no result in it and no round waiti
   expect bench.press("pc\r" + left + "u").contains("Can't take back round 1: it isn't the last")
   _ = bench.press("\r")
   expect storage.load("club.json").rounds.size == 2
+  expect bench.press("\t1").contains("Press Tab to get back")
+  expect storage.load("club.json").rounds.map(round => round.missing_results()) == [2, 2]
 }
 
 test "a round isn't taken back from under a result that another desk has entered" {

@@ -7,6 +7,8 @@ import ./styles { Hint, hint }
 
 pub const name = "standings"
 
+const result_keys = "12d0f"
+
 const columns = [
   ui.TableColumn { title: "#", width: :fit, align: :right },
   ui.TableColumn { title: "Player" },
@@ -30,7 +32,16 @@ pub fn show(edit desk: App) {
       if ui.is_pressed(:char('h')) { desk.toggle_away() }
       if ui.is_pressed(:char('n')) { desk.start_renaming() }
     }
+
+    for key in result_keys.chars {
+      if ui.is_pressed(:char(key)) { desk.notice = way_to_boards(desk) }
+    }
   })
+}
+
+fn way_to_boards(desk: App) -> Str {
+  if desk.lineup() is none { return "There are no boards yet. Press p to pair a round." }
+  "That key works on the boards. Press Tab to get back to them."
 }
 
 pub fn row_hints(desk: App) -> List<Hint> {

@@ -58,6 +58,16 @@ test "the bye takes no result" {
   expect storage.load("club.json") == two_rounds_in()
 }
 
+test "a result key in the standings enters nothing, and says how to get to the boards" {
+  key = each("1", "2", "d", "0", "f")
+  var bench = Bench.new(club_of(2))
+  expect bench.press(key).contains("There are no boards yet. Press p")
+  _ = bench.press("pc\rd")
+  expect bench.press("\t{key}").contains("Press Tab to get back to them.")
+  expect storage.load("club.json").rounds[0].outcomes == [:draw] and bench.desk.dialog is none
+  expect bench.press("\t1").contains("Saved: Ann beat Bo.")
+}
+
 test "a result that can't be saved isn't shown, and the warning outlasts further typing" {
   var bench = Bench.new(two_rounds_in())
   room = Fs.free_bytes
