@@ -30,6 +30,14 @@ test "the standings tell two long names apart, and say which is out" {
   expect rows[1].cells[1].shows("Maria Fernandez-Castellano")
 }
 
+test "(away) doesn't count toward a name's 40 columns" {
+  name = each("W".repeat(40), "A Bcdefghijklmnopq R Stuvwxyzabcdefgh Ij")
+  var bench = Bench.new(club_named(["Bo", "Cy", name]))
+  _ = bench.press(down + down + "hp")
+  expect reader.selected(reader.standings(bench.frame)).cells[1].shows("(away) {name}")
+  expect reader.boards(bench.frame)[1].cells[1].shows(name)
+}
+
 test "Down goes by boards of several lines, and a result goes to the selected one" {
   letters = "abcdefg".char_list()
   names = List.filled_by(41, id => "{"W".repeat(38)}{letters[id / 7]}{letters[id % 7]}")
@@ -120,7 +128,8 @@ test "whatever the names, the screen and the keys, names are in full and keys ac
   var rng = random.new(seed)
   club = club_named(List.filled_by(2 + rng.below(24), id => drawn_name(id, edit rng)))
   var bench = Bench.new(club, drawn_size(edit rng))
-  choices = "{up} {down} {down} {down} {left} {right} {jumps} \t 1 1 2 d x p pc\r".split(' ').list()
+  choices =
+    "{up} {down} {down} {down} {left} {right} {jumps} \t 1 1 2 d x h p pc\r".split(' ').list()
   _ = bench.press("pc\r")
   for _ in 0..40 {
     keys = rng.choice(choices) else panic("there are keys")
@@ -134,7 +143,7 @@ test "whatever the names, the screen and the keys, names are in full and keys ac
     if keys == up or keys == down {
       step = if keys == up { -1 } else { 1 }
       if is_on_boards {
-        expect new_row == (row + step).clamp(0, (bench.desk.lineup()?.row_count() else 1) - 1)
+        expect new_row == (row + step).clamp(0, row_count(bench) - 1)
       } else {
         expect new_rank == (rank + step).clamp(0, club.players.size - 1)
       }
@@ -163,17 +172,26 @@ table outcome_for(key: Str) -> Outcome? {
   else => none
 }
 
+fn row_count(bench: Bench) -> Size {
+  (bench.desk.lineup() else panic("a round is confirmed")).row_count() + bench.desk.away().size
+}
+
 // Checks the names in both panels, and says which board and which rank they show as selected.
 fn read_selection(bench: Bench) -> (Size, Size) {
   (desk, club) = (bench.desk, bench.desk.tournament)
   lineup = desk.lineup() else panic("a round is confirmed")
   picked = if desk.shown_draft() is none { none } else { desk.picked }
   (
-    find_selected(reader.boards(bench.frame), lineup.row_count(), (row, at) => {
+    find_selected(reader.boards(bench.frame), row_count(bench), (row, at) => {
+      if desk.away().get(at - lineup.row_count()) is some(player) {
+        return row.excuses(club.players[player])
+      }
+
       row.seats(club, lineup, at, picked)
     }),
     find_selected(reader.standings(bench.frame), club.players.size, (row, at) => {
-      row.lists(club.players[desk.standings[at].player])
+      player = desk.standings[at].player
+      row.lists(club.players[player], club.is_away(player))
     }),
   )
 }

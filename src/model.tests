@@ -13,6 +13,19 @@ pub fn to_pair(club: Tournament) -> List<PlayerId> {
   club.active_players().filter(id => not marked.has(id))
 }
 
+// Those to be paired who were absent for a forfeit in the last round.
+pub fn absent(club: Tournament) -> List<PlayerId> {
+  round = club.rounds.last() else return []
+  var players = List<PlayerId>()
+  for at, board in round.lineup.boards {
+    outcome = round.outcomes[at]
+    if outcome is some(:second_by_forfeit | :both_absent) { players.push(board.first) }
+    if outcome is some(:first_by_forfeit | :both_absent) { players.push(board.second) }
+  }
+
+  players.filter(id => to_pair(club).has(id))
+}
+
 // Lists every complete lineup, with its boards in order of their lowest ids.
 pub fn every_lineup(players: [PlayerId]) -> List<Lineup> {
   first = players.first() else return [lineup_of([])]

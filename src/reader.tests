@@ -7,7 +7,7 @@ import ./tournament { Player, Tournament }
 // What a row has under one heading, line by line.
 pub data Cell { lines: List<Text> = [], width: Size }
 
-// One board, the bye or one player. The first cell is its number.
+// One board, the bye, someone who's away or one player. The first cell is its number.
 pub data Row { cells: List<Cell>, is_selected: Bool }
 
 // The rows that begin in view. The last may go on out of sight.
@@ -31,9 +31,15 @@ pub fn Row.seats(self, club: Tournament, lineup: Lineup, at: Size, picked: Playe
   })
 }
 
-// True if this has the player's name, and says whether they're out.
-pub fn Row.lists(self, player: Player) -> Bool {
-  @cells[1].names(player.name, mark: if player.is_active { "" } else { "(out) " })
+// True if this lists the player as away for the round.
+pub fn Row.excuses(self, player: Player) -> Bool {
+  @cells[0].shows("") and @cells[1].names(player.name) and @cells[2].shows("away")
+}
+
+// True if this has the player's name, and says whether they're out or away.
+pub fn Row.lists(self, player: Player, is_away: Bool) -> Bool {
+  mark = if not player.is_active { "(out) " } else if is_away { "(away) " } else { "" }
+  @cells[1].names(player.name, mark)
 }
 
 // True if the cell has all of the text and nothing else: on one line if it fits there, and
@@ -110,7 +116,7 @@ fn rows_of(frame: Frame, panel: Size) -> List<Row> {
   var rows = List<Row>()
   for line in lines[1..] {
     parts = List.filled_by(starts.size - 1, at => copy line[starts[at]..starts[at + 1] - 1])
-    if not text_of(parts[0]).is_empty() or text_of(parts[2]) == "bye" {
+    if not text_of(parts[0]).is_empty() or text_of(parts[2]) is "bye" | "away" {
       cells = parts.map(part => Cell { width: part.size })
       rows.push(Row { cells, is_selected: line[0].is_selected })
     }
