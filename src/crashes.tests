@@ -68,6 +68,16 @@ table Change    | lead_up: Str                       | key: Str | sign: Str {
   pasted_list   | "a\x1b[200~Flo\rGus\rHal\x1b[201~" | "\r"     | "8 players"
   withdrawal    | "x"                                | "x"      | "(out) Ann"
   new_name      | "\tnabel"                          | "\r"     | "0–1 Annabel"
+  forfeit       | "\x1b[Bf"                          | "1"      | "Bo 1F–0F Cy"
+  mark          | "\t"                               | "h"      | "(away) Ann"
+  take_back     | "u"                                | "\r"     | "Round 1 of 1"
+}
+
+// A round can only be taken back while it has no result.
+fn Change.start(self) -> Tournament {
+  var club = two_rounds_in()
+  if self == :take_back { club.record(1, 0, none) }
+  club
 }
 
 fn Change.made_to(self, take club: Tournament) -> Tournament {
@@ -83,6 +93,9 @@ fn Change.made_to(self, take club: Tournament) -> Tournament {
     :pasted_list => for name in ["Flo", "Gus", "Hal"] { _ = club.add_player(name) }
     :withdrawal => club.set_active(0, false)
     :new_name => club.rename(0, "Annabel")
+    :forfeit => club.record(1, 1, :first_by_forfeit)
+    :mark => club.set_away(0, true)
+    :take_back => club.take_back()
   }
 
   club
@@ -101,13 +114,13 @@ fn desk_ready_for(change: Change) -> HostProcess {
 fn expect_whole(change: Change, was_shown: Bool) {
   power_loss()
   saved = saved_club()
-  expect saved == change.made_to(two_rounds_in()) or (saved == two_rounds_in() and not was_shown)
+  expect saved == change.made_to(change.start()) or (saved == change.start() and not was_shown)
 }
 
 test "each kind of change is shown, and then survives a power cut" with scenarios {
   change = each(Change.all)
   scenarios.run(main.main, autostart: false, () => {
-    write_file("club.json", json.encode(two_rounds_in()))
+    write_file("club.json", json.encode(change.start()))
     desk = desk_ready_for(change)
     desk.type_text(change.key)
     expect shows(desk, change.sign)
@@ -119,7 +132,7 @@ test "whatever fails, a change is saved whole or not at all, and is kept if it w
     with scenarios {
   change = each(Change.all)
   scenarios.run(main.main, autostart: false, () => {
-    write_file("club.json", json.encode(two_rounds_in()))
+    write_file("club.json", json.encode(change.start()))
     desk = desk_ready_for(change)
     was_shown = simulate(() => {
       desk.type_text(change.key)
@@ -127,7 +140,7 @@ test "whatever fails, a change is saved whole or not at all, and is kept if it w
     })
 
     // A change that the desk says it didn't save mustn't turn up later.
-    if shows(desk, "That change wasn't saved.") { expect saved_club() == two_rounds_in() }
+    if shows(desk, "That change wasn't saved.") { expect saved_club() == change.start() }
     expect_whole(change, was_shown)
   })
 }
@@ -208,7 +221,10 @@ test "of two desks that make different changes at once, one is saved and the oth
     with scenarios {
   changes = [
     Change.swapped_round,
-    each(Change.correction, Change.latecomer, Change.pasted_list, Change.withdrawal),
+    each(
+      Change.correction, Change.latecomer, Change.pasted_list, Change.withdrawal, Change.forfeit,
+      Change.mark,
+    ),
   ]
   scenarios.run(main.main, autostart: false, () => {
     write_file("club.json", json.encode(two_rounds_in()))
@@ -221,5 +237,24 @@ test "of two desks that make different changes at once, one is saved and the oth
     winner = if saved_club().rounds.size == 3 { 0 } else { 1 }
     expect shows(desks[winner], changes[winner].sign) and shows(desks[1 - winner], "wasn't saved")
     expect_whole(changes[winner], was_shown: true)
+  })
+}
+
+test "if one desk takes a round back as another enters its result, only one of them does"
+    with scenarios {
+  changes = [Change.take_back, each(Change.result, Change.forfeit)]
+  start = Change.take_back.start()
+  scenarios.run(main.main, autostart: false, () => {
+    write_file("club.json", json.encode(start))
+    desks = changes.map(change => desk_ready_for(change))
+    simulate(only: [], () => {
+      for at, desk in desks { desk.type_text(changes[at].key) }
+      _ = tasks.sleep(5s)
+    })
+
+    winner = if saved_club().rounds.size == 1 { 0 } else { 1 }
+    expect shows(desks[winner], "Saved: ") and shows(desks[1 - winner], "wasn't saved")
+    power_loss()
+    expect saved_club() == changes[winner].made_to(start)
   })
 }
