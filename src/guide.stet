@@ -70,7 +70,7 @@ fn standings() {
   })
 
   ui.text(
-    "A bye, a forfeit, a round away, a missed round or a game with no result adds nothing to a tiebreak. A latecomer starts at 0. A withdrawn player keeps their points, and is marked (out)."
+    "A bye, a forfeit, a round away, a missed round or a game with no result adds nothing to one's own tiebreaks. A latecomer starts at 0. A withdrawn player keeps their points, and is marked (out)."
   )
 }
 
