@@ -53,8 +53,18 @@ pub fn Field.for_next_round(tournament: Tournament) -> Field {
 pub fn Field.for_past_round(tournament: Tournament, number: Size) -> Field {
   claim is_permutation(result.players, rules.seated(tournament.rounds[number].lineup))
   claim result.entrants.size == tournament.rounds[number].scores.size
-  claim every id, score in tournament.rounds[number].scores {
-    result.forms()[id] == penalties.form_in(tournament.rounds_before(number), id, score)
+  claim result.away == tournament.rounds[number].away
+
+  // The sides, opponents and forfeit wins are those of the earlier rounds as they stood then,
+  // whatever has been corrected since.
+  claim every then: List<Round> {
+    if rules.was_paired_from(tournament.rounds, number, then) {
+      every id, score in tournament.rounds[number].scores {
+        result.forms()[id] == penalties.form_in(then, id, score)
+      }
+    }
+  } by {
+    penalties.only_forfeits_matter(tournament.rounds_before(number), then)
   }
 
   round = tournament.rounds[number]

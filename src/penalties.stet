@@ -1,9 +1,11 @@
 // The guide's words on penalties. Only claims use these, and they share no code or weights with
 // the pairing that they judge, so a weight has to be changed both here and in weights.stet.
+part proofs/penalties
+
 import ./lineup { Board, Lineup, PlayerId, Side }
 import ./rules
 import ./scoring { Appearance }
-import ./tournament { Round, Tournament }
+import ./tournament { Forfeit, Round, Tournament }
 
 // What a player's penalties depend on. The lists have an item for each game, oldest first.
 pub spec data Form { score: Int, sides: List<Side>, opponents: List<PlayerId>, forfeit_wins: Int }

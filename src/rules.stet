@@ -50,6 +50,25 @@ pub spec fn has_forfeit(rounds: [Round], forfeit: Forfeit) -> Bool {
   is_forfeit(outcome) and outcome == forfeit.outcome
 }
 
+pub spec fn have_same_boards(a: [Round], b: [Round]) -> Bool {
+  a.size == b.size and every at, round in a {
+    round.lineup == b[at].lineup and round.outcomes.size == b[at].outcomes.size
+  }
+}
+
+// `earlier` could be how the rounds before this one stood when it was paired. They have the same
+// boards, and just the forfeits that it has kept.
+pub spec fn was_paired_from(rounds: [Round], number: Size, earlier: [Round]) -> Bool {
+  number < rounds.size and have_same_boards(rounds[..number], earlier) and every forfeit: Forfeit {
+    rounds[number].earlier_forfeits.has(forfeit) == has_forfeit(earlier, forfeit)
+  }
+}
+
+pub spec fn have_same_forfeits(a: [Round], b: [Round]) -> Bool {
+  have_same_boards(a, b)
+    and every forfeit: Forfeit { has_forfeit(a, forfeit) == has_forfeit(b, forfeit) }
+}
+
 // The two share one of the round's first `count` boards, and its game isn't forfeited.
 pub spec fn meet_in(round: Round, count: Int, a: PlayerId, b: PlayerId) -> Bool {
   range_list(0, count).any(at => meet_at(round, at, a, b))

@@ -51,6 +51,7 @@ pub type Tournament {
     @rounds.size >= (old @rounds).size and every at, was in old @rounds {
       @rounds[at].lineup == was.lineup
         and @rounds[at].away == was.away
+        and @rounds[at].outcomes.size == was.outcomes.size
         and @rounds[at].scores == was.scores
         and @rounds[at].earlier_forfeits == was.earlier_forfeits
         and @rounds[at].proposal == was.proposal
@@ -190,10 +191,7 @@ pub fn Tournament.add_round(edit self, take lineup: Lineup, take proposal: Lineu
     }
 
   // It keeps the forfeits too.
-  claim every forfeit: Forfeit {
-    @rounds[@rounds.size - 1].earlier_forfeits.has(forfeit)
-      == rules.has_forfeit(old @rounds, forfeit)
-  }
+  claim rules.was_paired_from(@rounds, @rounds.size - 1, old @rounds)
 
   scores = List.filled_by(@players.size, id => History.of(id, @rounds).score())
   outcomes = List<Outcome?>.filled(lineup.boards.size, none)
@@ -256,12 +254,30 @@ fn forfeits_in(rounds: [Round]) -> List<Forfeit> {
 // The rounds before this one, with the forfeits that they had when it was paired. Their other
 // results are left out, since the round has its own copy of the scores.
 pub fn Tournament.rounds_before(self, number: Size) -> List<Round> {
+  claim every then: List<Round> {
+    if rules.was_paired_from(@rounds, number, then) { rules.have_same_forfeits(result, then) }
+  }
+
   var earlier = @rounds[..number].map(round => Round {
     ..round,
     outcomes: List.filled(round.outcomes.size, none),
   })
 
-  for forfeit in @rounds[number].earlier_forfeits {
+  forfeits = @rounds[number].earlier_forfeits
+  for done, forfeit in forfeits {
+    invariant rules.have_same_boards(@rounds[..number], earlier)
+    invariant every at, round in earlier {
+      every board, entered in round.outcomes {
+        if entered is some(outcome) { forfeits.has(Forfeit { round: at, board, outcome }) }
+      }
+    }
+
+    invariant every kept in forfeits[..done] {
+      kept.round < number
+        and kept.board < earlier[kept.round].outcomes.size
+        and earlier[kept.round].outcomes[kept.board] is not none
+    }
+
     earlier[forfeit.round].outcomes[forfeit.board] = forfeit.outcome
   }
 

@@ -20,6 +20,8 @@ pub proof fn one_result_changes(
 
   score_by_rounds(before, player)
   score_by_rounds(after, player)
+  prove rules.byes_of(after, player) == rules.byes_of(before, player)
+  prove rounds_away(after, player) == rounds_away(before, player)
   boards = range_list(0, before[number].lineup.boards.size)
   if at < boards.size {
     sum_differs_at(
