@@ -272,6 +272,7 @@ pub fn Tournament.rounds_before(self, number: Size) -> List<Round> {
       }
     }
 
+    // A forfeit that has been put back stays there.
     invariant every kept in forfeits[..done] {
       kept.round < number
         and kept.board < earlier[kept.round].outcomes.size
