@@ -2,6 +2,7 @@
 // file.
 import system { FakeDisk, FakeLog }
 import ./bench { Bench, down, escape, left, right, up }
+import ./draft { Draft }
 import ./helpers { club_of }
 import ./storage
 
@@ -256,4 +257,15 @@ test "a round isn't taken back from under a result that another desk has entered
   expect bench.press("\r").contains("The file had changed")
   expect bench.press(escape + "u").contains("it has a result")
   expect storage.load("club.json").rounds[0].outcomes == [:first_won]
+}
+
+test "a long list of absent players doesn't crowd the missing results out of the question" {
+  var club = club_of(200)
+  club.add_round(Draft.new(club).lineup)
+  for board in 1..100 { club.record(0, board, :both_absent) }
+  var bench = Bench.new(club)
+  _ = bench.press("pc")
+  question = (bench.inside("Confirm round 2?") else []).join(" ")
+  expect question.contains("Results are missing (1 in round 1).")
+  expect question.contains("Absent in round 1: Cy, Di, Ed,")
 }

@@ -22,8 +22,9 @@ pub fn about(draft: Draft, tournament: Tournament) -> List<Text> {
   [
     rematch_warning(draft, tournament),
     bye_warning(draft, tournament),
-    absence_warning(draft, tournament),
     results_warning(tournament),
+    // This comes last, since its names can fill a dialog.
+    absence_warning(draft, tournament),
   ].filter_map(warning => warning)
 }
 
