@@ -21,7 +21,7 @@ None.
 - Two players count as having met once their round is confirmed, whether or not it has a result, unless that result is a forfeit.
 - A forfeit is a result, and can be corrected or cleared. Its winner gets 1 point, which counts in their other opponents' tiebreaks, and an absent player gets none.
 - A forfeit win isn't a bye, but each one adds 2000 to the penalty for that player's bye. Someone whose only games were forfeited hasn't played yet.
-- Before a round is confirmed, the desk names those to be paired who were absent for a forfeit in the round before. That doesn't stop it being confirmed.
+- Before a round is confirmed, the desk names those to be paired who were absent for a forfeit in the round before. That doesn't stop it being confirmed. They come after the other warnings, and if they don't all fit, Page Down scrolls the question.
 - A player can be marked as away for the next round to be confirmed, any number of times. They aren't paired and can't be swapped, and the round lists them after its boards and bye, in order of entry. They get ½ when it's confirmed, and are back for the round after.
 - A round away isn't a bye, a game or a side, and adds nothing to the player's own tiebreaks. Its ½ is part of their score, so it counts in their opponents'.
 - Withdrawing a player cancels all their marks, and a withdrawn player can't be marked. They keep a round away that's already confirmed.
