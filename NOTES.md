@@ -1,7 +1,8 @@
 # Notes
 
 ## Open questions
-None.
+- Should the side limit come before rules 1 and 3? The ticket doesn't name them, so it doesn't: the desk puts someone over the limit sooner than give a rematch or a repeated bye that it could avoid, and says that it couldn't avoid going over.
+- When some rematch is certain, should the side limit come before having as few rematches as possible? The ticket calls the limit firm, and rule 1 no longer decides, so it does: the desk gives a further rematch if that puts fewer players over the limit.
 
 ## Rules that must always hold
 1. Nobody gets a rematch while a complete pairing without one exists. If none exists, the desk says so before I confirm.
@@ -15,6 +16,8 @@ None.
 9. A pasted list is added whole or not at all, even if the desk is killed or the save fails.
 10. A forfeited game never counts as played, for rematches, sides or tiebreaks. Changing a result to or from a forfeit never alters a confirmed round's pairing or its reasons.
 11. Taking back a round never loses a result.
+12. The desk never puts a player over the side limit when it could have avoided it without breaking rule 1 or 3. When it can't, it puts as few over as it can.
+13. Before I confirm a round, I'm told of everyone whom it puts over the side limit.
 
 ## Other rules
 - A round can be paired while results are missing. The desk warns before it's confirmed, and those games score nothing until they're entered.
@@ -33,8 +36,13 @@ None.
 - Swaps can't overrule either rule. A swap that breaks one is shown, since it may be a step toward a good pairing, but the round can't be confirmed like that.
 - The bye rule goes on past the second: nobody gets a third while someone else could take a second.
 - When a rematch can't be avoided, swaps may move it or add more. The desk says how many they added.
+- A seat puts a player over the side limit if their last two games were both on that side, or if they've already had at least two more games on it than on the other. A game with no result yet counts. A bye, a forfeit or a round away is skipped, and doesn't break a run. The bye puts nobody over the limit.
+- The penalties choose among the pairings with the fewest players over the side limit. A board's better sides are those that put fewer over it, and then those with the lower penalty.
+- Swaps may put players over the side limit, and the round can still be confirmed. The desk says how many more are over than in its own pairing, if any, and otherwise how many it couldn't avoid.
+- Those over the side limit are counted and then named, in the order of their seats, after the other warnings but before the absent players. If they don't all fit, Page Down scrolls the question.
+- A round that was confirmed before the desk had the side limit keeps its reasons, which never mention the limit. Its games count toward the limit in later rounds.
 - A swap exchanges the two players' seats as they are, and doesn't choose sides again.
-- Under "why", a swap's figure is for the better sides on the boards that it changes. If a swap would add or remove a rematch or a repeated bye, that's given as the reason, and not a penalty. If it would do both, the reason is the one that comes first in the guide. A swap that trades one rematch for another says so, and gives its figure.
+- Under "why", a swap is judged with the better sides on the boards that it changes. If it would add or remove a rematch or a repeated bye, or put more or fewer players over the side limit, that's given as the reason, and not a penalty. If it would do several of these, the reason is the one that comes first in the guide. A swap that only trades one rematch for another says so, and gives its figure.
 - An unconfirmed round isn't saved. A new result, a latecomer, a withdrawal or a change in who's away pairs it afresh, which undoes any swaps. It's dropped if fewer than two players are left to pair, or if the file now has another number of rounds. The desk says so each time.
 - A withdrawn player keeps any board that's already confirmed, and can come back later. Rounds that they miss while withdrawn score nothing.
 - Names can't be blank or contain control characters, and have to differ by more than case, the kind or number of spaces between words, and characters that aren't drawn. A file whose names differ only in those last two ways still opens. A player can be renamed or withdrawn, but not deleted.
