@@ -28,6 +28,7 @@ pub spec fn Draft.follows(self, tournament: Tournament) -> Bool {
     and rules.are_away(@field.away, tournament)
     and @field.follows(tournament.rounds)
     and @field.forms() == penalties.forms_after(tournament)
+    and @field.has_side_limit
 }
 
 pub fn Draft.new(tournament: Tournament) -> Draft {

@@ -15,6 +15,8 @@ pub data Field {
   away: List<PlayerId>,
   // Has an item for every id, including those of withdrawn players.
   entrants: List<Entrant>,
+  // Only false for a round that an older desk paired.
+  has_side_limit: Bool,
 }
 
 // The field knows who met whom in these rounds, and who had the byes.
@@ -37,6 +39,7 @@ pub fn Field.for_next_round(tournament: Tournament) -> Field {
   claim result.forms() == penalties.forms_after(tournament)
   claim is_permutation(result.players, tournament.players_to_pair())
   claim rules.are_away(result.away, tournament)
+  claim result.has_side_limit
 
   var places = List.filled(tournament.players.size, 0)
   for row in standings.rank(tournament) { places[row.player] = row.place }
@@ -46,6 +49,7 @@ pub fn Field.for_next_round(tournament: Tournament) -> Field {
     players: tournament.players_to_pair().sorted_by(id => places[id]),
     away: tournament.away_players(),
     entrants: histories.map(history => Entrant { history, score: history.score() }),
+    has_side_limit: true,
   }
 }
 
@@ -54,6 +58,7 @@ pub fn Field.for_past_round(tournament: Tournament, number: Size) -> Field {
   claim is_permutation(result.players, rules.seated(tournament.rounds[number].lineup))
   claim result.entrants.size == tournament.rounds[number].scores.size
   claim result.away == tournament.rounds[number].away
+  claim result.has_side_limit == tournament.rounds[number].has_side_limit
 
   // The sides, opponents and forfeit wins are those of the earlier rounds as they stood then,
   // whatever has been corrected since.
@@ -76,6 +81,7 @@ pub fn Field.for_past_round(tournament: Tournament, number: Size) -> Field {
       history: History.of(id, earlier),
       score: round.scores[id],
     }),
+    has_side_limit: round.has_side_limit,
   }
 }
 

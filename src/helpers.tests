@@ -1,4 +1,5 @@
 // Shorthand for setting up tournaments in tests.
+import json
 import random
 import ./lineup { Board, Lineup, PlayerId }
 import ./tournament { Outcome, Tournament }
@@ -29,6 +30,11 @@ pub fn lineup_of(boards: [(PlayerId, PlayerId)], bye: PlayerId? = none) -> Lineu
 pub fn play(edit club: Tournament, games: [(PlayerId, PlayerId, Outcome?)], bye: PlayerId? = none) {
   club.add_round(lineup_of(games.map(((first, second, _)) => (first, second)), bye))
   for board, (_, _, outcome) in games { club.record(club.rounds.size - 1, board, outcome) }
+}
+
+// The same tournament, as a desk from before the side limit would have saved it.
+pub fn before_side_limit(club: Tournament) -> Tournament {
+  json.decode_saved<Tournament>(json.encode(club).replace(`,"has_side_limit":true`, ""))
 }
 
 // Returns a symmetric table of costs below `spread`.

@@ -1,6 +1,6 @@
 import file_details
 import system { FakeDisk, FakeLog }
-import ./helpers { club_of, play, two_rounds_in }
+import ./helpers { before_side_limit, club_of, play, two_rounds_in }
 
 with Fs, Disk, FileInfo, FileControl = FakeDisk.new(), Log = FakeLog.new()
 
@@ -91,7 +91,14 @@ test "a file from before there were absences opens as the same tournament" {
     + `"outcomes":["first_won","draw"],"scores":[0,0,0,0,0]}`
   second = `{"lineup":{"boards":[{"first":4,"second":0},{"first":1,"second":2}],"bye":3},`
     + `"outcomes":["second_won",null],"scores":[2,0,1,1,2]}`
-  expect decode("\{\"players\":[{players}],\"rounds\":[{first},{second}]}") == two_rounds_in()
+  expect decode("\{\"players\":[{players}],\"rounds\":[{first},{second}]}")
+    == before_side_limit(two_rounds_in())
+}
+
+test "a file says which of its rounds were paired under the side limit" {
+  var club = before_side_limit(played_club())
+  play(edit club, [(4, 0, none), (3, 2, none)])
+  expect decode(encode(club)).rounds.map(round => round.has_side_limit) == [false, true]
 }
 
 test "a file whose names only look alike, or look blank, still opens" {

@@ -38,6 +38,8 @@ pub data Round {
   earlier_forfeits: List<Forfeit> = [],
   // The desk's own lineup, if the organizer changed it.
   proposal: Lineup? = none,
+  // False for a round that was paired before the desk had a side limit, which was then no reason.
+  has_side_limit: Bool = false,
 }
 
 pub type Tournament {
@@ -55,6 +57,7 @@ pub type Tournament {
         and @rounds[at].scores == was.scores
         and @rounds[at].earlier_forfeits == was.earlier_forfeits
         and @rounds[at].proposal == was.proposal
+        and @rounds[at].has_side_limit == was.has_side_limit
     }
   }
 
@@ -190,8 +193,9 @@ pub fn Tournament.add_round(edit self, take lineup: Lineup, take proposal: Lineu
       score == scoring.score_of(old @rounds, id)
     }
 
-  // It keeps the forfeits too.
+  // It keeps the forfeits too, and that there was a side limit.
   claim rules.was_paired_from(@rounds, @rounds.size - 1, old @rounds)
+  claim @rounds[@rounds.size - 1].has_side_limit
 
   scores = List.filled_by(@players.size, id => History.of(id, @rounds).score())
   outcomes = List<Outcome?>.filled(lineup.boards.size, none)
@@ -205,6 +209,7 @@ pub fn Tournament.add_round(edit self, take lineup: Lineup, take proposal: Lineu
     scores,
     earlier_forfeits: forfeits_in(@rounds),
     proposal,
+    has_side_limit: true,
   })
 }
 
