@@ -143,6 +143,18 @@ pub spec fn Field.bye_count(self, lineup: Lineup) -> Int {
   }
 }
 
+pub spec fn Field.is_over(self, player: PlayerId, side: Side) -> Bool {
+  @has_side_limit and penalties.is_over(penalties.form_of(@forms(), player), side)
+}
+
+pub spec fn Field.over_on(self, board: Board) -> Int {
+  Int(@is_over(board.first, :first)) + Int(@is_over(board.second, :second))
+}
+
+pub spec fn Field.over_count(self, lineup: Lineup) -> Int {
+  lineup.boards.sum(board => @over_on(board))
+}
+
 // This is `rules.is_as_fair`, by what the field knows.
 pub spec fn Field.is_as_fair(self, lineup: Lineup, other: Lineup) -> Bool {
   if (@rematch_count(lineup) > 0) != (@rematch_count(other) > 0) {

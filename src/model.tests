@@ -161,6 +161,21 @@ pub fn forms(club: Tournament) -> List<Form> {
   all
 }
 
+// Those whom the lineup puts over the side limit, in the order of their seats.
+pub fn over_limit(all: [Form], lineup: Lineup) -> List<PlayerId> {
+  var players = List<PlayerId>()
+  for board in lineup.boards {
+    for (player, side) in [(board.first, Side.first), (board.second, Side.second)] {
+      sides = all[player].sides + [side]
+      is_third_running = sides.last_items(3) == [side, side, side]
+      is_three_ahead = sides.sum(had => if had == side { 1 } else { -1 }) >= 3
+      if is_third_running or is_three_ahead { players.push(player) }
+    }
+  }
+
+  players
+}
+
 // The weights are written out again here, so that a change to one is noticed.
 pub fn board_penalties(all: [Form], board: Board) -> List<(Text, Int)> {
   gap = all[board.first].score - all[board.second].score

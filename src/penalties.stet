@@ -1,5 +1,6 @@
-// The guide's words on penalties. Only claims use these, and they share no code or weights with
-// the pairing that they judge, so a weight has to be changed both here and in weights.stet.
+// The guide's words on penalties and the side limit. Only claims use these, and they share no code
+// or weights with the pairing that they judge, so a weight has to be changed both here and in
+// weights.stet.
 part proofs/penalties
 
 import ./lineup { Board, Lineup, PlayerId, Side }
@@ -32,6 +33,13 @@ pub spec fn forms_after(tournament: Tournament) -> [Form] {
 
 pub spec fn form_of(forms: [Form], player: PlayerId) -> Form {
   forms.get(player) else form_from(0, [], 0)
+}
+
+// A seat on this side puts the player over the side limit.
+pub spec fn is_over(form: Form, side: Side) -> Bool {
+  games = form.sides.size
+  (games >= 2 and form.sides[games - 1] == side and form.sides[games - 2] == side)
+    or form.sides.count(had => had == side) >= form.sides.count(had => had != side) + 2
 }
 
 pub spec fn squared(number: Int) -> Int { number * number }

@@ -1,0 +1,39 @@
+// The firm limit on sides: nobody should get one side three games running, or go three games out
+// of balance.
+import ./field { Field }
+import ./lineup { Board, Lineup, PlayerId, Side }
+
+// True if a seat on this side would put the player over the limit.
+fn is_over(field: Field, player: PlayerId, side: Side) -> Bool {
+  claim result == field.is_over(player, side)
+
+  entrant = field.entrants[player]
+  is_run = entrant.history.games.last_items(2).count(game => game.side == side) == 2
+  field.has_side_limit
+    and (is_run or entrant.times_on(side) - entrant.times_on(side.opposite()) >= 2)
+}
+
+pub fn over_on(field: Field, board: Board) -> Size {
+  claim result == field.over_on(board)
+
+  Int(is_over(field, board.first, :first)) + Int(is_over(field, board.second, :second))
+}
+
+// Everyone whom the lineup puts over the limit, in the order of their seats.
+pub fn players_over(field: Field, lineup: Lineup) -> List<PlayerId> {
+  claim result.size == field.over_count(lineup)
+  claim every player: PlayerId {
+    result.has(player) == lineup.boards.any(board => {
+      (board.first == player and field.is_over(player, :first))
+        or (board.second == player and field.is_over(player, :second))
+    })
+  }
+
+  var players = List<PlayerId>()
+  for board in lineup.boards {
+    if is_over(field, board.first, :first) { players.push(board.first) }
+    if is_over(field, board.second, :second) { players.push(board.second) }
+  }
+
+  players
+}
