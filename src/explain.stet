@@ -172,6 +172,8 @@ fn Case.effect_of_swap(self, leaving: PlayerId, arriving: PlayerId) -> Text {
     :another_bye(player) => "gives {@name(player)} another bye"
     :avoids_rematch => "that swap avoids a rematch"
     :spares_bye(player) => "that swap spares {@name(player)} another bye"
+    :over_limit(change) if change > 0 => "that swap puts {change} more over the side limit"
+    :over_limit(change) => "that swap puts {-change} fewer over the side limit"
     :penalty(0, false) => "just as good, so it was a tie"
     :penalty(change, false) => "that swap {effect_on_penalty(change)}"
     :penalty(change, true) => "that swap moves a rematch, and {effect_on_penalty(change)}"

@@ -1,5 +1,7 @@
 import random
-import ./helpers { club_of, club_with_forced_bye, play, random_club, random_outcome }
+import ./helpers {
+  before_side_limit, club_of, club_with_forced_bye, play, random_club, random_outcome,
+}
 
 fn lines_of(explanation: Explanation) -> List<Text> {
   [explanation.title] + explanation.sections.flat_map(section => [section.heading] + section.lines)
@@ -149,4 +151,16 @@ test "the reasons stay as they were, whatever is corrected afterward" {
     _ = club.add_player("Latecomer")
     expect List.filled_by(rows, row => in_round(club, club.rounds.size - 1, row)) == before
   }
+}
+
+test "the side limit isn't a reason in a round that was paired before there was one" {
+  var club = club_of(6)
+  play(edit club, [(0, 1, :draw), (2, 3, :draw), (4, 5, :first_won)])
+  play(edit club, [(5, 3, :first_won), (4, 1, :first_won), (2, 0, :first_won)])
+  play(edit club, [(2, 4, none), (1, 3, none), (0, 5, none)])
+  expect lines_of(in_round(club, 2, 0)).has("Bo (½): that swap puts 2 fewer over the side limit.")
+
+  older = lines_of(in_round(before_side_limit(club), 2, 0))
+  expect older.has("Bo (½): that swap adds at least 680 to the penalty.")
+  expect not older.any(line => line.contains("side limit"))
 }

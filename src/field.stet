@@ -151,6 +151,10 @@ pub spec fn Field.over_on(self, board: Board) -> Int {
   Int(@is_over(board.first, :first)) + Int(@is_over(board.second, :second))
 }
 
+pub spec fn Field.fewest_over(self, board: Board) -> Int {
+  min(@over_on(board), @over_on(Board { first: board.second, second: board.first }))
+}
+
 pub spec fn Field.over_count(self, lineup: Lineup) -> Int {
   lineup.boards.sum(board => @over_on(board))
 }

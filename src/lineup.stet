@@ -20,6 +20,8 @@ pub fn Board.player(self, side: Side) -> PlayerId {
 
 pub fn Board.seats(self, player: PlayerId) -> Bool { @first == player or @second == player }
 
+pub fn Board.turned(self) -> Board { Board { first: @second, second: @first } }
+
 pub table Side.opposite(self) -> Side {
   :first  => :second
   :second => :first

@@ -41,8 +41,8 @@ test "every figure and reason is true, whatever the organizer has swapped" {
     kinds.add_all(audit.kinds)
   }
 
-  expect kinds.keys().sorted()
-    == ["adds", "avoids", "gives", "leaves", "moves", "rematch", "saves", "spares", "tie"]
+  expect kinds.keys().sorted().join(" ")
+    == "adds avoids fewer gives leaves more moves rematch saves spares tie"
 }
 
 fn Audit.name(self, player: PlayerId) -> Str { @club.players[player].name }
@@ -167,17 +167,21 @@ fn Audit.alternatives(edit self, lines: [Text], leaving: PlayerId, candidates: [
 // Returns the kind of reason that it was.
 fn Audit.expect_true(edit self, reason: Str, leaving: PlayerId, arriving: PlayerId) -> Text {
   options = model.swaps(@lineup, leaving, arriving)
-  after = options[0]
+  after = options.min_by(option => @over(option)) else panic("there's a choice of sides")
   change = (options.map(option => model.penalty(@forms, option)).min() else 0)
     - model.penalty(@forms, @lineup)
   asked_about = @last_met(arriving, opponent_in(after, arriving))
   left_over = @last_met(leaving, opponent_in(after, leaving))
   more_rematches = repeated_games(@club, after) - repeated_games(@club, @lineup)
   more_byes = byes_taken(@club, after) - byes_taken(@club, @lineup)
+  more_over = @over(after) - @over(@lineup)
 
   // A penalty is only the reason if the rules, which come before it, have nothing to say.
   (is_worse, is_better) = (@faults(after) > @faults(@lineup), @faults(after) < @faults(@lineup))
   is_level = not is_worse and not is_better
+  is_as_fair = more_byes == 0 and @faults(after).0 == @faults(@lineup).0
+  expect reason.contains("side limit")
+    == (is_as_fair and more_over != 0 and more_over * more_rematches <= 0)
   plain = reason.replace("moves a rematch, and ", "")
   is_moved = plain != reason
   expect is_moved == (is_level and (asked_about is not none or left_over is not none))
@@ -207,6 +211,14 @@ fn Audit.expect_true(edit self, reason: Str, leaving: PlayerId, arriving: Player
       expect is_better and more_byes < 0 and name == @name(@lineup.player_at(:bye))
       "spares"
     }
+    ["that", "swap", "puts", count, "more", "over", "the", "side", "limit"] => {
+      expect is_worse and more_over > 0 and count.to_int() == more_over
+      "more"
+    }
+    ["that", "swap", "puts", count, "fewer", "over", "the", "side", "limit"] => {
+      expect is_better and more_over < 0 and count.to_int() == -more_over
+      "fewer"
+    }
     ["that", "swap", "adds", "at", "least", amount, "to", "the", "penalty"] => {
       expect is_level and change > 0 and amount.to_int() == change
       "adds"
@@ -223,10 +235,12 @@ fn Audit.expect_true(edit self, reason: Str, leaving: PlayerId, arriving: Player
   }
 }
 
-// The first three things that the guide says the desk wants, in its order. Less is better.
-fn Audit.faults(self, lineup: Lineup) -> (Bool, Int, Int) {
+fn Audit.over(self, lineup: Lineup) -> Int { model.over_limit(@forms, lineup).size }
+
+// The first four things that the guide says the desk wants, in its order. Less is better.
+fn Audit.faults(self, lineup: Lineup) -> (Bool, Int, Int, Int) {
   rematches = repeated_games(@club, lineup)
-  (rematches > 0, byes_taken(@club, lineup), rematches)
+  (rematches > 0, byes_taken(@club, lineup), @over(lineup), rematches)
 }
 
 fn opponent_in(lineup: Lineup, player: PlayerId) -> PlayerId? {

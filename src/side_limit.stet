@@ -19,6 +19,13 @@ pub fn over_on(field: Field, board: Board) -> Size {
   Int(is_over(field, board.first, :first)) + Int(is_over(field, board.second, :second))
 }
 
+// How many the board puts over the limit with its better sides.
+pub fn fewest_over(field: Field, board: Board) -> Size {
+  claim result == field.fewest_over(board)
+
+  min(over_on(field, board), over_on(field, board.turned()))
+}
+
 // Everyone whom the lineup puts over the limit, in the order of their seats.
 pub fn players_over(field: Field, lineup: Lineup) -> List<PlayerId> {
   claim result.size == field.over_count(lineup)

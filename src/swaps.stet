@@ -2,6 +2,7 @@
 import ./field { Field }
 import ./lineup { Board, Lineup, PlayerId }
 import ./penalties
+import ./side_limit
 import ./weights
 
 pub type Effect =
@@ -12,6 +13,8 @@ pub type Effect =
   | another_bye(PlayerId)
   | avoids_rematch
   | spares_bye(PlayerId)
+  // This many more players would be over the side limit, or fewer if it's negative.
+  | over_limit(change: Int)
   // The rules have nothing to say, and the round's penalty would go up by this much, or down. One
   // rematch may take the place of another.
   | penalty(change: Int, moves_rematch: Bool)
@@ -22,10 +25,11 @@ pub fn effect(field: Field, lineup: Lineup, leaving: PlayerId, arriving: PlayerI
 
   // A rule is given against a swap exactly when the rules put that swap behind the round as it is,
   // and for a swap exactly when they put it ahead.
-  claim (result is :rematch(_) | :leaves_rematch(_) | :another_bye(_))
-    == is_ahead(field, lineup, lineup.swapped(leaving, arriving))
-  claim (result is :avoids_rematch | :spares_bye(_))
-    == is_ahead(field, lineup.swapped(leaving, arriving), lineup)
+  spec after = lineup.swapped(leaving, arriving)
+  spec rank_now = rank(field, lineup, field.over_count(lineup))
+  spec rank_after = rank(field, after, least_over(field, after, leaving, arriving))
+  claim is_against(result) == (rank_after > rank_now)
+  claim is_in_favor(result) == (rank_after < rank_now)
 
   // The organizer's own swap doesn't choose sides again, and never costs less than the figure.
   claim if result is :penalty(change, _) {
@@ -36,10 +40,22 @@ pub fn effect(field: Field, lineup: Lineup, leaving: PlayerId, arriving: PlayerI
   (had, has) = (field.rematches(lineup), field.rematches(swapped))
   more_byes = field.earlier_byes(swapped) - field.earlier_byes(lineup)
 
-  // As in pairing, only having no rematch at all comes before the byes.
+  more_over = swapped.boards.sum(board => {
+    if board.seats(leaving) or board.seats(arriving) {
+      side_limit.fewest_over(field, board)
+    } else {
+      side_limit.over_on(field, board)
+    }
+  }) - side_limit.players_over(field, lineup).size
+
+  // As in pairing, only having no rematch at all comes before the byes and the side limit.
   if (had == 0) == (has == 0) {
     if more_byes > 0 { return :another_bye(swapped.player_at(:bye)) }
     if more_byes < 0 { return :spares_bye(lineup.player_at(:bye)) }
+
+    // A rematch that points the same way as the limit is still given as the reason.
+    if more_over > 0 and has <= had { return :over_limit(more_over) }
+    if more_over < 0 and has >= had { return :over_limit(more_over) }
   }
 
   if has < had { return :avoids_rematch }
@@ -82,16 +98,35 @@ spec fn is_rematch_for(field: Field, board: Board, player: PlayerId) -> Bool {
   (board.first == player or board.second == player) and field.has_met(board)
 }
 
-// Pairing would choose `lineup` over `other`, whatever their penalties.
-spec fn is_ahead(field: Field, lineup: Lineup, other: Lineup) -> Bool {
-  not field.is_as_fair(other, lineup)
-    or (field.is_as_fair(lineup, other)
-      and field.rematch_count(lineup) < field.rematch_count(other))
+// Pairing chooses the lineup with the lower rank, whatever their penalties. `over` is how many it
+// puts over the side limit.
+spec fn rank(field: Field, lineup: Lineup, over: Int) -> (Bool, Int, Int, Int) {
+  (field.rematch_count(lineup) > 0, field.bye_count(lineup), over, field.rematch_count(lineup))
+}
+
+spec fn is_against(effect: Effect) -> Bool {
+  if effect is :over_limit(change) { return change > 0 }
+  effect is :rematch(_) | :leaves_rematch(_) | :another_bye(_)
+}
+
+spec fn is_in_favor(effect: Effect) -> Bool {
+  if effect is :over_limit(change) { return change < 0 }
+  effect is :avoids_rematch | :spares_bye(_)
 }
 
 // A board that the swap changes may have its sides either way round.
+spec fn is_changed(board: Board, a: PlayerId, b: PlayerId) -> Bool {
+  board.first == a or board.first == b or board.second == a or board.second == b
+}
+
+spec fn least_over(field: Field, lineup: Lineup, a: PlayerId, b: PlayerId) -> Int {
+  lineup.boards.sum(board => {
+    if is_changed(board, a, b) { field.fewest_over(board) } else { field.over_on(board) }
+  })
+}
+
 spec fn least_penalty(field: Field, board: Board, a: PlayerId, b: PlayerId) -> Int {
-  if board.first == a or board.first == b or board.second == a or board.second == b {
+  if is_changed(board, a, b) {
     penalties.of_best_sides(field.forms(), board)
   } else {
     penalties.of_board(field.forms(), board)
@@ -116,7 +151,10 @@ pub spec fn is_true(
     :another_bye(player) => after.bye == player and field.bye_count(after) > field.bye_count(before)
     :avoids_rematch => field.rematch_count(after) < field.rematch_count(before)
     :spares_bye(player) => before.bye == player and field.bye_count(after) < field.bye_count(before)
+    :over_limit(change) => change != 0
+      and field.over_count(before) + change == least_over(field, after, leaving, arriving)
     :penalty(change, moves_rematch) => field.rematch_count(after) == field.rematch_count(before)
+      and least_over(field, after, leaving, arriving) == field.over_count(before)
       and moves_rematch == after.boards.any(board => {
         is_rematch_for(field, board, arriving) or is_rematch_for(field, board, leaving)
       })
