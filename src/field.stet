@@ -168,11 +168,20 @@ pub spec fn Field.is_as_fair(self, lineup: Lineup, other: Lineup) -> Bool {
   @bye_count(lineup) <= @bye_count(other)
 }
 
+// The board's penalty with its better sides, which are those that put fewer over the side limit.
+pub spec fn Field.best_penalty(self, board: Board) -> Int {
+  turned = Board { first: board.second, second: board.first }
+  if @over_on(board) == @over_on(turned) { return penalties.of_best_sides(@forms(), board) }
+  penalties.of_board(@forms(), if @over_on(board) < @over_on(turned) { board } else { turned })
+}
+
 pub spec fn Field.penalty(self, lineup: Lineup) -> Int {
   penalties.of_lineup(@forms(), @players, lineup)
 }
 
-// Between lineups that are equally fair, fewer rematches come first, and then a lower penalty.
+// Between lineups that are equally fair, fewer players over the side limit come first, then fewer
+// rematches, and then a lower penalty.
 pub spec fn Field.is_as_good(self, lineup: Lineup, other: Lineup) -> Bool {
-  (@rematch_count(lineup), @penalty(lineup)) <= (@rematch_count(other), @penalty(other))
+  (@over_count(lineup), @rematch_count(lineup), @penalty(lineup))
+    <= (@over_count(other), @rematch_count(other), @penalty(other))
 }

@@ -5,10 +5,12 @@ import ./lineup { Board, Lineup, PlayerId }
 import ./matching { break_ties, cost_of, fits, is_perfect, total_cost }
 import ./penalties
 import ./rules { is_complete }
+import ./side_limit
 import ./weights
 
-// Avoiding every rematch comes first, and then sharing out the byes. But once some rematch is
-// certain, it's no longer a reason to give anyone an extra bye.
+// Avoiding every rematch comes first, then sharing out the byes, and then the side limit. But once
+// some rematch is certain, it's no longer a reason to give anyone an extra bye, or to put them over
+// the limit.
 pub fn propose(field: Field) -> Lineup {
   require field.players.size <= field.entrants.size
   require field.players.all(id => id < field.entrants.size)
@@ -25,11 +27,18 @@ pub fn propose(field: Field) -> Lineup {
 
   rematches = rematch_costs(field)
   byes = bye_costs(field)
+  over_limit = limit_costs(field)
   charges = penalty_costs(field)
+  prove every lineup: Lineup {
+    (fewest_over(field, lineup.boards), best_penalty(field, lineup))
+      <= (field.over_count(lineup), field.penalty(lineup))
+  } by {
+    best_sides_are_best(field, lineup)
+  }
 
-  best = best_lineup(field, rematches, byes, charges)
+  best = best_lineup(field, rematches, byes, over_limit, charges)
   if field.rematches(best) == 0 { return best }
-  best_lineup(field, byes, rematches, charges)
+  best_lineup(field, byes, over_limit, rematches, charges)
 }
 
 fn nobody(field: Field) -> PlayerId { field.entrants.size }
@@ -93,16 +102,36 @@ fn bye_costs(field: Field) -> List<List<Int>> {
   costs
 }
 
-// A board costs what it would with the better sides, which are chosen after the matching.
+// In this table and the next, a board costs what it would with the better sides, which are chosen
+// after the matching.
+fn limit_costs(field: Field) -> List<List<Int>> {
+  proved require is_sound(field)
+  claim result.size == field.entrants.size + 1
+  claim every lineup: Lineup {
+    if is_complete(lineup, field.players) {
+      lineup_cost(field, result, lineup) == fewest_over(field, lineup.boards)
+    }
+  }
+
+  costs = cost_table(field, board => side_limit.fewest_over(field, board), _ => 0)
+  prove every lineup: Lineup {
+    if is_complete(lineup, field.players) {
+      lineup_cost(field, costs, lineup) == fewest_over(field, lineup.boards)
+    }
+  } by {
+    seats_are_known(field, lineup)
+    prove every board in lineup.boards { cost_of(costs, board) == field.fewest_over(board) }
+  }
+
+  costs
+}
+
 fn penalty_costs(field: Field) -> List<List<Int>> {
   proved require is_sound(field)
   claim result.size == field.entrants.size + 1
   claim every lineup: Lineup {
     if is_complete(lineup, field.players) {
-      lineup_cost(field, result, lineup) <= field.penalty(lineup)
-        and if has_best_sides(field, lineup) {
-          lineup_cost(field, result, lineup) == field.penalty(lineup)
-        }
+      lineup_cost(field, result, lineup) == best_penalty(field, lineup)
     }
   }
 
@@ -113,36 +142,35 @@ fn penalty_costs(field: Field) -> List<List<Int>> {
   )
   prove every lineup: Lineup {
     if is_complete(lineup, field.players) {
-      lineup_cost(field, costs, lineup) <= field.penalty(lineup)
-        and if has_best_sides(field, lineup) {
-          lineup_cost(field, costs, lineup) == field.penalty(lineup)
-        }
+      lineup_cost(field, costs, lineup) == best_penalty(field, lineup)
     }
   } by {
     seats_are_known(field, lineup)
-    prove every board in lineup.boards {
-      cost_of(costs, board) == penalties.of_best_sides(field.forms(), board)
-    }
-
+    prove every board in lineup.boards { cost_of(costs, board) == field.best_penalty(board) }
     prove if lineup.bye is some(player) {
       cost_of(costs, Board { first: player, second: field.entrants.size })
         == penalties.of_bye(field.forms(), field.players, player)
     }
 
-    prove total_cost(costs, lineup.boards)
-      <= lineup.boards.sum(board => penalties.of_board(field.forms(), board))
-    prove if has_best_sides(field, lineup) {
-      total_cost(costs, lineup.boards)
-        == lineup.boards.sum(board => penalties.of_board(field.forms(), board))
-    }
+    prove total_cost(costs, lineup.boards) == lineup.boards.sum(board => field.best_penalty(board))
   }
 
   costs
 }
 
+spec fn fewest_over(field: Field, boards: [Board]) -> Int {
+  boards.sum(board => field.fewest_over(board))
+}
+
+spec fn best_penalty(field: Field, lineup: Lineup) -> Int {
+  lineup.boards.sum(board => field.best_penalty(board))
+    + field.penalty(Lineup { boards: [], bye: lineup.bye })
+}
+
 spec fn has_best_sides(field: Field, lineup: Lineup) -> Bool {
   every board in lineup.boards {
-    penalties.of_board(field.forms(), board) == penalties.of_best_sides(field.forms(), board)
+    field.over_on(board) == field.fewest_over(board)
+      and penalties.of_board(field.forms(), board) == field.best_penalty(board)
   }
 }
 
@@ -164,29 +192,38 @@ inline fn cost_table(
 }
 
 // Each table of costs only decides between lineups that are level on those before it.
-fn best_lineup(field: Field, major: [List<Int>], minor: [List<Int>], last: [List<Int>]) -> Lineup {
+fn best_lineup(
+  field: Field,
+  first: [List<Int>],
+  second: [List<Int>],
+  third: [List<Int>],
+  last: [List<Int>],
+) -> Lineup {
   proved require is_sound(field)
-    and major.size == field.entrants.size + 1
-    and minor.size == major.size
+    and first.size == field.entrants.size + 1
+    and second.size == first.size
+    and third.size == first.size
   claim is_complete(result, field.players) and has_best_sides(field, result)
   claim every other: Lineup {
     if is_complete(other, field.players) {
       (
-        lineup_cost(field, major, result),
-        lineup_cost(field, minor, result),
+        lineup_cost(field, first, result),
+        lineup_cost(field, second, result),
+        lineup_cost(field, third, result),
         lineup_cost(field, last, result),
       )
         <= (
-          lineup_cost(field, major, other),
-          lineup_cost(field, minor, other),
+          lineup_cost(field, first, other),
+          lineup_cost(field, second, other),
+          lineup_cost(field, third, other),
           lineup_cost(field, last, other),
         )
     }
   }
 
-  best = cheapest_lineup(field, break_ties(major, break_ties(minor, last)))
+  best = cheapest_lineup(field, break_ties(first, break_ties(second, break_ties(third, last))))
   prove every lineup: Lineup {
-    if is_complete(lineup, field.players) { fits(as_matching(field, lineup), major.size) }
+    if is_complete(lineup, field.players) { fits(as_matching(field, lineup), first.size) }
   } by {
     seats_are_known(field, lineup)
   }
@@ -250,4 +287,18 @@ proof fn seats_are_known(field: Field, lineup: Lineup) {
 
   claim if lineup.bye is some(player) { player < field.entrants.size }
   claim lineup.boards.size <= field.entrants.size
+}
+
+// Other sides can only lower a lineup's penalty by putting more players over the side limit.
+proof fn best_sides_are_best(field: Field, lineup: Lineup) {
+  claim (fewest_over(field, lineup.boards), best_penalty(field, lineup))
+    <= (field.over_count(lineup), field.penalty(lineup))
+  claim if has_best_sides(field, lineup) {
+    fewest_over(field, lineup.boards) == field.over_count(lineup)
+      and best_penalty(field, lineup) == field.penalty(lineup)
+  }
+
+  if lineup.boards.size > 0 {
+    best_sides_are_best(field, Lineup { ..lineup, boards: lineup.boards[..lineup.boards.size - 1] })
+  }
 }

@@ -70,9 +70,49 @@ test "once a rematch is certain, nobody gets a second bye to save another" {
   expect club.add_player("Flo") == 5 and next_lineup(club).bye == 5
 }
 
+test "the side limit gives way to the rule on rematches" {
+  // Ann and Cy were first twice, and each has played both of the others.
+  var club = club_of(4)
+  play(edit club, [(0, 1, :draw), (2, 3, :draw)])
+  play(edit club, [(0, 3, :draw), (2, 1, :draw)])
+  lineup = next_lineup(club)
+  expect repeated_games(club, lineup) == 0 and over_in(club, lineup).size == 2
+}
+
+test "the side limit gives way to the rule on byes" {
+  // Ann and Cy were first twice, and have had a bye. Ed has just arrived.
+  var club = club_of(4)
+  play(edit club, [(0, 1, :draw), (2, 3, :draw)])
+  play(edit club, [(0, 3, :draw), (2, 1, :draw)])
+  club.set_active(1, false)
+  club.set_active(3, false)
+  for (player, other) in [(Size(0), Size(2)), (2, 0)] {
+    club.set_away(other, true)
+    play(edit club, [], bye: player)
+  }
+
+  _ = club.add_player("Ed")
+  lineup = next_lineup(club)
+  expect lineup.bye == 4 and over_in(club, lineup).size == 1
+}
+
+test "once a rematch is certain, nobody goes over the side limit to save another" {
+  // Ann and Cy haven't met, but were both first in their last two games.
+  var club = club_of(4)
+  play(edit club, [(1, 3, :draw), (0, 2, :both_absent)])
+  play(edit club, [(0, 1, :draw), (2, 3, :draw)])
+  play(edit club, [(0, 3, :draw), (2, 1, :draw)])
+  lineup = next_lineup(club)
+  expect repeated_games(club, lineup) == 2 and over_in(club, lineup).is_empty()
+}
+
+fn over_in(club: Tournament, lineup: Lineup) -> List<PlayerId> {
+  model.over_limit(model.forms(club), lineup)
+}
+
 test "the proposal is the best of all the lineups, by the spec's rules and then the penalties" {
-  var rng = random.new(3), forced_rematches = 0, forced_byes = 0
-  for _ in 0..600 {
+  var rng = random.new(3), forced_rematches = 0, forced_byes = 0, forced_over = 0
+  for _ in 0..1200 {
     club = random_club(edit rng)
     forms = model.forms(club)
     all = every_lineup(model.to_pair(club))
@@ -86,14 +126,16 @@ test "the proposal is the best of all the lineups, by the spec's rules and then 
 
     forced_rematches += Int(fresh.is_empty())
     forced_byes += Int(all.any(lineup => byes_taken(club, lineup) < byes_taken(club, proposal)))
+    forced_over += Int(not model.over_limit(forms, proposal).is_empty())
   }
 
   // The rare cases have to come up, or this would pass without trying them.
-  expect forced_rematches >= 20 and forced_byes >= 3
+  expect forced_rematches >= 20 and forced_byes >= 3 and forced_over >= 20
 }
 
-fn rank_of(club: Tournament, forms: [Form], lineup: Lineup) -> (Int, Int, Int) {
-  (byes_taken(club, lineup), repeated_games(club, lineup), model.penalty(forms, lineup))
+fn rank_of(club: Tournament, forms: [Form], lineup: Lineup) -> (Int, Int, Int, Int) {
+  over = model.over_limit(forms, lineup).size
+  (byes_taken(club, lineup), over, repeated_games(club, lineup), model.penalty(forms, lineup))
 }
 
 fn in_id_order(boards: [Board]) -> List<Board> {
@@ -110,6 +152,22 @@ test "over nine rounds of forty players, nobody is more than two games out of ba
 
     for form in model.forms(club) {
       expect form.sides.sum(side => if side == :first { 1 } else { -1 }).abs() <= 2
+    }
+  }
+}
+
+test "in 100 events of 24 players and 7 rounds, nobody has one side three games running" {
+  var rng = random.new(12)
+  for _ in 0..100 {
+    var club = club_of(24)
+    for round in 0..7 {
+      club.add_round(next_lineup(club))
+      for board in 0..12 { club.record(round, board, rng.choice(helpers.played)) }
+    }
+
+    for form in model.forms(club) {
+      sides = form.sides.map(side => side.name).join(" ")
+      expect not sides.contains("first first first") and not sides.contains("second second second")
     }
   }
 }

@@ -42,6 +42,13 @@ pub spec fn is_over(form: Form, side: Side) -> Bool {
     or form.sides.count(had => had == side) >= form.sides.count(had => had != side) + 2
 }
 
+pub spec fn over_in(forms: [Form], lineup: Lineup) -> Int {
+  lineup.boards.sum(board => {
+    Int(is_over(form_of(forms, board.first), :first))
+      + Int(is_over(form_of(forms, board.second), :second))
+  })
+}
+
 pub spec fn squared(number: Int) -> Int { number * number }
 
 pub spec fn of_side(form: Form, side: Side) -> Int {
@@ -86,14 +93,23 @@ pub spec fn of_lineup(forms: [Form], players: [PlayerId], lineup: Lineup) -> Int
   if lineup.bye is some(player) { games + of_bye(forms, players, player) } else { games }
 }
 
-// No complete lineup that's as fair has fewer rematches, or as many and a lower penalty.
+// No complete lineup that's as fair puts fewer over the side limit. Of those that put as few, none
+// has fewer rematches, or as many and a lower penalty.
 pub spec fn is_best(tournament: Tournament, players: [PlayerId], lineup: Lineup) -> Bool {
   rounds = tournament.rounds
   forms = forms_after(tournament)
   every other: Lineup {
     if rules.is_complete(other, players) and rules.is_as_fair(rounds, other, lineup) {
-      (rules.rematch_count(rounds, lineup), of_lineup(forms, players, lineup))
-        <= (rules.rematch_count(rounds, other), of_lineup(forms, players, other))
+      (
+        over_in(forms, lineup),
+        rules.rematch_count(rounds, lineup),
+        of_lineup(forms, players, lineup),
+      )
+        <= (
+          over_in(forms, other),
+          rules.rematch_count(rounds, other),
+          of_lineup(forms, players, other),
+        )
     }
   }
 }

@@ -167,9 +167,9 @@ fn Audit.alternatives(edit self, lines: [Text], leaving: PlayerId, candidates: [
 // Returns the kind of reason that it was.
 fn Audit.expect_true(edit self, reason: Str, leaving: PlayerId, arriving: PlayerId) -> Text {
   options = model.swaps(@lineup, leaving, arriving)
-  after = options.min_by(option => @over(option)) else panic("there's a choice of sides")
-  change = (options.map(option => model.penalty(@forms, option)).min() else 0)
-    - model.penalty(@forms, @lineup)
+  best = options.min_by(option => (@over(option), model.penalty(@forms, option)))
+  after = best else panic("there's a choice of sides")
+  change = model.penalty(@forms, after) - model.penalty(@forms, @lineup)
   asked_about = @last_met(arriving, opponent_in(after, arriving))
   left_over = @last_met(leaving, opponent_in(after, leaving))
   more_rematches = repeated_games(@club, after) - repeated_games(@club, @lineup)

@@ -27,13 +27,15 @@ pub fn effect(field: Field, lineup: Lineup, leaving: PlayerId, arriving: PlayerI
   // and for a swap exactly when they put it ahead.
   spec after = lineup.swapped(leaving, arriving)
   spec rank_now = rank(field, lineup, field.over_count(lineup))
-  spec rank_after = rank(field, after, least_over(field, after, leaving, arriving))
+  spec rank_after = rank(field, after, least_over(field, after.boards, leaving, arriving))
   claim is_against(result) == (rank_after > rank_now)
   claim is_in_favor(result) == (rank_after < rank_now)
 
-  // The organizer's own swap doesn't choose sides again, and never costs less than the figure.
+  // The organizer's own swap doesn't choose sides again. It can only cost less than the figure by
+  // putting more players over the side limit.
   claim if result is :penalty(change, _) {
-    field.penalty(lineup.swapped(leaving, arriving)) >= field.penalty(lineup) + change
+    (field.over_count(after), field.penalty(after))
+      >= (field.over_count(lineup), field.penalty(lineup) + change)
   }
 
   swapped = lineup.swapped(leaving, arriving)
@@ -76,8 +78,7 @@ pub fn effect(field: Field, lineup: Lineup, leaving: PlayerId, arriving: PlayerI
 
   prove boards.sum(board => penalties.of_board(field.forms(), board))
     == swapped.boards.sum(board => least_penalty(field, board, leaving, arriving))
-  prove swapped.boards.sum(board => least_penalty(field, board, leaving, arriving))
-    <= swapped.boards.sum(board => penalties.of_board(field.forms(), board))
+  proof better_sides_are_no_worse(field, swapped.boards, leaving, arriving)
 
   change = weights.lineup_penalty(field, Lineup { ..swapped, boards })
     - weights.lineup_penalty(field, lineup)
@@ -119,17 +120,29 @@ spec fn is_changed(board: Board, a: PlayerId, b: PlayerId) -> Bool {
   board.first == a or board.first == b or board.second == a or board.second == b
 }
 
-spec fn least_over(field: Field, lineup: Lineup, a: PlayerId, b: PlayerId) -> Int {
-  lineup.boards.sum(board => {
+spec fn least_over(field: Field, boards: [Board], a: PlayerId, b: PlayerId) -> Int {
+  boards.sum(board => {
     if is_changed(board, a, b) { field.fewest_over(board) } else { field.over_on(board) }
   })
 }
 
 spec fn least_penalty(field: Field, board: Board, a: PlayerId, b: PlayerId) -> Int {
   if is_changed(board, a, b) {
-    penalties.of_best_sides(field.forms(), board)
+    field.best_penalty(board)
   } else {
     penalties.of_board(field.forms(), board)
+  }
+}
+
+proof fn better_sides_are_no_worse(field: Field, boards: [Board], a: PlayerId, b: PlayerId) {
+  claim (least_over(field, boards, a, b), boards.sum(board => least_penalty(field, board, a, b)))
+    <= (
+      boards.sum(board => field.over_on(board)),
+      boards.sum(board => penalties.of_board(field.forms(), board)),
+    )
+
+  if boards.size > 0 {
+    better_sides_are_no_worse(field, boards[..boards.size - 1], a, b)
   }
 }
 
@@ -152,9 +165,9 @@ pub spec fn is_true(
     :avoids_rematch => field.rematch_count(after) < field.rematch_count(before)
     :spares_bye(player) => before.bye == player and field.bye_count(after) < field.bye_count(before)
     :over_limit(change) => change != 0
-      and field.over_count(before) + change == least_over(field, after, leaving, arriving)
+      and field.over_count(before) + change == least_over(field, after.boards, leaving, arriving)
     :penalty(change, moves_rematch) => field.rematch_count(after) == field.rematch_count(before)
-      and least_over(field, after, leaving, arriving) == field.over_count(before)
+      and least_over(field, after.boards, leaving, arriving) == field.over_count(before)
       and moves_rematch == after.boards.any(board => {
         is_rematch_for(field, board, arriving) or is_rematch_for(field, board, leaving)
       })

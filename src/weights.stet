@@ -1,8 +1,9 @@
-// The penalties that make one pairing better than another. The rules on rematches and byes come
-// before all of these, and are in pairing.stet.
+// The penalties that make one pairing better than another. The rules on rematches, byes and the
+// side limit come before all of these, and are in pairing.stet.
 import ./field { Entrant, Field }
 import ./lineup { Board, Lineup, PlayerId, Side }
 import ./penalties
+import ./side_limit
 
 // Two boards that are each half a point apart cost 200. That's more than two players going one
 // game further out of balance (160), and less than one going from two games out to three (260).
@@ -75,13 +76,19 @@ pub fn lineup_penalty(field: Field, lineup: Lineup) -> Int {
   if lineup.bye is some(player) { games + bye_penalty(field, player) } else { games }
 }
 
-// Seats two players the cheaper way round. If it's a tie, the one who is given as first changes
-// sides from their last game.
+// Seats two players the way round that puts fewer over the side limit, or else the cheaper way. If
+// it's a tie, the one who is given as first changes sides from their last game.
 pub fn with_best_sides(field: Field, board: Board) -> Board {
   claim result == board or result == Board { first: board.second, second: board.first }
-  claim penalties.of_board(field.forms(), result) == penalties.of_best_sides(field.forms(), board)
+  claim field.over_on(result) == field.fewest_over(board)
+  claim penalties.of_board(field.forms(), result) == field.best_penalty(board)
 
-  turned = Board { first: board.second, second: board.first }
+  turned = board.turned()
+  spared = side_limit.over_on(field, board) - side_limit.over_on(field, turned)
+  if spared != 0 {
+    return if spared > 0 { turned } else { board }
+  }
+
   saving = board_penalty(field, board) - board_penalty(field, turned)
   if saving > 0 or (saving == 0 and field.entrants[board.first].last_side() == :first) {
     turned

@@ -52,6 +52,19 @@ test "the player who is further out of balance gets the side that they're due" {
   expect with_best_sides(field, Board { first: 3, second: 0 }) == Board { first: 3, second: 0 }
 }
 
+test "the sides that keep the side limit are the better ones, even if they cost more" {
+  // Ann was second twice and then first twice. Cy was first twice and then second.
+  var club = club_of(4)
+  play(edit club, [(1, 0, :draw), (2, 3, :both_absent)])
+  play(edit club, [(1, 0, :draw), (2, 3, :draw)])
+  play(edit club, [(0, 1, :draw), (2, 3, :draw)])
+  play(edit club, [(0, 1, :draw), (3, 2, :draw)])
+  field = Field.for_next_round(club)
+  (cheaper, better) = (Board { first: 0, second: 2 }, Board { first: 2, second: 0 })
+  expect board_penalty(field, cheaper) < board_penalty(field, better)
+  expect with_best_sides(field, each(cheaper, better)) == better
+}
+
 test "when both are due the same side, the one who is given first gets it" {
   var club = club_of(4)
   play(edit club, [(0, 1, :draw), (2, 3, :draw)])
