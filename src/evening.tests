@@ -17,13 +17,21 @@ const key_groups =
 
 const absence_groups = "f1 f2 fb f h \th \thpc\r u\r u\r pc\r pc\ru\r \t"
 
+const swap_groups = "p12 p12c\r p12c\r"
+
 // The model tries every lineup, so latecomers stop at this many players.
 const most_players = 7
 
 const announcement = "No complete pairing without a rematch exists."
 
 // What came up in the course of an evening.
-type Event = announced_round | quiet_round | round_after_forfeit | round_away | take_back
+type Event =
+  | announced_round
+  | quiet_round
+  | round_after_forfeit
+  | round_away
+  | take_back
+  | over_limit
 
 test "the rules hold through a long evening of random keys" {
   events = evening(key_groups, seed: each(0..12))
@@ -35,6 +43,10 @@ test "the rules hold through a long evening of random keys" {
 test "they hold with forfeits, rounds away and rounds that are taken back, too" {
   events = evening("{key_groups} {absence_groups}", seed: each(0..12))
   expect events.has(:round_after_forfeit) and events.has(:round_away) and events.has(:take_back)
+}
+
+test "everyone over the side limit is named before the round is confirmed" {
+  expect evening("{key_groups} {absence_groups} {swap_groups}", seed: each(0..4)).has(:over_limit)
 }
 
 fn evening(choices: Str, seed: Int) -> Set<Event> {
@@ -87,6 +99,8 @@ fn evening(choices: Str, seed: Int) -> Set<Event> {
         words = (question else []).join(" ")
         expect words.contains(announcement) == is_rematch_forced(before)
         expect_absent_named(words, before)
+        expect_over_limit_named(words, before, round.lineup)
+        if words.contains("side limit") { events.add(:over_limit) }
         events.add(if is_rematch_forced(before) { :announced_round } else { :quiet_round })
 
         draft = waiting else panic("only a draft is confirmed")
@@ -133,6 +147,30 @@ fn expect_absent_named(words: Str, club: Tournament) {
   } else {
     expect words.contains("Absent in round {club.rounds.size}: {names.join(", ")}.")
   }
+}
+
+// Everyone over the side limit is named. Swaps are blamed just when a fair lineup has fewer over
+// it.
+fn expect_over_limit_named(words: Str, club: Tournament, lineup: Lineup) {
+  forms = model.forms(club)
+  names = model.over_limit(forms, lineup).map(id => club.players[id].name)
+  if names.is_empty() {
+    expect not words.contains("side limit")
+    return
+  }
+
+  ranks = every_lineup(model.to_pair(club)).map(other => {
+    (repeated_games(club, other) > 0, byes_taken(club, other), model.over_limit(forms, other).size)
+  })
+
+  (_, _, fewest) = ranks.min() else panic("there's a lineup")
+  cause = if names.size > fewest {
+    "Your swaps put {names.size} over the side limit, {names.size - fewest} more than the desk did"
+  } else {
+    "The desk couldn't avoid putting {fewest} over the side limit"
+  }
+
+  expect words.replace(". After your swaps:", ":").contains("{cause}: {names.join(", ")}.")
 }
 
 // The active player whom the keys in the standings name.
@@ -219,6 +257,7 @@ fn expect_true_screen(bench: Bench, screen: Str, club: Tournament) {
     expect screen.contains(announcement) == is_rematch_forced(club)
     expect draft.lineup.players().sorted() == model.to_pair(club)
     expect_absent_named(screen.replace("\n", " "), club)
+    expect_over_limit_named(screen.replace("\n", " "), club, draft.lineup)
     scores = model.scores(club)
     middles = draft.lineup.boards.map(board => {
       is_rematch = repeated_games(club, Lineup { boards: [board] }) > 0

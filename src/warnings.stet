@@ -1,6 +1,7 @@
 // What the organizer should know about a draft before confirming it.
 import ./draft { Draft }
 import ./rules
+import ./side_limit
 import ./tournament { Tournament }
 
 const announcement = "No complete pairing without a rematch exists."
@@ -23,7 +24,8 @@ pub fn about(draft: Draft, tournament: Tournament) -> List<Text> {
     rematch_warning(draft, tournament),
     bye_warning(draft, tournament),
     results_warning(tournament),
-    // This comes last, since its names can fill a dialog.
+    // These come last, since their names can fill a dialog.
+    limit_warning(draft, tournament),
     absence_warning(draft, tournament),
   ].filter_map(warning => warning)
 }
@@ -64,6 +66,27 @@ fn bye_warning(draft: Draft, tournament: Tournament) -> Text? {
     "{again} Giving this one to anyone with fewer would force a rematch."
   } else {
     "{again} Nobody has had fewer."
+  }
+}
+
+// The names come at the end, so that a list which is cut doesn't hide the cause.
+fn limit_warning(draft: Draft, tournament: Tournament) -> Text? {
+  claim (result is none) == (draft.field.over_count(draft.lineup) == 0)
+
+  over = side_limit.players_over(draft.field, draft.lineup)
+  if over.is_empty() { return none }
+  names = over.map(id => tournament.players[id].name).join(", ")
+  forced = side_limit.players_over(draft.field, draft.proposal)
+  if over.size > forced.size {
+    extra = over.size - forced.size
+    return "Your swaps put {over.size} over the side limit, {extra} more than the desk did: {names}."
+  }
+
+  cause = "The desk couldn't avoid putting {forced.size} over the side limit"
+  if over.sorted() == forced.sorted() {
+    "{cause}: {names}."
+  } else {
+    "{cause}. After your swaps: {names}."
   }
 }
 

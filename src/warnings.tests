@@ -60,3 +60,19 @@ test "it names those to be paired who were absent in the round before, and in no
   club.add_round(Draft.new(club).lineup)
   expect not warnings_for(club).any(warning => warning.starts_with("Absent"))
 }
+
+test "it names those over the side limit, and says whether swaps put more over it" {
+  // Ann and Cy were first twice, and can only play each other. So can Bo and Di, who were second.
+  var club = club_of(4)
+  play(edit club, [(0, 1, :draw), (2, 3, :draw)])
+  play(edit club, [(0, 3, :draw), (2, 1, :draw)])
+  var draft = Draft.new(club)
+  cause = "The desk couldn't avoid putting 2 over the side limit"
+  expect about(draft, club) == ["{cause}: Cy, Di."]
+  draft.swap(0, 2)
+  expect about(draft, club) == ["{cause}. After your swaps: Ann, Di."]
+  draft.swap(2, 3)
+  draft.swap(1, 2)
+  expect about(draft, club)[1]
+    == "Your swaps put 4 over the side limit, 2 more than the desk did: Ann, Di, Cy, Bo."
+}
