@@ -1,7 +1,7 @@
 // These tests type in forfeits and rounds away, and take rounds back, at 80 by 24 and on a new
 // file.
 import system { FakeDisk, FakeLog }
-import ./bench { Bench, down, escape, left, right, up }
+import ./bench { Bench, boards, choose, down, escape, left, right, standings, up, why }
 import ./draft { Draft }
 import ./helpers { club_of }
 import ./storage
@@ -14,36 +14,12 @@ fn desk_with(names: Str) -> Bench {
   bench
 }
 
-// The rows of a panel, without its headings.
-fn rows_in(edit bench: Bench, title: Str) -> List<Text> {
-  _ = bench.press("")
-  copy (bench.inside(title) else panic("{title} isn't on the screen"))[1..]
-}
-
-fn standings(edit bench: Bench) -> List<Text> { rows_in(edit bench, "Standings") }
-fn boards(edit bench: Bench) -> List<Text> { rows_in(edit bench, "Round") }
-
 fn standings_on_reopening() -> List<Text> {
   var bench = Bench.reopened()
   standings(edit bench)
 }
 
 fn marked(rows: [Text]) -> List<Text> { rows.filter(row => row.contains("(away)")) }
-
-// Goes to the standings, and selects this player there.
-fn choose(edit bench: Bench, name: Str) {
-  if bench.session.focused_name() == "boards" { _ = bench.press("\t") }
-  rank = standings(edit bench).find_where(row => row.contains(" {name} ")) else panic("no {name}")
-  _ = bench.press(up.repeat(9) + down.repeat(rank))
-}
-
-// What w says about the selected row.
-fn why(edit bench: Bench) -> Text {
-  _ = bench.press("w")
-  words = (bench.inside("Why") else panic("w didn't answer")).join(" ")
-  _ = bench.press(escape)
-  words
-}
 
 test "f names the players, and 1, 2 or b enters the forfeit" {
   (key, row, news) = each(

@@ -11,6 +11,7 @@ pub const up = "\x1b[A"
 pub const down = "\x1b[B"
 pub const right = "\x1b[C"
 pub const left = "\x1b[D"
+pub const page_down = "\x1b[6~"
 
 // What a terminal sends for a paste.
 pub fn pasted(text: Str) -> Text { "\x1b[200~{text}\x1b[201~" }
@@ -57,6 +58,31 @@ pub fn Bench.inside(self, title: Str) -> List<Text>? {
   }
 
   lines
+}
+
+// The rows of a panel, without its headings.
+fn rows_in(edit bench: Bench, title: Str) -> List<Text> {
+  _ = bench.press("")
+  copy (bench.inside(title) else panic("{title} isn't on the screen"))[1..]
+}
+
+pub fn standings(edit bench: Bench) -> List<Text> { rows_in(edit bench, "Standings") }
+pub fn boards(edit bench: Bench) -> List<Text> { rows_in(edit bench, "Round") }
+
+// Goes to the standings, and selects this player there.
+pub fn choose(edit bench: Bench, name: Str) {
+  _ = bench.press("")
+  if bench.session.focused_name() == "boards" { _ = bench.press("\t") }
+  rank = standings(edit bench).find_where(row => row.contains(" {name} ")) else panic("no {name}")
+  _ = bench.press(up.repeat(9) + down.repeat(rank))
+}
+
+// What w says about the selected row.
+pub fn why(edit bench: Bench) -> Text {
+  _ = bench.press("w")
+  words = (bench.inside("Why") else panic("w didn't answer")).join(" ")
+  _ = bench.press(escape)
+  words
 }
 
 fn squeezed(line: Str) -> Text { line.words().list().join(" ") }
