@@ -3,7 +3,7 @@ import extra/term_ui as ui
 import ./styles
 import ./weights { Factor }
 
-pub const titles: [Str; 4] = ["Pairing", "Standings", "Keys", "Absences"]
+pub const titles: [Str; 5] = ["Pairing", "Standings", "Keys", "Absences", "Side limit"]
 
 const keys = [
   ("↑ ↓ Tab", "Choose a board or a player, and move between the two lists"),
@@ -28,7 +28,8 @@ pub fn show(page: Size) {
     2 => ui.column(() => {
       for (key, action) in keys { entry(key, action, indent: 9) }
     })
-    else => absences()
+    3 => absences()
+    else => side_limit()
   }
 }
 
@@ -37,8 +38,9 @@ fn pairing() {
     ui.text("The desk weighs the whole field at once. In this order, it wants:")
     entry("1.", "No rematch, if any complete pairing avoids one.", indent: 3)
     entry("2.", "The bye for someone who has had the fewest.", indent: 3)
-    entry("3.", "As few rematches as it can, if there have to be some.", indent: 3)
-    entry("4.", "The lowest total of the penalties below.", indent: 3)
+    entry("3.", "Nobody over the side limit (see its page), or as few as it can.", indent: 3)
+    entry("4.", "As few rematches as it can, if there have to be some.", indent: 3)
+    entry("5.", "The lowest total of the penalties below.", indent: 3)
   })
 
   ui.column(() => {
@@ -88,6 +90,24 @@ fn absences() {
   entry(
     "Take back",
     "Press u on the last confirmed round, while it has no result and no round is waiting. Its meetings, sides, bye and half points go. Each mark stays with the round that it was made for.",
+    indent: 11,
+  )
+}
+
+fn side_limit() {
+  entry(
+    "The limit",
+    "A seat puts a player over the side limit if their last two games were both on that side, or if they've had at least two more games on it than on the other. A bye, a forfeit or a round away is skipped, and doesn't break a run.",
+    indent: 11,
+  )
+  entry(
+    "Pairing",
+    "The desk puts nobody over the limit, even if that means wider score gaps. Only having no rematch and sharing out the byes come first. If it can't be avoided, as few go over as possible, and the desk says so.",
+    indent: 11,
+  )
+  entry(
+    "Swaps",
+    "You may go over the limit by swapping, and still confirm. The desk first names everyone who's over it, and says if your swaps put more over. Page Down scrolls a long question.",
     indent: 11,
   )
 }

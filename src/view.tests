@@ -287,12 +287,15 @@ test "? explains the weights, the tiebreaks and the keys, and each page fits 80 
   var bench = Bench.new(club_of(0))
   pairing = bench.press("?")
   expect pairing.contains("Score gap 100 × (gap in half points)²") and pairing.contains("Esc close")
+  expect pairing.contains("3. Nobody over the side limit")
   standings = bench.press(right)
   expect standings.contains("Buchholz: the sum") and standings.contains("Esc close")
   keys = bench.press(right)
   expect keys.contains("q Quit.") and keys.contains("Esc close")
   absences = bench.press(right)
   expect absences.contains("never played") and absences.contains("Esc close")
+  limit = bench.press(right)
+  expect limit.contains("A seat puts a player over the side limit") and limit.contains("Esc close")
   expect not bench.press(escape).contains("How the desk works")
 }
 
