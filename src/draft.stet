@@ -19,6 +19,13 @@ pub type Draft {
     if is_complete(other, @field.players) { @field.is_as_fair(@proposal, other) }
   }
 
+  // No round that could be confirmed puts fewer over the side limit than the desk's own.
+  claim every other: Lineup {
+    if is_complete(other, @field.players) and @field.is_as_fair(other, @proposal) {
+      @field.over_count(@proposal) <= @field.over_count(other)
+    }
+  }
+
 pub type Objection = avoidable_rematch | avoidable_bye
 
 // The draft is for the tournament's active players, and knows their scores, their games and who's
@@ -51,6 +58,12 @@ pub fn Draft.new(tournament: Tournament) -> Draft {
       == penalties.of_lineup(penalties.forms_after(tournament), tournament.players_to_pair(), other)
   } by {
     order_is_ignored(field.forms(), field.players, tournament.players_to_pair(), other)
+  }
+
+  prove every other: Lineup {
+    field.over_count(other) == penalties.over_in(penalties.forms_after(tournament), other)
+  } by {
+    over_counts_agree(field, other)
   }
 
   Draft { field, proposal, lineup: proposal }
@@ -134,6 +147,11 @@ spec fn agrees(field: Field, rounds: [Round], lineup: Lineup) -> Bool {
 proof fn field_agrees(field: Field, rounds: [Round], lineup: Lineup) {
   require field.follows(rounds), is_complete(lineup, field.players)
   claim agrees(field, rounds, lineup)
+}
+
+proof fn over_counts_agree(field: Field, lineup: Lineup) {
+  require field.has_side_limit
+  claim field.over_count(lineup) == penalties.over_in(field.forms(), lineup)
 }
 
 proof fn order_is_ignored(

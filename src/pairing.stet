@@ -29,10 +29,7 @@ pub fn propose(field: Field) -> Lineup {
   byes = bye_costs(field)
   over_limit = limit_costs(field)
   charges = penalty_costs(field)
-  prove every lineup: Lineup {
-    (fewest_over(field, lineup.boards), best_penalty(field, lineup))
-      <= (field.over_count(lineup), field.penalty(lineup))
-  } by {
+  prove every lineup: Lineup { costs_are_a_floor(field, lineup) } by {
     best_sides_are_best(field, lineup)
   }
 
@@ -290,13 +287,16 @@ proof fn seats_are_known(field: Field, lineup: Lineup) {
 }
 
 // Other sides can only lower a lineup's penalty by putting more players over the side limit.
+spec fn costs_are_a_floor(field: Field, lineup: Lineup) -> Bool {
+  least = (fewest_over(field, lineup.boards), best_penalty(field, lineup))
+  actual = (field.over_count(lineup), field.penalty(lineup))
+  least <= actual and if has_best_sides(field, lineup) { least == actual }
+}
+
 proof fn best_sides_are_best(field: Field, lineup: Lineup) {
-  claim (fewest_over(field, lineup.boards), best_penalty(field, lineup))
-    <= (field.over_count(lineup), field.penalty(lineup))
-  claim if has_best_sides(field, lineup) {
-    fewest_over(field, lineup.boards) == field.over_count(lineup)
-      and best_penalty(field, lineup) == field.penalty(lineup)
-  }
+  claim costs_are_a_floor(field, lineup)
+
+  decreases lineup.boards.size
 
   if lineup.boards.size > 0 {
     best_sides_are_best(field, Lineup { ..lineup, boards: lineup.boards[..lineup.boards.size - 1] })

@@ -7,6 +7,14 @@ import ./lineup { Board, Lineup, PlayerId, Side }
 fn is_over(field: Field, player: PlayerId, side: Side) -> Bool {
   claim result == field.is_over(player, side)
 
+  // A seat within the limit never makes it three games running, or three more than on the other
+  // side.
+  spec sides = field.entrants[player].form().sides + [side]
+  claim if field.has_side_limit and not result {
+    (sides.size < 3 or sides[sides.size - 3..] != [side, side, side])
+      and 2 * sides.count(had => had == side) - sides.size < 3
+  }
+
   entrant = field.entrants[player]
   is_run = entrant.history.games.last_items(2).count(game => game.side == side) == 2
   field.has_side_limit

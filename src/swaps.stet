@@ -50,6 +50,8 @@ pub fn effect(field: Field, lineup: Lineup, leaving: PlayerId, arriving: PlayerI
     }
   }) - side_limit.players_over(field, lineup).size
 
+  prove more_over == least_over(field, swapped.boards, leaving, arriving) - field.over_count(lineup)
+
   // As in pairing, only having no rematch at all comes before the byes and the side limit.
   if (had == 0) == (has == 0) {
     if more_byes > 0 { return :another_bye(swapped.player_at(:bye)) }

@@ -20,6 +20,11 @@ pub fn about(draft: Draft, tournament: Tournament) -> List<Text> {
     is_announcement(result.first())
   }
 
+  // If anyone is over the side limit, there's a warning about it.
+  claim if draft.field.over_count(draft.lineup) > 0 {
+    limit_warning(draft, tournament) is some(warning) and result.has(warning)
+  }
+
   [
     rematch_warning(draft, tournament),
     bye_warning(draft, tournament),
