@@ -2,7 +2,7 @@
 import random
 import ./draft { Draft }
 import ./explain { Explanation }
-import ./helpers { random_club }
+import ./helpers { before_side_limit, random_club }
 import ./lineup { Board, Lineup, PlayerId }
 import ./model { Form, byes_taken, every_lineup, points, repeated_games }
 import ./tournament { Tournament }
@@ -13,6 +13,7 @@ type Audit {
   forms: List<Form>,
   proposal: Lineup,
   lineup: Lineup,
+  has_side_limit: Bool = true,
   kinds: Set<Text> = Set(),
 }
 
@@ -43,6 +44,23 @@ test "every figure and reason is true, whatever the organizer has swapped" {
 
   expect kinds.keys().sorted().join(" ")
     == "adds avoids fewer gives leaves more moves rematch saves spares tie"
+}
+
+test "a round from before the side limit keeps the reasons and figures that it had without one" {
+  var rng = random.new(13)
+  for _ in 0..500 {
+    club = random_club(edit rng)
+    lineup = Draft.new(club).lineup
+    var confirmed = copy club
+    confirmed.add_round(lineup)
+    older = before_side_limit(confirmed)
+
+    forms = model.forms(club)
+    var audit = Audit { club, forms, proposal: lineup, lineup, has_side_limit: false }
+    for at, board in lineup.boards {
+      audit.board(explain.in_round(older, club.rounds.size, at), board)
+    }
+  }
 }
 
 fn Audit.name(self, player: PlayerId) -> Str { @club.players[player].name }
@@ -235,7 +253,9 @@ fn Audit.expect_true(edit self, reason: Str, leaving: PlayerId, arriving: Player
   }
 }
 
-fn Audit.over(self, lineup: Lineup) -> Int { model.over_limit(@forms, lineup).size }
+fn Audit.over(self, lineup: Lineup) -> Int {
+  if @has_side_limit { model.over_limit(@forms, lineup).size } else { 0 }
+}
 
 // The first four things that the guide says the desk wants, in its order. Less is better.
 fn Audit.faults(self, lineup: Lineup) -> (Bool, Int, Int, Int) {
