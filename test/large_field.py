@@ -1,8 +1,8 @@
 #!/usr/bin/env python3
 """Has the built program, $PROGRAM, pair a field far larger than any club's, round after round.
 
-Each round is checked against the spec's rules from the saved file alone. The last few have
-forfeits and players who are away, and each of those is taken back and confirmed again.
+Each round is checked against the spec's rules and the side limit, from the saved file alone. The last
+few have forfeits and players who are away, and each of those is taken back and confirmed again.
 """
 import fcntl
 import json
@@ -46,6 +46,7 @@ def run_desk(keys):
 rng = random.Random(1)
 club = {"players": [{"name": f"Player {number}"} for number in range(PLAYERS)], "rounds": []}
 met, had_bye = set(), set()
+sides = [[] for _ in range(PLAYERS)]  # Each game is 1 as first, and -1 as second.
 for number in range(ROUNDS + ROUNDS_WITH_ABSENCES):
     has_absences = number >= ROUNDS
     away = rng.sample(range(PLAYERS), PLAYERS // 10) if has_absences else []
@@ -68,7 +69,16 @@ for number in range(ROUNDS + ROUNDS_WITH_ABSENCES):
     assert sorted(seated + byes + away) == list(range(PLAYERS))
     assert met.isdisjoint(games) and had_bye.isdisjoint(byes)
 
+    for board in lineup["boards"]:
+        for player, side in (board["first"], 1), (board["second"], -1):
+            assert sides[player][-2:] != [side, side] and sum(sides[player]) * side < 2
+
     outcomes = rng.choices(PLAYED + FORFEITS if has_absences else PLAYED, k=len(games))
     met.update(game for game, outcome in zip(games, outcomes) if outcome in PLAYED)
     had_bye.update(byes)
+    for board, outcome in zip(lineup["boards"], outcomes):
+        if outcome in PLAYED:
+            sides[board["first"]].append(1)
+            sides[board["second"]].append(-1)
+
     club["rounds"][-1]["outcomes"] = outcomes
