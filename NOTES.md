@@ -1,8 +1,7 @@
 # Notes
 
 ## Open questions
-- Should the side limit come before rules 1 and 3? The ticket doesn't name them, so it doesn't: the desk puts someone over the limit sooner than give a rematch or a repeated bye that it could avoid, and says that it couldn't avoid going over.
-- When some rematch is certain, should the side limit come before having as few rematches as possible? The ticket calls the limit firm, and rule 1 no longer decides, so it does: the desk gives a further rematch if that puts fewer players over the limit.
+None.
 
 ## Rules that must always hold
 1. Nobody gets a rematch while a complete pairing without one exists. If none exists, the desk says so before I confirm.
@@ -37,6 +36,7 @@
 - The bye rule goes on past the second: nobody gets a third while someone else could take a second.
 - When a rematch can't be avoided, swaps may move it or add more. The desk says how many they added.
 - A seat puts a player over the side limit if their last two games were both on that side, or if they've already had at least two more games on it than on the other. A game with no result yet counts. A bye, a forfeit or a round away is skipped, and doesn't break a run. The bye puts nobody over the limit.
+- Rules 1 and 3 outrank the side limit: the desk puts someone over it sooner than give a rematch or a repeated bye that it could avoid, and says that it couldn't avoid going over. Once a rematch is certain, the limit comes before having the fewest rematches.
 - The penalties choose among the pairings with the fewest players over the side limit. A board's better sides are those that put fewer over it, and then those with the lower penalty.
 - Swaps may put players over the side limit, and the round can still be confirmed. The desk says how many more are over than in its own pairing, if any, and otherwise how many it couldn't avoid.
 - Those over the side limit are counted and then named, in the order of their seats, after the other warnings but before the absent players. If they don't all fit, Page Down scrolls the question.
