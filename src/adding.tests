@@ -1,6 +1,6 @@
 // These tests type into "Add players", where nothing may act as a command.
 import system { FakeDisk, FakeLog }
-import ./bench { Bench, escape }
+import ./bench { Bench, down, escape, left, pasted }
 import ./helpers { club_named }
 import ./storage
 
@@ -22,4 +22,64 @@ test "Enter on an empty name asks for one, and the next name is still a name" {
   expect saved.players[4..].map(player => player.name) == ["Ed", "Fred"]
   expect asked.contains("Type a name first.") and bench.inside("Add players") is not none
   expect not bench.press(escape).contains("Add players")
+}
+
+type Step =
+  | key(u8)
+  | enter
+  | name
+  | commands
+  | move_about
+  | paste_list
+  | dismiss
+  | fill_disk
+  | change_file
+
+type Steps = List<Step> where it.size <= 12
+
+// True if a list or a failed save has a box of its own on top.
+fn is_covered(bench: Bench) -> Bool {
+  bench.inside("Add 2 players?") is not none or bench.inside("Not saved") is not none
+}
+
+fn act(edit bench: Bench, step: Step) {
+  match step {
+    // Esc and Ctrl-C are the two ways out.
+    :key(code) => if code is not 27 | 3 { _ = bench.press("{Char(code)}") }
+    :enter => _ = bench.press("\r")
+    :name => _ = bench.press("Fred {bench.desk.tournament.players.size}\r")
+    :commands => _ = bench.press("d\txhpc\rq")
+    :move_about => _ = bench.press("\t{down}{left}\x1b[<0;3;4M\x1b[<0;3;4m")
+    :paste_list => _ = bench.press(pasted("Gus\nHal"))
+    :dismiss => if is_covered(bench) { _ = bench.press(escape) }
+    :fill_disk => Fs.free_bytes = 0
+    :change_file => Fs.files["club.json"] = Fs.files["club.json"].replace("Dee", "Deedee")
+  }
+}
+
+test "whatever is typed, and whether or not it's saved, only Esc leaves the box" (steps: Steps) {
+  var bench = after_a_win()
+  before = copy bench.desk.tournament
+  _ = bench.press("a")
+  for step in steps + [:dismiss, :dismiss] {
+    act(edit bench, step)
+    saved = storage.load("club.json")
+    expect saved.rounds == before.rounds and saved.players_to_pair().size == saved.players.size
+    expect bench.desk.draft is none and not bench.session.has_quit()
+    expect is_covered(bench) or bench.inside("Add players") is not none
+  }
+
+  expect bench.press(escape).contains("q quit")
+}
+
+test "a name that can't be saved waits in the box, to be entered again" {
+  var bench = after_a_win()
+  room = Fs.free_bytes
+  act(edit bench, each(Step.fill_disk, Step.change_file))
+  expect bench.press("aFred\r").contains("That change wasn't saved.")
+  _ = bench.press(escape)
+  expect bench.inside("Add players")?.first() == "Fred"
+
+  Fs.free_bytes = room
+  expect bench.press("\r").contains("Saved: Fred plays from round 2.")
 }
