@@ -17,6 +17,7 @@ None.
 11. Taking back a round never loses a result.
 12. The desk never puts a player over the side limit when it could have avoided it without breaking rule 1 or 3. When it can't, it puts as few over as it can.
 13. Before I confirm a round, I'm told of everyone whom it puts over the side limit.
+14. Nothing that I type in "Add players" acts as a command until I leave it with Esc. Ctrl-C still quits.
 
 ## Other rules
 - A round can be paired while results are missing. The desk warns before it's confirmed, and those games score nothing until they're entered.
@@ -46,6 +47,7 @@ None.
 - An unconfirmed round isn't saved. A new result, a latecomer, a withdrawal or a change in who's away pairs it afresh, which undoes any swaps. It's dropped if fewer than two players are left to pair, or if the file now has another number of rounds. The desk says so each time.
 - A withdrawn player keeps any board that's already confirmed, and can come back later. Rounds that they miss while withdrawn score nothing.
 - Names can't be blank or contain control characters, and have to differ by more than case, the kind or number of spaces between words, and characters that aren't drawn. A file whose names differ only in those last two ways still opens. A player can be renamed or withdrawn, but not deleted.
+- In "Add players", Enter on an empty name asks for one. If a name can't be saved, the box comes back with that name in it, after the dialog that says so.
 - A paste with two or more lines that aren't blank is a list. Lines end in LF, CR or CRLF. Spaces around a name are ignored, and so is a blank line, or one with only characters that aren't drawn. Any other paste goes into the field. A terminal that doesn't mark pastes sends them as typing, and the desk takes them that way.
 - In "Add players", a list is shown with its count. Enter adds it and selects its last player, and Esc adds nobody. Both go back to the field as it was. A waiting round is paired afresh, as for one latecomer. When a name is being changed, a list is refused.
 - Each name on a list has to pass the rules for a typed name, against the players and the earlier lines. If one doesn't, the list is shown with that line's number, counting blank lines, and the reason, and Enter does nothing.

@@ -10,7 +10,7 @@ with Fs, Disk, FileInfo, FileControl = FakeDisk.new(), Log = FakeLog.new()
 
 fn desk_with(names: Str) -> Bench {
   var bench = Bench.new(club_of(0))
-  _ = bench.press("a{names.replace(" ", "\r")}\r\r")
+  _ = bench.press("a{names.replace(" ", "\r")}\r" + escape)
   bench
 }
 
@@ -186,7 +186,7 @@ test "taking back a round undoes its points and meetings, and each mark stays wi
   _ = bench.press("hpc\r")
   expect boards(edit bench) == ["1 Ann · Cy", "2 Dee · Ed", "Flo bye", "Bo away"]
   choose(edit bench, "Cy")
-  _ = bench.press("haGus\r\r")
+  _ = bench.press("haGus\r" + escape)
 
   expect bench.press("\t").contains("u take back")
   expect bench.press("u").contains("Take back round 1?")

@@ -17,7 +17,13 @@ pub type Dialog =
   | take_back
   | why(Explanation)
   | guide(page: Size)
-  | not_saved(reason: Text)
+  | not_saved(Unsaved)
+
+pub data Unsaved {
+  reason: Text,
+  // True if the change came from "Add players", which comes back afterward.
+  was_adding: Bool,
+}
 
 pub type App {
   path: Path,
@@ -129,7 +135,7 @@ fn App.commit(edit self, take changed: Tournament, news: Str) -> Bool {
       }
     }
 
-    @dialog = :not_saved(reason)
+    @dialog = :not_saved(Unsaved { reason, was_adding: @dialog == :add_player })
     return false
   }
 
@@ -223,13 +229,8 @@ pub fn App.start_adding(edit self) {
   @dialog = :add_player
 }
 
-// The dialog stays open for the next name, until one is left empty.
+// The dialog stays open for the next name, whose letters would otherwise be commands.
 pub fn App.add_player(edit self) {
-  if @typed.is_empty() {
-    @dialog = none
-    return
-  }
-
   var changed = @tournament
   player = changed.add_player(@typed) catch problem { return @notice.add(problem.message) }
   news = "{changed.players[player].name} plays from round {@tournament.rounds.size + 1}."

@@ -1,6 +1,6 @@
 // The boxes that open over the desk. While one is open, it takes every key.
 import extra/term_ui as ui
-import ./app { App }
+import ./app { App, Unsaved }
 import ./explain { Explanation }
 import ./guide
 import ./sign_up { SignUp }
@@ -18,7 +18,7 @@ pub fn show(edit desk: App) {
     :take_back => take_back(edit desk)
     :why(explanation) => why(edit desk, explanation)
     :guide(page) => guide_pages(edit desk, page)
-    :not_saved(reason) => not_saved(edit desk, reason)
+    :not_saved(unsaved) => not_saved(edit desk, unsaved)
   }
 }
 
@@ -177,13 +177,13 @@ fn guide_pages(edit desk: App, shown: Size) {
 }
 
 // Only Esc closes this, so that someone who is typing results quickly can't miss it.
-fn not_saved(edit desk: App, reason: Str) {
+fn not_saved(edit desk: App, unsaved: Unsaved) {
   ui.dialog("not saved", "Not saved", width: :fixed(64), gap: 1, () => {
     ui.text("That change wasn't saved.", style: styles.bad)
-    ui.text(reason)
+    ui.text(unsaved.reason)
     hints([hint("Esc", "close")])
     if ui.is_pressed(:escape) {
-      desk.dialog = if desk.sign_up is none { none } else { :add_player }
+      desk.dialog = if unsaved.was_adding { :add_player } else { none }
     }
   })
 }

@@ -2,7 +2,7 @@
 import random
 import system { FakeDisk, FakeLog }
 import extra/tui
-import ./bench { Bench, down, left, right, up }
+import ./bench { Bench, down, escape, left, right, up }
 import ./helpers { club_named, lineup_of }
 import ./reader { Row }
 import ./storage
@@ -12,7 +12,7 @@ with Fs, Disk, FileInfo, FileControl = FakeDisk.new(), Log = FakeLog.new()
 
 test "a board tells Alexander Petrov from Alexander Petrova, proposed, confirmed and played" {
   var bench = Bench.new(club_named([]))
-  _ = bench.press("aAlexander Petrov\rAlexander Petrova\r\r")
+  _ = bench.press("aAlexander Petrov\rAlexander Petrova\r" + escape)
   for (keys, middle) in [("p", "0 v 0"), ("c\r", "·"), ("1", "1–0")] {
     expect not bench.press(keys).contains("…")
     cells = reader.selected(reader.boards(bench.frame)).cells

@@ -60,7 +60,7 @@ test "--demo starts a made-up club, and never replaces a file" {
 test "going back a word with Alt-B stays in the name that's being typed" {
   run_as_written()
   storage.create("club.json", two_rounds_in())
-  keystrokes: List<Text> = ["aMarsh", "\x1bb", "Odile \r\r", "q"]
+  keystrokes: List<Text> = ["aMarsh", "\x1bb", "Odile \r", "\x1b", "q"]
   for at, keys in keystrokes { Stdin.after(1s * (at + 1), keys) }
 
   expect main() == 0

@@ -67,7 +67,7 @@ test "a list that's waiting is replaced by another, and takes no other text" {
   var bench = Bench.new(club_of(0))
   _ = bench.press("a" + pasted("Ann\nann") + pasted("Bo\nCy") + pasted("Di") + "q\r")
   expect saved_names() == ["Bo", "Cy"] and bench.desk.typed.is_empty()
-  expect bench.press("\r").contains("x withdraw Cy")
+  expect bench.press(escape).contains("x withdraw Cy")
 }
 
 test "a list that can't be saved adds nobody, and waits to be entered again" {

@@ -144,7 +144,7 @@ test "the desk says so if its file has lost a round or a player" {
     play(edit other_pairings, [(0, 2, none), (1, 3, none)], bye: 4)
   }
 
-  _ = bench.press("aFlo\r\r" + down + down)
+  _ = bench.press("aFlo\r" + escape + down + down)
   _ = other_pairings.add_player("Flo")
   storage.save(
     "club.json",
@@ -167,7 +167,7 @@ test "players are added one after another, and a name's letters aren't commands"
 
 test "a latecomer joins the standings, and not the round that's being played" {
   var bench = Bench.new(two_rounds_in())
-  expect bench.press("aFlo\r\r").contains("Flo 0 0 0 0") and bench.desk.dialog is none
+  expect bench.press("aFlo\r" + escape).contains("Flo 0 0 0 0") and bench.desk.dialog is none
   expect storage.load("club.json").rounds == two_rounds_in().rounds
 }
 
@@ -189,8 +189,8 @@ test "a misspelled name can be changed" {
 
 test "p pairs a round, which is saved only when it's confirmed" {
   var bench = Bench.new(club_of(0))
-  expect bench.press("aAnn\r\rp").contains("at least two active players")
-  screen = bench.press("aBo\rCy\r\rp")
+  expect bench.press("aAnn\r" + escape + "p").contains("at least two active players")
+  screen = bench.press("aBo\rCy\r" + escape + "p")
   expect screen.contains("Round 1: not confirmed yet") and screen.contains("1 Ann 0 v 0 Bo")
   expect bench.press("c").contains("1 board, and a bye for Cy.")
   expect bench.press(escape + "u").contains("No round has been paired")
@@ -250,7 +250,8 @@ test "the announcement isn't crowded off the screen by long names or other warni
 test "the draft follows a latecomer, a withdrawal or a correction" {
   var bench = Bench.new(two_rounds_in())
   expect bench.press("p12aFlo\r").contains("without your swaps.")
-  expect bench.press("\rxx").contains("Flo is withdrawn from round 3. Round 3 is paired afresh.")
+  expect bench.press(escape + "xx")
+    .contains("Flo is withdrawn from round 3. Round 3 is paired afresh.")
   expect bench.press("\t" + left + down + "1").contains("Bo beat Cy. Round 3 is paired afresh.")
   _ = bench.press("pc\r")
   expect storage.load("club.json").rounds[2].lineup.is_complete([0, 1, 2, 3, 4])

@@ -27,7 +27,11 @@ fn main() {
   terminal = Exec.stream(child, :input) else panic("it has no terminal")
   var screen = tui.Pane.new(80, 24, 0)
   wait_for(terminal, edit screen, "Welcome")
-  terminal.add("aAnn\rBo\r\rpc\r".bytes)
+  terminal.add("aAnn\r\rBo\r".bytes)
+  wait_for(terminal, edit screen, "Saved: Bo plays")
+  terminal.add("\x1b".bytes)
+  wait_for(terminal, edit screen, "quit")
+  terminal.add("pc\r".bytes)
   wait_for(terminal, edit screen, "1 result to come")
   terminal.add("1".bytes)
   wait_for(terminal, edit screen, "Saved: Ann beat Bo.")
