@@ -60,6 +60,22 @@ pub fn Bench.inside(self, title: Str) -> List<Text>? {
   lines
 }
 
+// Each different line of a dialog, in the order that paging down to its end shows them. Its keys
+// are left out. They have to say how to scroll whenever there's more to see.
+pub fn Bench.read_through(edit self, title: Str) -> List<Text> {
+  var lines = List<Text>(), screen = @press("")
+  loop {
+    page = @inside(title) else panic("{title} isn't on the screen")
+    for line in page[..page.size - 1] {
+      words = line.trim_suffix("█").trim_suffix("│").trim()
+      if not words.is_empty() { lines.push_unique(words) }
+    }
+
+    if replace(edit screen, @press(page_down)) == screen { return lines }
+    expect page.last() == "↑↓ PgUp PgDn scroll Esc close"
+  }
+}
+
 // The rows of a panel, without its headings.
 fn rows_in(edit bench: Bench, title: Str) -> List<Text> {
   _ = bench.press("")

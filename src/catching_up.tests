@@ -1,8 +1,11 @@
 // These tests change the file under an open desk, and read what it says was lost, at 80 by 24.
+import random
 import system { FakeDisk, FakeLog }
 import ./bench { Bench, boards, down, escape }
-import ./helpers { club_named }
+import ./helpers { club_named, play, play_at_random, random_club, random_outcome }
+import ./lineup { PlayerId }
 import ./storage
+import ./tournament { Outcome, Tournament }
 
 with Fs, Disk, FileInfo, FileControl = FakeDisk.new(), Log = FakeLog.new()
 
@@ -14,7 +17,7 @@ fn three_boards() -> Bench {
 }
 
 fn expect_lost(edit bench: Bench, lost: [Text]) {
-  lines = bench.inside("Not saved") else []
+  lines = bench.read_through("Not saved")
   words = lines.join(" ")
   expect words.starts_with("That change wasn't saved.")
   expect lines.filter(line => line.starts_with("Round ")) == lost
@@ -44,4 +47,103 @@ test "a result that another desk has corrected is listed, and one that it added 
   _ = bench.press("aGus\r")
   expect_lost(edit bench, ["Round 1: Ann beat Bo."])
   expect storage.load("club.json") == other.desk.tournament
+}
+
+// A desk that has `had` tries to add a player, when its file holds `found`.
+fn overtaken(had: Tournament, found: Tournament, lead_up: Str = "") -> Bench {
+  _ = Fs.files.swap_remove("club.json")
+  var bench = Bench.new(had)
+  storage.save("club.json", had, found)
+  _ = bench.press("{lead_up}aZed\r")
+  expect bench.desk.tournament == found
+  bench
+}
+
+// Every result in words, with who went first in that game.
+fn results_of(club: Tournament) -> List<(Text, Text)> {
+  var results = List<(Text, Text)>()
+  for number, round in club.rounds {
+    for at, board in round.lineup.boards {
+      (first, second) = (club.players[board.first].name, club.players[board.second].name)
+      words = match round.outcomes[at] else continue {
+        :first_won => "{first} beat {second}"
+        :second_won => "{second} beat {first}"
+        :draw => "{first} drew with {second}"
+        :first_by_forfeit => "{first} beat {second} by forfeit"
+        :second_by_forfeit => "{second} beat {first} by forfeit"
+        :both_absent => "{first} and {second} were both absent"
+      }
+
+      results.push(("Round {number + 1}: {words}.", first))
+    }
+  }
+
+  results
+}
+
+// Takes some rounds back, pairs some again in any order, and changes some results.
+fn diverged(take club: Tournament, edit rng: random.Rng) -> Tournament {
+  for _ in 0..min(rng.below(3), club.rounds.size) {
+    last = club.rounds.size - 1
+    for board in 0..club.rounds[last].outcomes.size { club.record(last, board, none) }
+    club.take_back()
+  }
+
+  for _ in 0..rng.below(3) { play_at_random(edit club, edit rng) }
+  for round in 0..club.rounds.size {
+    for board in 0..club.rounds[round].outcomes.size {
+      if rng.below(4) == 0 { club.record(round, board, random_outcome(edit rng)) }
+    }
+  }
+
+  club
+}
+
+test "whatever the file now holds, just the results that it lacks are listed, in order" {
+  var rng = random.new(26), counts = Set<Size>()
+  for _ in 0..300 {
+    had = random_club(edit rng)
+    var found = diverged(had, edit rng)
+    kept = results_of(found)
+    lost = results_of(had).filter(entered => not kept.has(entered)).map(((words, _)) => words)
+
+    // Neither a latecomer nor a new name costs a result.
+    _ = found.add_player("Latecomer")
+    if rng.below(2) == 0 { found.rename(rng.below(found.players.size), "Renamed") }
+    var bench = overtaken(had, found)
+    expect_lost(edit bench, lost)
+    counts.add(lost.size)
+  }
+
+  expect counts.has(0) and counts.has(8)
+}
+
+test "a result isn't kept by other players who have the same seats in the file" {
+  var had = club_named(["Ann", "Bo", "Cy"])
+  var found = club_named(each("Ann Cy Bo", "Bo Ann Cy", "Ed Flo Gus").words().map(name => "{name}"))
+  play(edit had, [(0, 1, :first_won)], bye: 2)
+  play(edit found, [(0, 1, :first_won)], bye: 2)
+  var bench = overtaken(had, found)
+  expect_lost(edit bench, ["Round 1: Ann beat Bo."])
+}
+
+test "a result isn't lost because its players were entered in another order" {
+  var had = club_named(["Ann", "Bo"]), found = club_named(["Bo", "Ann"])
+  play(edit had, [(0, 1, :first_won)])
+  play(edit found, [(1, 0, :first_won)])
+  var bench = overtaken(had, found)
+  expect_lost(edit bench, [])
+}
+
+test "every lost result can be scrolled to, however many there are and however long the names" {
+  (games, words) = each((Size(60), Size(1)), (20, 8), (1, 300))
+  parts = List.filled_by(2 * games, id => List.filled_by(words, at => "<{id}-{at}>"))
+  var had = club_named(parts.map(name => name.join(" ")))
+  older = copy had
+  play(edit had, List.filled_by(games, at => (PlayerId(2 * at), PlayerId(2 * at + 1), :draw)))
+
+  var bench = overtaken(had, older, lead_up: "p")
+  read = bench.read_through("Not saved").join(" ")
+  expect read.contains("The desk had {games} result") and read.contains("round 2 is dropped.")
+  expect parts.all(name => name.all(word => read.contains(word)))
 }

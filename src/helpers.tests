@@ -77,17 +77,22 @@ pub fn random_outcome(edit rng: random.Rng) -> Outcome? {
   if rng.below(5) == 0 { rng.choice(forfeits) } else { played.get(rng.below(4)) }
 }
 
+// Adds a round that's paired at random, with any results.
+pub fn play_at_random(edit club: Tournament, edit rng: random.Rng) {
+  var waiting = club.players_to_pair(), games = List<(PlayerId, PlayerId, Outcome?)>()
+  rng.shuffle(edit waiting)
+  for at in 0..waiting.size / 2 {
+    games.push((waiting[2 * at], waiting[2 * at + 1], random_outcome(edit rng)))
+  }
+
+  play(edit club, games, bye: waiting.get(2 * games.size))
+}
+
 // Up to seven players, who come, go and are away over up to six rounds that are paired at random.
 pub fn random_club(edit rng: random.Rng) -> Tournament {
   var club = club_of(2 + rng.below(6))
   for _ in 0..rng.below(7) {
-    var waiting = club.players_to_pair(), games = List<(PlayerId, PlayerId, Outcome?)>()
-    rng.shuffle(edit waiting)
-    for at in 0..waiting.size / 2 {
-      games.push((waiting[2 * at], waiting[2 * at + 1], random_outcome(edit rng)))
-    }
-
-    play(edit club, games, bye: waiting.get(2 * games.size))
+    play_at_random(edit club, edit rng)
     for id in 0..club.players.size { club.set_active(id, rng.below(6) > 0) }
     for id in club.active_players() { club.set_away(id, rng.below(10) == 0) }
   }
