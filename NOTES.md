@@ -1,7 +1,7 @@
 # Notes
 
 ## Open questions
-None.
+- When a changed file has a new name in a player's place, was that player renamed, or is it someone else? The file doesn't say. In listing lost results, the desk takes one new name on a board as a renaming, and two as other people.
 
 ## Rules that must always hold
 1. Nobody gets a rematch while a complete pairing without one exists. If none exists, the desk says so before I confirm.
@@ -18,6 +18,7 @@ None.
 12. The desk never puts a player over the side limit when it could have avoided it without breaking rule 1 or 3. When it can't, it puts as few over as it can.
 13. Before I confirm a round, I'm told of everyone whom it puts over the side limit.
 14. Nothing that I type in "Add players" acts as a command until I leave it with Esc. Ctrl-C still quits.
+15. When a changed file costs the open desk a result, I'm told which result it was.
 
 ## Other rules
 - A round can be paired while results are missing. The desk warns before it's confirmed, and those games score nothing until they're entered.
@@ -58,6 +59,7 @@ None.
 - The desk makes sure that a file is on the disk before it shows what's in it, and doesn't open one if that fails.
 - If something else has changed the file, the desk's next change is refused, unless it's that very change, and the desk shows what the file now holds. The selection stays where it was. The desk says so if rounds or players that it had are gone from the file.
 - If an older copy replaces the file while the desk is open, the file wins, and whatever was entered since that copy is lost.
+- The dialog for a changed file counts and lists every result that the desk had and the file lacks or has differently, in order of round and board, by the names that the desk had. A result is only kept if the same round has it, for the same players on the same sides, though its board's number may differ.
 - A file that isn't a sound tournament is never overwritten, and `--demo` refuses any file that exists.
 - A key that's pressed with Alt is never a command. In a name, Alt-B, Alt-F and Alt-D work on words. A key within 50 ms of Esc counts as that key with Alt, since a terminal sends the two alike.
 - The exit code is 0 after `q`, 130 after Ctrl-C, 1 if the file or the terminal can't be used, and 2 for a wrong command line.

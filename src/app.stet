@@ -4,6 +4,7 @@ import unicode
 import ./draft { Draft, Objection }
 import ./explain { Explanation }
 import ./lineup { Board, Lineup, PlayerId, Side }
+import ./losses
 import ./sign_up { SignUp }
 import ./standings { Standing }
 import ./storage
@@ -21,6 +22,8 @@ pub type Dialog =
 
 pub data Unsaved {
   reason: Text,
+  // A line for each result that the desk had, and lost to a file that was changed elsewhere.
+  lost: List<Text>,
   // True if the change came from "Add players", which comes back afterward.
   was_adding: Bool,
 }
@@ -120,6 +123,7 @@ fn App.commit(edit self, take changed: Tournament, news: Str) -> Bool {
   claim if old @player < @tournament.players.size { @player == old @player }
 
   storage.save(@path, @tournament, changed) catch e {
+    var lost = List<Text>()
     reason = match e {
       io.Error(problem) => "{problem}. Put that right, and then enter it again."
       storage.Damaged(damage) => "The file no longer holds a tournament: {damage.reason}."
@@ -130,12 +134,16 @@ fn App.commit(edit self, take changed: Tournament, news: Str) -> Bool {
           " Rounds or players that the desk had are gone from it, so check what's selected."
         }
 
+        lost = losses.between(@tournament, other.found).map(gone => {
+          "Round {gone.round + 1}: {@describe(gone.board, gone.outcome)}."
+        })
+
         sequel = take_up(edit self, other.found)
         "The file had changed since this desk last saved it. The desk now shows what's in it.{loss}{sequel}"
       }
     }
 
-    @dialog = :not_saved(Unsaved { reason, was_adding: @dialog == :add_player })
+    @dialog = :not_saved(Unsaved { reason, lost, was_adding: @dialog == :add_player })
     return false
   }
 

@@ -67,7 +67,7 @@ pub fn Bench.read_through(edit self, title: Str) -> List<Text> {
   loop {
     page = @inside(title) else panic("{title} isn't on the screen")
     for line in page[..page.size - 1] {
-      words = line.trim_suffix("█").trim_suffix("│").trim()
+      words = line.trim_suffix("┃").trim()
       if not words.is_empty() { lines.push_unique(words) }
     }
 

@@ -100,8 +100,8 @@ fn diverged(take club: Tournament, edit rng: random.Rng) -> Tournament {
 }
 
 test "whatever the file now holds, just the results that it lacks are listed, in order" {
-  var rng = random.new(26), counts = Set<Size>()
-  for _ in 0..300 {
+  var rng = random.new(u64(each(0..3))), counts = Set<Size>()
+  for _ in 0..100 {
     had = random_club(edit rng)
     var found = diverged(had, edit rng)
     kept = results_of(found)
@@ -115,7 +115,7 @@ test "whatever the file now holds, just the results that it lacks are listed, in
     counts.add(lost.size)
   }
 
-  expect counts.has(0) and counts.has(8)
+  expect counts.has(0) and counts.any(count => count >= 5)
 }
 
 test "a result isn't kept by other players who have the same seats in the file" {

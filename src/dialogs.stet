@@ -181,9 +181,22 @@ fn not_saved(edit desk: App, unsaved: Unsaved) {
   ui.dialog("not saved", "Not saved", width: :fixed(64), gap: 1, () => {
     ui.text("That change wasn't saved.", style: styles.bad)
     ui.text(unsaved.reason)
-    hints([hint("Esc", "close")])
+    if unsaved.lost.is_empty() {
+      hints([hint("Esc", "close")])
+    } else {
+      count = unsaved.lost.size.with_noun("result", "results")
+      ui.text("The desk had {count} that the file lacks or has changed:", style: styles.caution)
+      lines_to_read(unsaved.lost)
+    }
+
     if ui.is_pressed(:escape) {
       desk.dialog = if unsaved.was_adding { :add_player } else { none }
     }
   })
+}
+
+// These scroll by themselves, so that the keys below them stay in view at 24 rows.
+fn lines_to_read(lines: [Text]) {
+  ui.scroll_list("lines", lines.size, height: :at_most(10), item: at => ui.text(lines[at]))
+  hints([hint("↑↓ PgUp PgDn", "scroll"), hint("Esc", "close")])
 }
