@@ -2,7 +2,7 @@
 import random
 import system { FakeDisk, FakeLog }
 import ./bench { Bench, boards, down, escape }
-import ./helpers { club_named, play, play_at_random, random_club, random_outcome }
+import ./helpers { club_named, drop_last_round, play, play_at_random, random_club, random_outcome }
 import ./lineup { PlayerId }
 import ./storage
 import ./tournament { Outcome, Tournament }
@@ -83,12 +83,7 @@ fn results_of(club: Tournament) -> List<(Text, Text)> {
 
 // Takes some rounds back, pairs some again in any order, and changes some results.
 fn diverged(take club: Tournament, edit rng: random.Rng) -> Tournament {
-  for _ in 0..min(rng.below(3), club.rounds.size) {
-    last = club.rounds.size - 1
-    for board in 0..club.rounds[last].outcomes.size { club.record(last, board, none) }
-    club.take_back()
-  }
-
+  for _ in 0..min(rng.below(3), club.rounds.size) { drop_last_round(edit club) }
   for _ in 0..rng.below(3) { play_at_random(edit club, edit rng) }
   for round in 0..club.rounds.size {
     for board in 0..club.rounds[round].outcomes.size {

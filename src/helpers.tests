@@ -32,6 +32,13 @@ pub fn play(edit club: Tournament, games: [(PlayerId, PlayerId, Outcome?)], bye:
   for board, (_, _, outcome) in games { club.record(club.rounds.size - 1, board, outcome) }
 }
 
+// Clears the last round's results, and takes it back.
+pub fn drop_last_round(edit club: Tournament) {
+  last = club.rounds.size - 1
+  for board in 0..club.rounds[last].outcomes.size { club.record(last, board, none) }
+  club.take_back()
+}
+
 // The same tournament, as a desk from before the side limit would have saved it.
 pub fn before_side_limit(club: Tournament) -> Tournament {
   json.decode_saved<Tournament>(json.encode(club).replace(`,"has_side_limit":true`, ""))
