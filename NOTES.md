@@ -19,11 +19,13 @@
 13. Before I confirm a round, I'm told of everyone whom it puts over the side limit.
 14. Nothing that I type in "Add players" acts as a command until I leave it with Esc. Ctrl-C still quits.
 15. When a changed file costs the open desk a result, I'm told which result it was.
+16. I'm told whenever a result that I enter, correct or clear makes a later confirmed board with no result a rematch, or puts one of its players over the side limit.
 
 ## Other rules
 - A round can be paired while results are missing. The desk warns before it's confirmed, and those games score nothing until they're entered.
 - Two players count as having met once their round is confirmed, whether or not it has a result, unless that result is a forfeit.
 - A forfeit is a result, and can be corrected or cleared. Its winner gets 1 point, which counts in their other opponents' tiebreaks, and an absent player gets none.
+- A result that spoils a later board, as in rule 16, is still saved. A box that only Esc closes says so, and gives each new fault in order of round and board. It leaves out a board that was a rematch already, and a player who was already over the limit there, for either reason. It covers a round from before the side limit too.
 - A forfeit win isn't a bye, but each one adds 2000 to the penalty for that player's bye. Someone whose only games were forfeited hasn't played yet.
 - Before a round is confirmed, the desk names those to be paired who were absent for a forfeit in the round before. That doesn't stop it being confirmed. They come after the other warnings, and if they don't all fit, Page Down scrolls the question.
 - A player can be marked as away for the next round to be confirmed, any number of times. They aren't paired and can't be swapped, and the round lists them after its boards and bye, in order of entry. They get ½ when it's confirmed, and are back for the round after.
@@ -55,6 +57,7 @@
 - While a list is shown, pasting another replaces it, and other text is ignored. If it can't be saved, it's shown again after the dialog that says so.
 - A board or a player whose names fit takes one line. "(out)", "(away)" and the mark of a picked player don't count toward a name's 40 columns. Up and Down move by one board or player, and the selected one is wholly in view. Another may be partly scrolled out of sight, and its bracket is then open at that end.
 - At 24 rows or more, the warnings, the notice and the keys below the lists leave them at least nine lines. If there's more to say than that allows, the longest messages are cut, with "…".
+- The lists of lost results and of spoiled boards scroll, and the keys for that stay in view at 80 by 24.
 - A change that can't be saved isn't made, and a dialog says so until Esc is pressed. If a disk keeps failing at the very last step of a save, the file may hold the change all the same. Entering it again then succeeds, and any other change finds it there as one made elsewhere.
 - The desk makes sure that a file is on the disk before it shows what's in it, and doesn't open one if that fails.
 - If something else has changed the file, the desk's next change is refused, unless it's that very change, and the desk shows what the file now holds. The selection stays where it was. The desk says so if rounds or players that it had are gone from the file.

@@ -87,7 +87,8 @@ test "a forfeit isn't a meeting, and correcting it leaves the next round's reaso
 
   _ = bench.press("c\r")
   paired = boards(edit bench)
-  _ = bench.press(left + "d" + right)
+  expect bench.press(left + "d").contains("is now a rematch.")
+  _ = bench.press(escape + right)
   expect standings(edit bench) == ["1 Ann ½ ½ ¼ 0", "1 Bo ½ ½ ¼ 0"]
   expect boards(edit bench) == paired and why(edit bench) == reasons
 

@@ -3,6 +3,7 @@ import io
 import unicode
 import ./draft { Draft, Objection }
 import ./explain { Explanation }
+import ./later_rounds { Fault }
 import ./lineup { Board, Lineup, PlayerId, Side }
 import ./losses
 import ./sign_up { SignUp }
@@ -19,6 +20,8 @@ pub type Dialog =
   | why(Explanation)
   | guide(page: Size)
   | not_saved(Unsaved)
+  // A result has been saved, as `news` says, and has given later rounds these faults.
+  | spoiled(news: Text, faults: List<Fault>)
 
 pub data Unsaved {
   reason: Text,
@@ -202,7 +205,8 @@ pub fn App.record(edit self, outcome: Outcome?) {
     news.add(" Before: {@describe(board, previous)}.")
   }
 
-  _ = @commit(changed, news)
+  faults = later_rounds.new_faults(@tournament.rounds, changed.rounds, @round, @row)
+  if @commit(changed, news) and not faults.is_empty() { @dialog = :spoiled(@notice, faults) }
 }
 
 pub fn App.ask_about_forfeit(edit self) {

@@ -3,6 +3,7 @@ import extra/term_ui as ui
 import ./app { App, Unsaved }
 import ./explain { Explanation }
 import ./guide
+import ./later_rounds { Fault }
 import ./sign_up { SignUp }
 import ./styles { Hint, hint, hints, notice_line }
 import ./tournament { Outcome }
@@ -19,6 +20,7 @@ pub fn show(edit desk: App) {
     :why(explanation) => why(edit desk, explanation)
     :guide(page) => guide_pages(edit desk, page)
     :not_saved(unsaved) => not_saved(edit desk, unsaved)
+    :spoiled(news, faults) => spoiled(edit desk, news, faults)
   }
 }
 
@@ -193,6 +195,25 @@ fn not_saved(edit desk: App, unsaved: Unsaved) {
       desk.dialog = if unsaved.was_adding { :add_player } else { none }
     }
   })
+}
+
+// Only Esc closes this too.
+fn spoiled(edit desk: App, news: Text, faults: [Fault]) {
+  ui.dialog("spoiled", "Check the later rounds", width: :fixed(64), gap: 1, () => {
+    // The news has names in it, so it may be long enough to need scrolling.
+    lines_to_read([news] + faults.map(fault => fault_text(desk, fault)))
+    if ui.is_pressed(:escape) { desk.dialog = none }
+  })
+}
+
+fn fault_text(desk: App, fault: Fault) -> Text {
+  board = desk.tournament.rounds[fault.round].lineup.boards[fault.board]
+  wrong = match fault.flaw {
+    :rematch => "{desk.name_of(board.first)}–{desk.name_of(board.second)} is now a rematch"
+    :over_limit(side) => "{desk.name_of(board.player(side))} is now over the side limit"
+  }
+
+  "Round {fault.round + 1}: {wrong}."
 }
 
 // These scroll by themselves, so that the keys below them stay in view at 24 rows.

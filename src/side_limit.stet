@@ -1,6 +1,6 @@
 // The firm limit on sides: nobody should get one side three games running, or go three games out
 // of balance.
-import ./field { Field }
+import ./field { Entrant, Field }
 import ./lineup { Board, Lineup, PlayerId, Side }
 
 // True if a seat on this side would put the player over the limit.
@@ -15,10 +15,13 @@ fn is_over(field: Field, player: PlayerId, side: Side) -> Bool {
       and 2 * sides.count(had => had == side) - sides.size < 3
   }
 
-  entrant = field.entrants[player]
+  field.has_side_limit and goes_over(field.entrants[player], side)
+}
+
+// The limit itself, whether or not a round was paired under it.
+pub fn goes_over(entrant: Entrant, side: Side) -> Bool {
   is_run = entrant.history.games.last_items(2).count(game => game.side == side) == 2
-  field.has_side_limit
-    and (is_run or entrant.times_on(side) - entrant.times_on(side.opposite()) >= 2)
+  is_run or entrant.times_on(side) - entrant.times_on(side.opposite()) >= 2
 }
 
 pub fn over_on(field: Field, board: Board) -> Size {
