@@ -74,6 +74,18 @@ test "swaps can go over the side limit, and the desk says that they did" {
   expect storage.load("club.json").rounds[2].lineup == lineup_of([(2, 4), (1, 3), (0, 5)])
 }
 
+test "why says when its count takes a change of sides too, and following it gives that count" {
+  var bench = six_players()
+  _ = bench.press("p1{down}2")
+  expect why(edit bench).contains("Cy (1½): that swap puts 2 fewer over the side limit.")
+  _ = bench.press(up)
+  expect why(edit bench)
+    .contains("Bo (½): that swap puts 2 fewer over the side limit, if you change sides too.")
+
+  expect bench.press("2{down}1").contains("Your swaps put 4 over the side limit")
+  expect not bench.press("12{up}12").contains("side limit")
+}
+
 test "a game that's changed to a forfeit no longer counts toward the side limit" {
   var bench = six_players()
   expect not bench.press(down + down + "f1p").contains("side limit")
