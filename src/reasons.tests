@@ -43,7 +43,7 @@ test "every figure and reason is true, whatever the organizer has swapped" {
   }
 
   expect kinds.keys().sorted().join(" ")
-    == "adds avoids fewer gives leaves more moves rematch saves spares tie"
+    == "adds avoids fewer fewer+sides gives leaves more more+sides moves rematch saves saves+sides spares tie tie+sides"
 }
 
 test "a round from before the side limit keeps the reasons and figures that it had without one" {
@@ -177,16 +177,34 @@ fn Audit.alternatives(edit self, lines: [Text], leaving: PlayerId, candidates: [
     arriving = candidates[at]
     (label, reason) = line.cut_text(": ")
     expect label == "{@name(arriving)} ({points(@forms[arriving].score)})"
-    kind = @expect_true(reason else "", leaving, arriving)
-    @kinds.add(kind)
+    words = reason else ""
+    plain = words.replace(", if you change sides too.", ".")
+    kind = @expect_true(plain, leaving, arriving)
+    expect (plain == words) == @reads_true_unaided(kind, leaving, arriving)
+    @kinds.add(if plain == words { kind } else { "{kind}+sides" })
   }
 }
 
+// True if an organizer who only exchanges the two seats gets what this kind of reason promises.
+fn Audit.reads_true_unaided(self, kind: Str, leaving: PlayerId, arriving: PlayerId) -> Bool {
+  (made, promised) = (@lineup.swapped(leaving, arriving), @with_better_sides(leaving, arriving))
+  match kind {
+    "more" | "fewer" => @over(made) == @over(promised)
+    "saves" | "tie" => @cost(made) == @cost(promised)
+    else => true
+  }
+}
+
+fn Audit.with_better_sides(self, leaving: PlayerId, arriving: PlayerId) -> Lineup {
+  options = model.swaps(@lineup, leaving, arriving)
+  options.min_by(option => @cost(option)) else panic("there's a choice of sides")
+}
+
+fn Audit.cost(self, lineup: Lineup) -> (Int, Int) { (@over(lineup), model.penalty(@forms, lineup)) }
+
 // Returns the kind of reason that it was.
 fn Audit.expect_true(edit self, reason: Str, leaving: PlayerId, arriving: PlayerId) -> Text {
-  options = model.swaps(@lineup, leaving, arriving)
-  best = options.min_by(option => (@over(option), model.penalty(@forms, option)))
-  after = best else panic("there's a choice of sides")
+  after = @with_better_sides(leaving, arriving)
   change = model.penalty(@forms, after) - model.penalty(@forms, @lineup)
   asked_about = @last_met(arriving, opponent_in(after, arriving))
   left_over = @last_met(leaving, opponent_in(after, leaving))
