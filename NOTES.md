@@ -47,6 +47,7 @@
 - A round that was confirmed before the desk had the side limit keeps its reasons, which never mention the limit. Its games count toward the limit in later rounds.
 - A swap exchanges the two players' seats as they are, and doesn't choose sides again.
 - Under "why", a swap is judged with the better sides on the boards that it changes. If it would add or remove a rematch or a repeated bye, or put more or fewer players over the side limit, that's given as the reason, and not a penalty. If it would do several of these, the reason is the one that comes first in the guide, except that a rematch is given in place of the side limit when both count against the swap, or both for it. A swap that only trades one rematch for another says so, and gives its figure.
+- A count, a saving or a tie under "why" ends "if you change sides too" when only exchanging the two seats wouldn't give it. So does a saving or a tie for which that would put more players over the side limit. That goes for confirmed rounds too, however old, and never for a line that says "at least".
 - An unconfirmed round isn't saved. A new result, a latecomer, a withdrawal or a change in who's away pairs it afresh, which undoes any swaps. It's dropped if fewer than two players are left to pair, or if the file now has another number of rounds. The desk says so each time.
 - A withdrawn player keeps any board that's already confirmed, and can come back later. Rounds that they miss while withdrawn score nothing.
 - Names can't be blank or contain control characters, and have to differ by more than case, the kind or number of spaces between words, and characters that aren't drawn. A file whose names differ only in those last two ways still opens. A player can be renamed or withdrawn, but not deleted.

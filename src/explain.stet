@@ -172,15 +172,23 @@ fn Case.effect_of_swap(self, leaving: PlayerId, arriving: PlayerId) -> Text {
     :another_bye(player) => "gives {@name(player)} another bye"
     :avoids_rematch => "that swap avoids a rematch"
     :spares_bye(player) => "that swap spares {@name(player)} another bye"
-    :over_limit(change) if change > 0 => "that swap puts {change} more over the side limit"
-    :over_limit(change) => "that swap puts {-change} fewer over the side limit"
-    :penalty(0, false) => "just as good, so it was a tie"
-    :penalty(change, false) => "that swap {effect_on_penalty(change)}"
-    :penalty(change, true) => "that swap moves a rematch, and {effect_on_penalty(change)}"
+    :over_limit(change, needs_sides) => {
+      count = if change > 0 { "{change} more" } else { "{-change} fewer" }
+      "that swap puts {count} over the side limit{proviso(needs_sides)}"
+    }
+    :penalty(0, false, needs_sides) => "just as good, so it was a tie{proviso(needs_sides)}"
+    :penalty(change, false, needs_sides) => "that swap {effect_on_penalty(change, needs_sides)}"
+    :penalty(change, true, needs_sides) =>
+      "that swap moves a rematch, and {effect_on_penalty(change, needs_sides)}"
   }
 }
 
-fn effect_on_penalty(change: Int) -> Text {
-  if change == 0 { return "is just as good" }
-  if change > 0 { "adds at least {change} to the penalty" } else { "could save {-change}" }
+fn effect_on_penalty(change: Int, needs_sides: Bool) -> Text {
+  if change > 0 { return "adds at least {change} to the penalty" }
+  gain = if change == 0 { "is just as good" } else { "could save {-change}" }
+  "{gain}{proviso(needs_sides)}"
+}
+
+fn proviso(needs_sides: Bool) -> Str {
+  if needs_sides { ", if you change sides too" } else { "" }
 }

@@ -158,7 +158,8 @@ test "the side limit isn't a reason in a round that was paired before there was 
   play(edit club, [(0, 1, :draw), (2, 3, :draw), (4, 5, :first_won)])
   play(edit club, [(5, 3, :first_won), (4, 1, :first_won), (2, 0, :first_won)])
   play(edit club, [(2, 4, none), (1, 3, none), (0, 5, none)])
-  expect lines_of(in_round(club, 2, 0)).has("Bo (½): that swap puts 2 fewer over the side limit.")
+  expect lines_of(in_round(club, 2, 0))
+    .has("Bo (½): that swap puts 2 fewer over the side limit, if you change sides too.")
 
   older = lines_of(in_round(before_side_limit(club), 2, 0))
   expect older.has("Bo (½): that swap adds at least 680 to the penalty.")

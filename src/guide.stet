@@ -110,6 +110,11 @@ fn side_limit() {
     "You may go over the limit by swapping, and still confirm. The desk first names everyone who's over it, and says if your swaps put more over. Page Down scrolls a long question.",
     indent: 11,
   )
+  entry(
+    "Why",
+    "Swaps are judged with the better sides on the boards that they change, but yours only exchange two seats. To change a board's sides, pick both its players: press 1, then 2.",
+    indent: 11,
+  )
 }
 
 fn entry(term: Str, meaning: Str, indent: Size) {

@@ -68,8 +68,9 @@ test "swaps can go over the side limit, and the desk says that they did" {
   warning = "Your swaps put 2 over the side limit, 2 more than the desk did: Cy, Dee."
   expect bench.press("p1" + down + "2" + up).contains(warning)
   expect games(edit bench) == ["Cy–Ed", "Bo–Dee", "Ann–Flo"]
-  expect why(edit bench)
-    .contains("Bo (½): that swap puts 2 fewer over the side limit. Why didn't Ed get…")
+  expect why(edit bench).contains(
+    "Bo (½): that swap puts 2 fewer over the side limit, if you change sides too. Why didn't Ed get…"
+  )
   expect confirm(edit bench).starts_with(warning)
   expect storage.load("club.json").rounds[2].lineup == lineup_of([(2, 4), (1, 3), (0, 5)])
 }

@@ -5,6 +5,8 @@ import ./penalties
 import ./side_limit
 import ./weights
 
+// A swap is judged with the better sides on the boards that it changes. `needs_sides` is true if
+// only exchanging the two seats wouldn't have that effect.
 pub type Effect =
   // The player who was asked about would have a rematch on this board.
   | rematch(Board)
@@ -14,10 +16,10 @@ pub type Effect =
   | avoids_rematch
   | spares_bye(PlayerId)
   // This many more players would be over the side limit, or fewer if it's negative.
-  | over_limit(change: Int)
+  | over_limit(change: Int, needs_sides: Bool)
   // The rules have nothing to say, and the round's penalty would go up by this much, or down. One
   // rematch may take the place of another.
-  | penalty(change: Int, moves_rematch: Bool)
+  | penalty(change: Int, moves_rematch: Bool, needs_sides: Bool)
 
 // Says what would come of giving `leaving`'s seat to `arriving`, and the other way round.
 pub fn effect(field: Field, lineup: Lineup, leaving: PlayerId, arriving: PlayerId) -> Effect {
@@ -33,7 +35,7 @@ pub fn effect(field: Field, lineup: Lineup, leaving: PlayerId, arriving: PlayerI
 
   // The organizer's own swap doesn't choose sides again. It can only cost less than the figure by
   // putting more players over the side limit.
-  claim if result is :penalty(change, _) {
+  claim if result is :penalty(change, _, _) {
     (field.over_count(after), field.penalty(after))
       >= (field.over_count(lineup), field.penalty(lineup) + change)
   }
@@ -42,13 +44,16 @@ pub fn effect(field: Field, lineup: Lineup, leaving: PlayerId, arriving: PlayerI
   (had, has) = (field.rematches(lineup), field.rematches(swapped))
   more_byes = field.earlier_byes(swapped) - field.earlier_byes(lineup)
 
+  over_now = side_limit.players_over(field, lineup).size
   more_over = swapped.boards.sum(board => {
     if board.seats(leaving) or board.seats(arriving) {
       side_limit.fewest_over(field, board)
     } else {
       side_limit.over_on(field, board)
     }
-  }) - side_limit.players_over(field, lineup).size
+  }) - over_now
+
+  needs_sides = side_limit.players_over(field, swapped).size != over_now + more_over
 
   prove more_over == least_over(field, swapped.boards, leaving, arriving) - field.over_count(lineup)
 
@@ -58,8 +63,8 @@ pub fn effect(field: Field, lineup: Lineup, leaving: PlayerId, arriving: PlayerI
     if more_byes < 0 { return :spares_bye(lineup.player_at(:bye)) }
 
     // A rematch that points the same way as the limit is still given as the reason.
-    if more_over > 0 and has <= had { return :over_limit(more_over) }
-    if more_over < 0 and has >= had { return :over_limit(more_over) }
+    if more_over > 0 and has <= had { return :over_limit(more_over, needs_sides) }
+    if more_over < 0 and has >= had { return :over_limit(more_over, needs_sides) }
   }
 
   if has < had { return :avoids_rematch }
@@ -82,9 +87,12 @@ pub fn effect(field: Field, lineup: Lineup, leaving: PlayerId, arriving: PlayerI
     == swapped.boards.sum(board => least_penalty(field, board, leaving, arriving))
   proof better_sides_are_no_worse(field, swapped.boards, leaving, arriving)
 
-  change = weights.lineup_penalty(field, Lineup { ..swapped, boards })
-    - weights.lineup_penalty(field, lineup)
-  :penalty(change, asked_about is not none or left_over is not none)
+  best = weights.lineup_penalty(field, Lineup { ..swapped, boards })
+  :penalty(
+    best - weights.lineup_penalty(field, lineup),
+    asked_about is not none or left_over is not none,
+    needs_sides or weights.lineup_penalty(field, swapped) != best,
+  )
 }
 
 fn rematch_of(field: Field, lineup: Lineup, player: PlayerId) -> Board? {
@@ -108,12 +116,12 @@ spec fn rank(field: Field, lineup: Lineup, over: Int) -> (Bool, Int, Int, Int) {
 }
 
 spec fn is_against(effect: Effect) -> Bool {
-  if effect is :over_limit(change) { return change > 0 }
+  if effect is :over_limit(change, _) { return change > 0 }
   effect is :rematch(_) | :leaves_rematch(_) | :another_bye(_)
 }
 
 spec fn is_in_favor(effect: Effect) -> Bool {
-  if effect is :over_limit(change) { return change < 0 }
+  if effect is :over_limit(change, _) { return change < 0 }
   effect is :avoids_rematch | :spares_bye(_)
 }
 
@@ -166,9 +174,14 @@ pub spec fn is_true(
     :another_bye(player) => after.bye == player and field.bye_count(after) > field.bye_count(before)
     :avoids_rematch => field.rematch_count(after) < field.rematch_count(before)
     :spares_bye(player) => before.bye == player and field.bye_count(after) < field.bye_count(before)
-    :over_limit(change) => change != 0
+    :over_limit(change, needs_sides) => change != 0
+      and needs_sides == (field.over_count(after) != field.over_count(before) + change)
       and field.over_count(before) + change == least_over(field, after.boards, leaving, arriving)
-    :penalty(change, moves_rematch) => field.rematch_count(after) == field.rematch_count(before)
+    :penalty(change, moves_rematch, needs_sides) => field.rematch_count(after)
+        == field.rematch_count(before)
+      and needs_sides
+        == (field.over_count(after) != field.over_count(before)
+          or field.penalty(after) != field.penalty(before) + change)
       and least_over(field, after.boards, leaving, arriving) == field.over_count(before)
       and moves_rematch == after.boards.any(board => {
         is_rematch_for(field, board, arriving) or is_rematch_for(field, board, leaving)

@@ -297,6 +297,7 @@ test "? explains the weights, the tiebreaks and the keys, and each page fits 80 
   expect absences.contains("never played") and absences.contains("Esc close")
   limit = bench.press(right)
   expect limit.contains("A seat puts a player over the side limit") and limit.contains("Esc close")
+  expect limit.contains("judged with the better sides") and limit.contains("press 1, then 2.")
   expect not bench.press(escape).contains("How the desk works")
 }
 
