@@ -29,6 +29,17 @@ test "a list that repeats a player or a line is refused, by that line's number" 
   expect saved_names() == ["Ann Lee"]
 }
 
+test "a list's direction marks are dropped, and the rules on names then apply" {
+  var bench = Bench.new(club_named(["Ann"]))
+  _ = bench.press("a" + pasted("\u{200e}Gus\n\u{2068}Hal\u{2069}") + "\r")
+  expect saved_names() == ["Ann", "Gus", "Hal"]
+
+  expect bench.press(pasted("\u{200e}Ann\nIvy") + "\r")
+    .contains("Line 1: Someone already has that name.")
+  expect bench.press(pasted("J\x07o\nIvy") + "\r").contains("Line 1: A name can't contain control")
+  expect saved_names() == ["Ann", "Gus", "Hal"]
+}
+
 test "a list pairs a waiting round afresh" {
   var bench = Bench.new(club_of(4))
   _ = bench.press("p12a" + pasted("Ed\rFlo\rGus") + "\r")
