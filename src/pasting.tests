@@ -3,6 +3,7 @@ import system { FakeDisk, FakeLog }
 import ./bench { Bench, down, escape, pasted }
 import ./helpers { club_named, club_of }
 import ./storage
+import ./tournament { NameError }
 
 with Fs, Disk, FileInfo, FileControl = FakeDisk.new(), Log = FakeLog.new()
 
@@ -189,4 +190,52 @@ test "no list reaches the field of a name that's being changed" (
   screen = bench.press("n" + paste_of(lines, has_last_break))
   expect screen.contains("That's a list of {count} names.") == (count >= 2)
   expect count < 2 or bench.desk.typed == "Dee"
+}
+
+const direction_marks =
+  "\u{61c}\u{200e}\u{200f}\u{202a}\u{202b}\u{202c}\u{202d}\u{202e}\u{2066}\u{2067}\u{2068}\u{2069}"
+
+type Way = typing | pasting | listing | renaming
+
+// Enters a name at a desk that has Ann Lee and Dee. Returns the screen, and the names in the file.
+fn after_entering(name: Str, way: Way) -> (Text, List<Text>) {
+  _ = Fs.files.swap_remove("club.json")
+  var bench = Bench.new(club_named(["Dee", "Ann Lee"]))
+  screen = bench.press(match way {
+    :typing => "a{name}\r"
+    :pasting => "a{pasted(name)}\r"
+    :listing => "a{pasted("Gus\n{name}\nHal")}\r"
+    :renaming => "n\x15{pasted(name)}\r"
+  })
+
+  (screen, saved_names())
+}
+
+test "with direction marks anywhere in it, a name fares just as it does without them" (
+  sample: Sample,
+  way: Way,
+  insertions: [(u8, u8); 3],
+) {
+  marks = direction_marks.char_list()
+  var chars = sample.text.char_list()
+  for (at, mark) in insertions {
+    chars.insert(at % (chars.size + 1), marks[mark % marks.size])
+  }
+
+  marked = chars.map(char => "{char}").join("")
+  expect after_entering(marked, way) == after_entering(sample.text, way)
+}
+
+test "each direction mark is dropped, and no character near one is" {
+  for code in 0..0x2100 {
+    char = Char.of(u32(code)) else panic("these are all characters")
+    var club = club_of(0)
+    if direction_marks.contains("{char}") {
+      expect club.add_player("{char} A{char}b {char}") == 0 and club.players[0].name == "Ab"
+    } else if char.is_unsafe_to_print() {
+      expect club.add_player("A{char}b") fails NameError.unprintable
+    } else {
+      expect club.add_player("A{char}b") == 0 and club.players[0].name == "A{char}b"
+    }
+  }
 }
