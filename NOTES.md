@@ -50,6 +50,7 @@
 - A count, a saving or a tie under "why" ends "if you change sides too" when only exchanging the two seats wouldn't give it. So does a saving or a tie for which that would put more players over the side limit. That goes for confirmed rounds too, however old, and never for a line that says "at least".
 - An unconfirmed round isn't saved. A new result, a latecomer, a withdrawal or a change in who's away pairs it afresh, which undoes any swaps. It's dropped if fewer than two players are left to pair, or if the file now has another number of rounds. The desk says so each time.
 - A withdrawn player keeps any board that's already confirmed, and can come back later. Rounds that they miss while withdrawn score nothing.
+- Direction marks (U+061C, U+200E, U+200F, U+202A to U+202E, and U+2066 to U+2069) are dropped from a name that's typed, pasted or changed, before the rules on names apply.
 - Names can't be blank or contain control characters, and have to differ by more than case, the kind or number of spaces between words, and characters that aren't drawn. A file whose names differ only in those last two ways still opens. A player can be renamed or withdrawn, but not deleted.
 - In "Add players", Enter on an empty name asks for one. If a name can't be saved, the box comes back with that name in it, after the dialog that says so.
 - A paste with two or more lines that aren't blank is a list. Lines end in LF, CR or CRLF. Spaces around a name are ignored, and so is a blank line, or one with only characters that aren't drawn. Any other paste goes into the field. A terminal that doesn't mark pastes sends them as typing, and the desk takes them that way.

@@ -1,6 +1,5 @@
 // The state of the desk, and what the organizer can do at it. This module doesn't draw anything.
 import io
-import unicode
 import ./draft { Draft, Objection }
 import ./explain { Explanation }
 import ./later_rounds { Fault }
@@ -266,7 +265,7 @@ pub fn App.add_list(edit self) {
     old @sign_up is some(list)
       and saved.players
         == old @tournament.players
-          + list.lines.map(line => Player { name: unicode.trim(line.name) })
+          + list.lines.map(line => Player { name: tournament.as_stored(line.name) })
   }
 
   claim @typed == old @typed

@@ -1,5 +1,4 @@
 // A list of names that has been pasted, one to a line.
-import unicode
 import ./tournament { BadName, Tournament }
 
 // `number` counts from 1, and counts the blank lines too.
@@ -19,7 +18,7 @@ pub fn SignUp.from_paste(paste: Str) -> SignUp? {
   var lines = List<Line>()
   for at, line in paste.replace("\r\n", "\n").split_in(line_ends) {
     if not tournament.is_blank(line) {
-      lines.push(Line { number: at + 1, name: unicode.trim(line) })
+      lines.push(Line { number: at + 1, name: tournament.as_stored(line) })
     }
   }
 

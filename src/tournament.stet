@@ -121,7 +121,7 @@ pub fn Tournament.add_players(edit self, typed: [Text]) {
   // Everyone is added, in order, or else nobody is.
   claim if fails { @players == old @players }
   claim if succeeds {
-    @players == old @players + typed.map(name => Player { name: unicode.trim(name) })
+    @players == old @players + typed.map(name => Player { name: as_stored(name) })
   }
 
   var taken = taken_names(@players), joining = List<Player>()
@@ -391,11 +391,25 @@ fn taken_names(players: [Player], owner: PlayerId? = none) -> Set<Text> {
 // Returns the name as it will be stored. Players find their boards by name, so no two may read the
 // same.
 fn free_name(taken: Set<Text>, typed: Str) -> Text {
-  name = unicode.trim(typed)
+  name = as_stored(typed)
   if is_blank(name) { fail NameError.blank }
   if is_unprintable(name) { fail NameError.unprintable }
   if taken.has(as_read(name)) { fail NameError.taken }
   name
+}
+
+// The name without the spaces around it, or the direction marks that come unseen with copied text.
+pub fn as_stored(typed: Str) -> Text {
+  var name = ""
+  for char in typed.chars {
+    if not is_direction_mark(char) { name.push_char(char) }
+  }
+
+  unicode.trim(name)
+}
+
+fn is_direction_mark(char: Char) -> Bool {
+  char is '\u{61c}' | '\u{200e}' | '\u{200f}' | '\u{202a}'..='\u{202e}' | '\u{2066}'..='\u{2069}'
 }
 
 pub fn is_blank(name: Str) -> Bool { as_read(name).is_empty() }
