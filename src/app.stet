@@ -194,6 +194,14 @@ pub fn App.board(self) -> Board? { (try @lineup()).boards.get(@row) }
 pub fn App.record(edit self, outcome: Outcome?) {
   claim if storage.save returned _ { @tournament.rounds[old @round].outcomes[old @row] == outcome }
 
+  // A box opens with just the faults that the result has given later rounds, if there are any.
+  claim if storage.save returned _ and old @dialog is none {
+    every fault: Fault {
+      (@dialog is some(:spoiled(_, told)) and told.has(fault))
+        == fault.is_new(old @tournament.rounds, @tournament.rounds, old @round)
+    }
+  }
+
   board = @board() else return @refuse_result()
   previous = @tournament.rounds[@round].outcomes[@row]
   var changed = @tournament
