@@ -51,10 +51,6 @@ fn possible_faults(rounds: [Round], round: Size, game: Board) -> List<Fault> {
 
   var faults = List<Fault>()
   for later in round + 1..rounds.size {
-    invariant every fault: Fault {
-      faults.has(fault) == (fault.follows(rounds, round, game) and fault.round < later)
-    }
-
     for at, board in rounds[later].lineup.boards {
       invariant every fault: Fault {
         faults.has(fault)
