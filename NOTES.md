@@ -25,7 +25,7 @@
 - A round can be paired while results are missing. The desk warns before it's confirmed, and those games score nothing until they're entered.
 - Two players count as having met once their round is confirmed, whether or not it has a result, unless that result is a forfeit.
 - A forfeit is a result, and can be corrected or cleared. Its winner gets 1 point, which counts in their other opponents' tiebreaks, and an absent player gets none.
-- A result that spoils a later board, as in rule 16, is still saved. A box that only Esc closes says so, and gives each new fault in order of round and board. It leaves out a board that was a rematch already, and a player who was already over the limit there, for either reason. It covers a round from before the side limit too.
+- A result that spoils a later board, as in rule 16, is still saved. A box that only Esc closes says so, and gives each new fault in order of round and board. It leaves out a board that was a rematch already, and a player who was already over the limit there, for either reason. It covers a round from before the side limit too. There's no such box for results that the desk finds in a changed file.
 - A forfeit win isn't a bye, but each one adds 2000 to the penalty for that player's bye. Someone whose only games were forfeited hasn't played yet.
 - Before a round is confirmed, the desk names those to be paired who were absent for a forfeit in the round before. That doesn't stop it being confirmed. They come after the other warnings, and if they don't all fit, Page Down scrolls the question.
 - A player can be marked as away for the next round to be confirmed, any number of times. They aren't paired and can't be swapped, and the round lists them after its boards and bye, in order of entry. They get ½ when it's confirmed, and are back for the round after.
