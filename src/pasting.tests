@@ -208,7 +208,8 @@ fn after_entering(name: Str, way: Way) -> (Text, List<Text>) {
     :renaming => "n\x15{pasted(name)}\r"
   })
 
-  (screen, saved_names())
+  // Marks stay in the field until it's entered, so they hide an empty one's placeholder.
+  (screen.replace("│ Name │", "│ │"), saved_names())
 }
 
 test "with direction marks anywhere in it, a name fares just as it does without them" (
@@ -224,6 +225,11 @@ test "with direction marks anywhere in it, a name fares just as it does without 
 
   marked = chars.map(char => "{char}").join("")
   expect after_entering(marked, way) == after_entering(sample.text, way)
+}
+
+test "a name that's only direction marks is blank" {
+  (screen, names) = after_entering(direction_marks, each(Way.typing, Way.pasting, Way.renaming))
+  expect screen.contains("Type a name first.") and names == ["Dee", "Ann Lee"]
 }
 
 test "each direction mark is dropped, and no character near one is" {
