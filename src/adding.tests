@@ -1,5 +1,6 @@
 // These tests type into "Add players", where nothing may act as a command.
 import system { FakeDisk, FakeLog }
+import extra/term_ui as ui
 import ./bench { Bench, down, escape, left, pasted }
 import ./helpers { club_named }
 import ./storage
@@ -44,6 +45,11 @@ fn is_covered(bench: Bench) -> Bool {
 
 fn act(edit bench: Bench, step: Step) {
   match step {
+    // A Session can't be resumed after Ctrl-Z, so the desk goes on in a new one.
+    :key(26) => {
+      _ = bench.press("\x1a")
+      bench.session = ui.Session.new((80, 24))
+    }
     // Esc and Ctrl-C are the two ways out.
     :key(code) => if code is not 27 | 3 { _ = bench.press("{Char(code)}") }
     :enter => _ = bench.press("\r")

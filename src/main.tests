@@ -68,6 +68,17 @@ test "going back a word with Alt-B stays in the name that's being typed" {
   expect saved.rounds == two_rounds_in().rounds and saved.players.last()?.name == "Odile Marsh"
 }
 
+test "after Ctrl-Z, a name is still a name, and Esc still leaves the box" {
+  run_as_written()
+  storage.create("club.json", two_rounds_in())
+  keystrokes: List<Text> = ["aFre", "\x1a", "d\r", "\x1b", "q"]
+  for at, keys in keystrokes { Stdin.after(1s * (at + 1), keys) }
+
+  expect main() == 0
+  saved = storage.load("club.json")
+  expect saved.rounds == two_rounds_in().rounds and saved.players.last()?.name == "Fred"
+}
+
 // `stray` is typed after the key, and would change the file if that had left the place.
 table Place  | lead_up: Str | stray: Str {
   boards     | "\x1b[B"     | ""
