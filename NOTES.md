@@ -1,8 +1,5 @@
 # Notes
 
-## Open questions
-- When a changed file has a new name in a player's place, was that player renamed, or is it someone else? The file doesn't say. In listing lost results, the desk takes one new name on a board as a renaming, and two as other people.
-
 ## Rules that must always hold
 1. Nobody gets a rematch while a complete pairing without one exists. If none exists, the desk says so before I confirm.
 2. Every active player appears exactly once in a round, on a board, with the bye or away, and nobody else does.
@@ -22,49 +19,36 @@
 16. I'm told whenever a result that I enter, correct or clear makes a later confirmed board with no result a rematch, or puts one of its players over the side limit.
 
 ## Other rules
-- A round can be paired while results are missing. The desk warns before it's confirmed, and those games score nothing until they're entered.
-- Two players count as having met once their round is confirmed, whether or not it has a result, unless that result is a forfeit.
-- A forfeit is a result, and can be corrected or cleared. Its winner gets 1 point, which counts in their other opponents' tiebreaks, and an absent player gets none.
-- A result that spoils a later board, as in rule 16, is still saved. A box that only Esc closes says so, and gives each new fault in order of round and board. It leaves out a board that was a rematch already, and a player who was already over the limit there, for either reason. It covers a round from before the side limit too. There's no such box for results that the desk finds in a changed file.
-- A forfeit win isn't a bye, but each one adds 2000 to the penalty for that player's bye. Someone whose only games were forfeited hasn't played yet.
-- Before a round is confirmed, the desk names those to be paired who were absent for a forfeit in the round before. That doesn't stop it being confirmed. They come after the other warnings, and if they don't all fit, Page Down scrolls the question.
-- A player can be marked as away for the next round to be confirmed, any number of times. They aren't paired and can't be swapped, and the round lists them after its boards and bye, in order of entry. They get ½ when it's confirmed, and are back for the round after.
-- A round away isn't a bye, a game or a side, and adds nothing to the player's own tiebreaks. Its ½ is part of their score, so it counts in their opponents'.
-- Withdrawing a player cancels all their marks, and a withdrawn player can't be marked. They keep a round away that's already confirmed.
-- The last confirmed round can be taken back, as one saved change, if none of its boards has a result and no round is waiting. Otherwise the desk says why not. Its meetings, sides, bye and half points go. Players added, renamed or withdrawn since stay so, as do corrections to earlier rounds.
-- A mark stays with the round that it was made for. When a round is taken back, those who were away are marked again, unless they're withdrawn at that moment. A mark for a later round isn't shown, and `h` doesn't touch it, until that round is the next.
-- `f` and `u` work on the boards, and `h` in the standings. A result key in the standings, `f` included, enters nothing and says how to get to the boards.
-- Pairing needs at least two active players who aren't away. There's no set number of rounds.
-- Avoiding a rematch outranks avoiding a second bye. If every pairing without a rematch gives someone a second bye, the desk gives it, and says so before the round is confirmed. If a rematch can't be avoided anyway, the bye rule holds with no exception.
-- Swaps can't overrule either rule. A swap that breaks one is shown, since it may be a step toward a good pairing, but the round can't be confirmed like that.
-- The bye rule goes on past the second: nobody gets a third while someone else could take a second.
-- When a rematch can't be avoided, swaps may move it or add more. The desk says how many they added.
-- A seat puts a player over the side limit if their last two games were both on that side, or if they've already had at least two more games on it than on the other. A game with no result yet counts. A bye, a forfeit or a round away is skipped, and doesn't break a run. The bye puts nobody over the limit.
-- Rules 1 and 3 outrank the side limit: the desk puts someone over it sooner than give a rematch or a repeated bye that it could avoid, and says that it couldn't avoid going over. Once a rematch is certain, the limit comes before having the fewest rematches.
-- The penalties choose among the pairings with the fewest players over the side limit. A board's better sides are those that put fewer over it, and then those with the lower penalty.
-- Swaps may put players over the side limit, and the round can still be confirmed. The desk says how many more are over than in its own pairing, if any, and otherwise how many it couldn't avoid.
-- Those over the side limit are counted and then named, in the order of their seats, after the other warnings but before the absent players. If they don't all fit, Page Down scrolls the question.
-- A round that was confirmed before the desk had the side limit keeps its reasons, which never mention the limit. Its games count toward the limit in later rounds.
-- A swap exchanges the two players' seats as they are, and doesn't choose sides again.
-- Under "why", a swap is judged with the better sides on the boards that it changes. If it would add or remove a rematch or a repeated bye, or put more or fewer players over the side limit, that's given as the reason, and not a penalty. If it would do several of these, the reason is the one that comes first in the guide, except that a rematch is given in place of the side limit when both count against the swap, or both for it. A swap that only trades one rematch for another says so, and gives its figure.
-- A count, a saving or a tie under "why" ends "if you change sides too" when only exchanging the two seats wouldn't give it. So does a saving or a tie for which that would put more players over the side limit. That goes for confirmed rounds too, however old, and never for a line that says "at least".
-- An unconfirmed round isn't saved. A new result, a latecomer, a withdrawal or a change in who's away pairs it afresh, which undoes any swaps. It's dropped if fewer than two players are left to pair, or if the file now has another number of rounds. The desk says so each time.
-- A withdrawn player keeps any board that's already confirmed, and can come back later. Rounds that they miss while withdrawn score nothing.
-- Direction marks (U+061C, U+200E, U+200F, U+202A to U+202E, and U+2066 to U+2069) are dropped from a name that's typed, pasted or changed, before the rules on names apply.
-- Names can't be blank or contain control characters, and have to differ by more than case, the kind or number of spaces between words, and characters that aren't drawn. A file whose names differ only in those last two ways still opens. A player can be renamed or withdrawn, but not deleted.
-- In "Add players", Enter on an empty name asks for one. If a name can't be saved, the box comes back with that name in it, after the dialog that says so.
-- A paste with two or more lines that aren't blank is a list. Lines end in LF, CR or CRLF. Spaces around a name are ignored, and so is a blank line, or one with only characters that aren't drawn. Any other paste goes into the field. A terminal that doesn't mark pastes sends them as typing, and the desk takes them that way.
-- In "Add players", a list is shown with its count. Enter adds it and selects its last player, and Esc adds nobody. Both go back to the field as it was. A waiting round is paired afresh, as for one latecomer. When a name is being changed, a list is refused.
-- Each name on a list has to pass the rules for a typed name, against the players and the earlier lines. If one doesn't, the list is shown with that line's number, counting blank lines, and the reason, and Enter does nothing.
-- While a list is shown, pasting another replaces it, and other text is ignored. If it can't be saved, it's shown again after the dialog that says so.
-- A board or a player whose names fit takes one line. "(out)", "(away)" and the mark of a picked player don't count toward a name's 40 columns. Up and Down move by one board or player, and the selected one is wholly in view. Another may be partly scrolled out of sight, and its bracket is then open at that end.
-- At 24 rows or more, the warnings, the notice and the keys below the lists leave them at least nine lines. If there's more to say than that allows, the longest messages are cut, with "…".
-- The lists of lost results and of spoiled boards scroll, and the keys for that stay in view at 80 by 24.
-- A change that can't be saved isn't made, and a dialog says so until Esc is pressed. If a disk keeps failing at the very last step of a save, the file may hold the change all the same. Entering it again then succeeds, and any other change finds it there as one made elsewhere.
-- The desk makes sure that a file is on the disk before it shows what's in it, and doesn't open one if that fails.
-- If something else has changed the file, the desk's next change is refused, unless it's that very change, and the desk shows what the file now holds. The selection stays where it was. The desk says so if rounds or players that it had are gone from the file.
-- If an older copy replaces the file while the desk is open, the file wins, and whatever was entered since that copy is lost.
-- The dialog for a changed file counts and lists every result that the desk had and the file lacks or has differently, in order of round and board, by the names that the desk had. A result is only kept if the same round has it, for the same players on the same sides, though its board's number may differ.
-- A file that isn't a sound tournament is never overwritten, and `--demo` refuses any file that exists.
-- A key that's pressed with Alt is never a command. In a name, Alt-B, Alt-F and Alt-D work on words. A key within 50 ms of Esc counts as that key with Alt, since a terminal sends the two alike.
-- The exit code is 0 after `q`, 130 after Ctrl-C, 1 if the file or the terminal can't be used, and 2 for a wrong command line.
+
+### Pairing
+- **When.** Pairing needs at least two active players who aren't away, and there's no set number of rounds. A game with no result doesn't hold it up. That game scores nothing yet, but counts as a meeting and a side.
+- **Rematches and byes.** Avoiding a rematch outranks sharing out the byes, and the desk says so before the round is confirmed if that costs someone a repeated bye. Once a rematch is certain, the bye rule has no exception. It goes on past the second bye: nobody gets a third while someone else could take a second.
+- **The side limit.** A seat puts a player over it if their last two games were both on that side, or if they've had at least two more games on it than on the other. A bye, a forfeit or a round away is skipped, and doesn't break a run, and the bye puts nobody over. A round from before the desk had the limit counts toward it, but its own reasons never mention it.
+- **Swaps.** A swap exchanges two seats, and doesn't choose sides again. One that breaks rule 1 or 3 is shown, since it may be a step toward a good pairing, but can't be confirmed. Swaps may move or add rematches once one is certain, and may put players over the side limit. The desk says how many more of each there are than in its own pairing, and otherwise how many it couldn't avoid putting over.
+- **Warnings.** After those on rematches, byes and missing results, the desk counts and names the players over the side limit, in the order of their seats. It then names those to be paired who were absent for a forfeit in the round before, which doesn't stop the round being confirmed. If they don't all fit, Page Down scrolls the question.
+- **A waiting round** is paired afresh, without its swaps, after a new result, a latecomer or a pasted list, a withdrawal or a change in who's away. It's dropped if fewer than two players are left to pair, or if the file now has another number of rounds. The desk says so each time.
+- **"Why"** judges a swap with the better sides on the boards that it changes: those that put fewer over the side limit, and then those with the lower penalty. A change in rematches, repeated byes or players over the limit is given as the reason before any penalty. Of several, it's the first in the guide, except that a rematch is given in place of the limit when both point the same way. A swap that only trades one rematch for another says so, with its figure.
+- **"If you change sides too"** ends a count, a saving or a tie under "why", in a round of any age, when only exchanging the two seats wouldn't give it, or would put more players over the side limit. It never ends a line that says "at least".
+
+### Results and absences
+- **A forfeit** can be corrected or cleared like any result. The winner's point counts in their other opponents' tiebreaks, and an absent player gets none. A forfeit win isn't a bye, but each one adds 2000 to the penalty for that player's bye. Someone whose only games were forfeited hasn't played yet.
+- **A result that spoils a later board** (rule 16) opens a box that only Esc closes, with each new fault in order of round and board, even in a round from before the side limit. It leaves out a board that was a rematch already, and a player who was already over the limit there, for either reason. Results that the desk finds in a changed file open no such box.
+- **A round away** can be taken any number of times. The player can't be swapped, and is listed after the boards and the bye, in order of entry. The ½ comes when the round is confirmed. It isn't a bye, a game or a side, and counts only in the opponents' tiebreaks.
+- **A withdrawn player** keeps any board or round away that's already confirmed, and scores nothing for the rounds that they miss. Withdrawing cancels all their marks, and they can't be marked until they're back. Nobody can be deleted.
+- **Taking back a round** removes its meetings, sides, bye and half points, in one save, or else the desk says why it can't. Changes since then to the players or to earlier results stay. Those who were away are marked again, unless they're withdrawn. A mark stays with the round that it was made for, and isn't shown or changed by `h` until that round is the next.
+
+### Names
+- **A name** can't be blank or contain control characters, and has to differ from the others by more than case, the kind or number of spaces between words, and characters that aren't drawn. A file whose names differ only in those last two ways still opens. Before these rules apply, the desk drops the spaces around a name and its direction marks (U+061C, U+200E, U+200F, U+202A to U+202E, and U+2066 to U+2069). Enter on an empty name asks for one.
+- **A paste is a list** if two or more of its lines aren't blank, and otherwise goes into the field. Lines end in LF, CR or CRLF, and one with nothing that's drawn is blank. A terminal that doesn't mark pastes sends them as typing. A list is refused as a player's new name.
+- **In "Add players", a list** is shown with its count, until Enter adds it and selects its last player, or Esc adds nobody. Both go back to the field as it was. Meanwhile another list replaces it, and other text is ignored. Each name is checked against the players and the earlier lines. If one fails, the desk gives the reason and that line's number, counting blank lines, and Enter does nothing.
+
+### The file
+- **A change that can't be saved** isn't made, and a box says so until Esc is pressed. "Add players" then comes back with its name or list. If the disk keeps failing at the last step of a save, the file may hold the change all the same. Entering it again then succeeds, and any other change finds it there as one made elsewhere.
+- **A changed file** doesn't refuse the very change that it already holds. Otherwise the desk shows what the file holds, leaves the selection where it was, and says if rounds or players are gone. It counts the lost results, and lists them in order of round and board, by the names that it had. A result is kept only if the same round has it for the same players on the same sides, on any board.
+- **A file** is only opened once the desk has made sure that it's on the disk. One that isn't a sound tournament is never overwritten, and `--demo` refuses any file that exists.
+
+### The screen and the keys
+- **Rows.** A board or a player whose names fit takes one line. "(out)", "(away)" and the mark of a picked player don't count toward a name's 40 columns. Up and Down move by one board or player, and the selected one is wholly in view. Another may be partly out of sight, and its bracket is then open at that end.
+- **Messages.** At 24 rows or more, the text below the lists leaves them at least nine lines, and the longest messages are cut, with "…", to allow that. The lists of lost results and of spoiled boards scroll, and their keys stay in view at 80 by 24.
+- **Keys.** `f` and `u` work on the boards, and `h` in the standings, where a result key or `f` only says how to get to the boards. A key with Alt is never a command, and one within 50 ms of Esc counts as having Alt, since a terminal sends the two alike. In a name, Alt-B, Alt-F and Alt-D work on words.
+- **The exit code** is 0 after `q`, 130 after Ctrl-C, 1 if the file or the terminal can't be used, and 2 for a wrong command line.
