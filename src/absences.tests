@@ -226,6 +226,16 @@ test "only the last round is taken back, with no result in it and no round waiti
   expect storage.load("club.json").rounds.map(round => round.missing_results()) == [2, 2]
 }
 
+test "h does nothing on the boards, and u does nothing in the standings" {
+  var bench = desk_with("Ann Bo Cy Dee")
+  _ = bench.press("pc\r")
+  saved = Fs.files["club.json"]
+  for key in ["h", "\t", "u", "\r"] {
+    _ = bench.press(key)
+    expect bench.desk.dialog is none and Fs.files["club.json"] == saved
+  }
+}
+
 test "a round isn't taken back from under a result that another desk has entered" {
   var bench = desk_with("Ann Bo")
   _ = bench.press("pc\ru")

@@ -14,6 +14,15 @@ fn after_a_win() -> Bench {
   bench
 }
 
+test "a file with an empty JSON object is a new tournament, which takes its first player" {
+  Fs.files["club.json"] = copy `{}`.bytes
+  var bench = Bench.reopened()
+  screen = bench.press("")
+  expect screen.contains("0 players") and screen.contains("No round has been paired yet.")
+  _ = bench.press("aAnn\r")
+  expect storage.load("club.json") == club_named(["Ann"])
+}
+
 test "Enter on an empty name asks for one, and the next name is still a name" {
   var bench = after_a_win()
   asked = bench.press("aEd\r\r")

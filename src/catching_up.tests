@@ -1,7 +1,7 @@
 // These tests change the file under an open desk, and read what it says was lost, at 80 by 24.
 import random
 import system { FakeDisk, FakeLog }
-import ./bench { Bench, boards, down, escape }
+import ./bench { Bench, boards, choose, down, escape, left }
 import ./helpers { club_named, drop_last_round, play, play_at_random, random_club, random_outcome }
 import ./lineup { PlayerId }
 import ./storage
@@ -47,6 +47,57 @@ test "a result that another desk has corrected is listed, and one that it added 
   _ = bench.press("aGus\r")
   expect_lost(edit bench, ["Round 1: Ann beat Bo."])
   expect storage.load("club.json") == other.desk.tournament
+}
+
+// Ann has beaten Bo, and their board is selected.
+fn after_a_win() -> Bench {
+  var bench = Bench.new(club_named(["Ann", "Bo", "Cy", "Dee"]))
+  expect bench.press("pc\r1").contains("Saved: Ann beat Bo.")
+  bench
+}
+
+test "a file that's no longer a tournament is left alone, until its contents are put back" {
+  var bench = after_a_win()
+  good = Fs.files["club.json"]
+  Fs.files["club.json"] = copy "shopping list".bytes
+  screen = bench.press("{down}d")
+  expect screen.contains("That change wasn't saved.")
+  expect screen.contains("The file no longer holds a tournament")
+  expect Fs.files["club.json"] == "shopping list"
+
+  _ = bench.press(escape)
+  Fs.files["club.json"] = good
+  expect bench.press("d").contains("Saved: Cy drew with Dee.")
+  expect storage.load("club.json").rounds[0].outcomes == [:first_won, :draw]
+}
+
+test "a correction at another desk is listed, and the round that it spoils opens no box" {
+  var bench = Bench.new(club_named(["Ann", "Bo"]))
+  _ = bench.press("pc\rfbpc\r")
+  var other = Bench.reopened()
+  _ = other.press("{left}1")
+  _ = bench.press("d")
+  expect_lost(edit bench, ["Round 1: Ann and Bo were both absent."])
+  expect bench.press(escape).contains("Round 2 of 2: 1 result to come")
+    and bench.desk.dialog is none
+  expect storage.load("club.json").rounds[1].outcomes == [none]
+}
+
+test "one new name on a board is a renaming, and two are other people" {
+  var bench = after_a_win(), other = Bench.reopened()
+  choose(edit other, "Ann")
+  _ = other.press("na\r")
+  is_bo_renamed = each(false, true)
+  if is_bo_renamed {
+    choose(edit other, "Bo")
+    _ = other.press("nb\r")
+  }
+
+  _ = bench.press("{down}d")
+  expect_lost(edit bench, if is_bo_renamed { ["Round 1: Ann beat Bo."] } else { [] })
+  _ = bench.press(escape)
+  loser = if is_bo_renamed { "Bob" } else { "Bo" }
+  expect boards(edit bench) == ["1 Anna 1–0 {loser}", "2 Cy · Dee"]
 }
 
 // A desk that has `had` tries to add a player, when its file holds `found`.

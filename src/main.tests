@@ -2,7 +2,8 @@
 import sockets { FakeSignals }
 import system { FakeDisk, FakeEnv, FakeLog, FakeStdin, FakeStdout }
 import unix { FakeTerminal }
-import ./helpers { two_rounds_in }
+import ./bench { Bench, boards, down }
+import ./helpers { club_named, two_rounds_in }
 
 with Env = FakeEnv { vars: Map(), arguments: ["club.json"] },
   Fs, Disk, FileInfo, FileControl = FakeDisk.new(),
@@ -18,6 +19,19 @@ test "q quits, and the terminal is put back" {
   Stdin.after(2s, "q")
   expect main() == 0 and Terminal.mode is :normal
   expect Stdout.out.contains("Standings")
+}
+
+test "q doesn't save a round that's waiting, or its swaps" {
+  run_as_written()
+  storage.create("club.json", club_named(["Ann", "Bo", "Cy", "Dee"]))
+  Stdin.after(1s, "p2{down}1")
+  Stdin.after(2s, "q")
+  expect main() == 0 and Stdout.out.contains("Swapped")
+  expect storage.load("club.json").rounds.is_empty()
+
+  var bench = Bench.reopened()
+  _ = bench.press("p")
+  expect boards(edit bench) == ["1 Ann 0 v 0 Bo", "2 Cy 0 v 0 Dee"]
 }
 
 test "Ctrl-C isn't a success" {
@@ -36,6 +50,15 @@ test "the terminal is put back after SIGTERM" {
 test "it says so if there's no terminal" {
   Terminal.attached = false
   expect main() == 1 and Log.lines.any(line => line.contains("can't use the terminal"))
+}
+
+test "a wrong command line is reported, and creates no file" {
+  run_as_written()
+  (line, complaint) =
+    each(("", "FILE"), ("a.json b.json", "too many arguments"), ("--nope a.json", "--nope"))
+  Env.arguments = line.words().map(word => "{word}")
+  expect main() == 2 and Log.lines.any(said => said.contains(complaint))
+  expect Fs.files.is_empty() and Stdout.out.is_empty()
 }
 
 test "a file that isn't a tournament is reported, and left alone" {
