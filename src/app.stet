@@ -5,6 +5,7 @@ import ./explain { Explanation }
 import ./later_rounds { Fault }
 import ./lineup { Board, Lineup, PlayerId, Side }
 import ./losses
+import ./reports { Unsaved }
 import ./sign_up { SignUp }
 import ./standings { Standing }
 import ./storage
@@ -19,16 +20,10 @@ pub type Dialog =
   | why(Explanation)
   | guide(page: Size)
   | not_saved(Unsaved)
+  // A change from "Add players" wasn't saved, and that box comes back afterward.
+  | not_added(Unsaved)
   // A result has been saved, as `news` says, and has given later rounds these faults.
   | spoiled(news: Text, faults: List<Fault>)
-
-pub data Unsaved {
-  reason: Text,
-  // A line for each result that the desk had, and lost to a file that was changed elsewhere.
-  lost: List<Text>,
-  // True if the change came from "Add players", which comes back afterward.
-  was_adding: Bool,
-}
 
 pub type App {
   path: Path,
@@ -113,11 +108,16 @@ pub fn App.show_later_round(edit self) {
   if @round < @last_round() { @show_round(@round + 1) }
 }
 
-// Every change to the tournament goes through here. It shows `news` once the change is saved. If
-// it can't be, it says why and returns false.
-fn App.commit(edit self, take changed: Tournament, news: Str) -> Bool {
-  claim result == (storage.save returned _)
-  claim if result { @tournament == old changed }
+// Saves a change and shows `news` of it, or fails with an Unsaved for the caller to show.
+fn App.commit(edit self, take changed: Tournament, news: Str) {
+  sequel = @save(changed)
+  @notice = "Saved: {news}{sequel}"
+}
+
+// Every change to the tournament goes through here. It returns what `take_up` says of the draft.
+fn App.save(edit self, take changed: Tournament) -> Text {
+  claim succeeds == (storage.save returned _)
+  claim if succeeds { @tournament == old changed }
 
   // However it ends, the selection stays on any round and player that are still there, so that a
   // key which is pressed again acts on the same game or player.
@@ -125,39 +125,27 @@ fn App.commit(edit self, take changed: Tournament, news: Str) -> Bool {
   claim if old @player < @tournament.players.size { @player == old @player }
 
   storage.save(@path, @tournament, changed) catch e {
-    var lost = List<Text>()
-    reason = match e {
-      io.Error(problem) => "{problem}. Put that right, and then enter it again."
-      storage.Damaged(damage) => "The file no longer holds a tournament: {damage.reason}."
-      storage.Overtaken(other) => {
-        loss = if other.found.carries_on(@tournament) {
-          ""
-        } else {
-          " Rounds or players that the desk had are gone from it, so check what's selected."
-        }
-
-        lost = losses.between(@tournament, other.found).map(gone => {
-          "Round {gone.round + 1}: {@describe(gone.board, gone.outcome)}."
-        })
-
-        sequel = take_up(edit self, other.found)
-        "The file had changed since this desk last saved it. The desk now shows what's in it.{loss}{sequel}"
-      }
+    fail match e {
+      io.Error(problem) => reports.disk_failure(problem)
+      storage.Damaged(damaged) => reports.damaged_file(damaged)
+      storage.Overtaken(other) => catch_up(edit self, other.found)
     }
-
-    @dialog = :not_saved(Unsaved { reason, lost, was_adding: @dialog == :add_player })
-    return false
   }
 
-  // A draft that has just been confirmed isn't one that was dropped.
-  if changed.rounds.size > @tournament.rounds.size { @draft = none }
-  sequel = take_up(edit self, changed)
-  @notice = "Saved: {news}{sequel}"
-  true
+  take_up(edit self, changed)
+}
+
+// Takes up a file that was changed elsewhere, and says what that has cost the desk.
+fn catch_up(edit desk: App, take found: Tournament) -> Unsaved {
+  lost = losses.between(desk.tournament, found)
+  var unsaved = reports.changed_file(desk.tournament.players, lost)
+  unsaved.reason.add(take_up(edit desk, found))
+  unsaved
 }
 
 // Shows what the file now holds. If that changes the draft, it returns a sentence that says so.
-// It isn't a method, since only its caller can show that the tournament came from a save.
+// This and `catch_up` aren't methods, since only `App.save` can show that the tournament came from
+// a save.
 fn take_up(edit desk: App, take saved: Tournament) -> Text {
   next_round = desk.tournament.rounds.size
   waiting = desk.draft.take()
@@ -207,13 +195,18 @@ pub fn App.record(edit self, outcome: Outcome?) {
   var changed = @tournament
   changed.record(@round, @row, outcome)
 
-  var news = "{@describe(board, outcome)}."
+  var news = "{reports.result_on(@tournament.players, board, outcome)}."
   if previous is not none and previous != outcome {
-    news.add(" Before: {@describe(board, previous)}.")
+    news.add(" Before: {reports.result_on(@tournament.players, board, previous)}.")
   }
 
   faults = later_rounds.new_faults(@tournament.rounds, changed.rounds, @round, @row)
-  if @commit(changed, news) and not faults.is_empty() { @dialog = :spoiled(@notice, faults) }
+  @commit(changed, news) catch unsaved {
+    @dialog = :not_saved(unsaved)
+    return
+  }
+
+  if not faults.is_empty() { @dialog = :spoiled(@notice, faults) }
 }
 
 pub fn App.ask_about_forfeit(edit self) {
@@ -230,19 +223,6 @@ fn App.refuse_result(edit self) {
   @notice = "{worth}, and needs no result."
 }
 
-fn App.describe(self, board: Board, outcome: Outcome?) -> Text {
-  (first, second) = (@name_of(board.first), @name_of(board.second))
-  match outcome {
-    :first_won => "{first} beat {second}"
-    :second_won => "{second} beat {first}"
-    :draw => "{first} drew with {second}"
-    :first_by_forfeit => "{first} beat {second} by forfeit"
-    :second_by_forfeit => "{second} beat {first} by forfeit"
-    :both_absent => "{first} and {second} were both absent"
-    none => "no result for {first} and {second}"
-  }
-}
-
 pub fn App.start_adding(edit self) {
   @typed.clear()
   @dialog = :add_player
@@ -253,7 +233,10 @@ pub fn App.add_player(edit self) {
   var changed = @tournament
   player = changed.add_player(@typed) catch problem { return @notice.add(problem.message) }
   news = "{changed.players[player].name} plays from round {@tournament.rounds.size + 1}."
-  if not @commit(changed, news) { return }
+  @commit(changed, news) catch unsaved {
+    @dialog = :not_added(unsaved)
+    return
+  }
 
   @typed.clear()
   @player = player
@@ -281,7 +264,10 @@ pub fn App.add_list(edit self) {
   edit list = @sign_up else return
   changed = list.try_on(@tournament) else return
   news = "{list.lines.size} players play from round {@tournament.rounds.size + 1}."
-  if not @commit(changed, news) { return }
+  @commit(changed, news) catch unsaved {
+    @dialog = :not_added(unsaved)
+    return
+  }
 
   @sign_up = none
   @player = @tournament.players.size - 1
@@ -296,7 +282,12 @@ pub fn App.rename(edit self) {
   var changed = @tournament
   changed.rename(@player, @typed) catch problem { return @notice.add(problem.message) }
   news = "{@name_of(@player)} is now {changed.players[@player].name}."
-  if @commit(changed, news) { @dialog = none }
+  @commit(changed, news) catch unsaved {
+    @dialog = :not_saved(unsaved)
+    return
+  }
+
+  @dialog = none
 }
 
 // Withdraws the selected player, or brings them back.
@@ -305,7 +296,8 @@ pub fn App.toggle_withdrawn(edit self) {
   var changed = @tournament
   changed.set_active(@player, is_returning)
   change = if is_returning { "is back" } else { "is withdrawn" }
-  _ = @commit(changed, "{@name_of(@player)} {change} from round {@tournament.rounds.size + 1}.")
+  news = "{@name_of(@player)} {change} from round {@tournament.rounds.size + 1}."
+  @commit(changed, news) catch unsaved { @dialog = :not_saved(unsaved) }
 }
 
 // Marks the selected player as away for the next round, or removes that mark.
@@ -319,7 +311,8 @@ pub fn App.toggle_away(edit self) {
   var changed = @tournament
   changed.set_away(@player, is_leaving)
   change = if is_leaving { "is away" } else { "is no longer away" }
-  _ = @commit(changed, "{name} {change} for round {@tournament.rounds.size + 1}.")
+  news = "{name} {change} for round {@tournament.rounds.size + 1}."
+  @commit(changed, news) catch unsaved { @dialog = :not_saved(unsaved) }
 }
 
 fn App.can_pair(self) -> Bool { @tournament.players_to_pair().size >= 2 }
@@ -380,7 +373,15 @@ pub fn App.confirm(edit self) {
   draft = @draft else return
   var changed = @tournament
   draft.confirm(edit changed) catch objection { return @refuse(objection) }
-  if @commit(changed, "round {changed.rounds.size} is confirmed.") { @show_round(@last_round()) }
+
+  // The save drops the draft, which isn't news here, since it has become the new round.
+  _ = @save(changed) catch unsaved {
+    @dialog = :not_saved(unsaved)
+    return
+  }
+
+  @notice = "Saved: round {@tournament.rounds.size} is confirmed."
+  @show_round(@last_round())
 }
 
 // Why the confirmed round on the screen can't be taken back, if it can't.
@@ -424,7 +425,8 @@ pub fn App.take_back(edit self) {
   if @refuses_take_back() { return }
   var changed = @tournament
   changed.take_back()
-  _ = @commit(changed, "round {@round + 1} is taken back.")
+  news = "round {@round + 1} is taken back."
+  @commit(changed, news) catch unsaved { @dialog = :not_saved(unsaved) }
 }
 
 pub fn App.ask_why(edit self) {

@@ -1,9 +1,10 @@
 // The boxes that open over the desk. While one is open, it takes every key.
 import extra/term_ui as ui
-import ./app { App, Unsaved }
+import ./app { App, Dialog }
 import ./explain { Explanation }
 import ./guide
 import ./later_rounds { Fault }
+import ./reports { Unsaved }
 import ./sign_up { SignUp }
 import ./styles { Hint, hint, hints, notice_line }
 import ./tournament { Outcome }
@@ -19,7 +20,8 @@ pub fn show(edit desk: App) {
     :take_back => take_back(edit desk)
     :why(explanation) => why(edit desk, explanation)
     :guide(page) => guide_pages(edit desk, page)
-    :not_saved(unsaved) => not_saved(edit desk, unsaved)
+    :not_saved(unsaved) => not_saved(edit desk, unsaved, next: none)
+    :not_added(unsaved) => not_saved(edit desk, unsaved, next: :add_player)
     :spoiled(news, faults) => spoiled(edit desk, news, faults)
   }
 }
@@ -179,7 +181,7 @@ fn guide_pages(edit desk: App, shown: Size) {
 }
 
 // Only Esc closes this, so that someone who is typing results quickly can't miss it.
-fn not_saved(edit desk: App, unsaved: Unsaved) {
+fn not_saved(edit desk: App, unsaved: Unsaved, next: Dialog?) {
   ui.dialog("not saved", "Not saved", width: :fixed(64), gap: 1, () => {
     ui.text("That change wasn't saved.", style: styles.bad)
     ui.text(unsaved.reason)
@@ -191,9 +193,7 @@ fn not_saved(edit desk: App, unsaved: Unsaved) {
       lines_to_read(unsaved.lost)
     }
 
-    if ui.is_pressed(:escape) {
-      desk.dialog = if unsaved.was_adding { :add_player } else { none }
-    }
+    if ui.is_pressed(:escape) { desk.dialog = next }
   })
 }
 

@@ -1,21 +1,38 @@
-// Works out which results the desk loses when it takes up a file that was changed elsewhere.
+// Works out what the desk loses when it takes up a file that was changed elsewhere.
 import ./lineup { Board, PlayerId }
 import ./tournament { Outcome, Player, Round, Tournament }
 
 // `round` is counted from 0. The players are those of the tournament that had the result.
-pub data Loss { round: Size, board: Board, outcome: Outcome }
+pub data LostResult { round: Size, board: Board, outcome: Outcome }
 
-// The results that `had` has and `found` doesn't, in order of round and board. A result is kept if
-// that round still has it, for the same players on the same sides, on any board.
-pub fn between(had: Tournament, found: Tournament) -> List<Loss> {
+pub data Losses {
+  results: List<LostResult>,
+  // True if the file lacks a player or a round's pairing, as an older copy of it does.
+  has_rounds_or_players: Bool,
+}
+
+// What `had` has and `found` doesn't.
+pub fn between(had: Tournament, found: Tournament) -> Losses {
+  Losses { results: lost_results(had, found), has_rounds_or_players: not carries_on(had, found) }
+}
+
+fn carries_on(had: Tournament, found: Tournament) -> Bool {
+  kept = found.rounds.first_items(had.rounds.size)
+  found.players.size >= had.players.size
+    and kept.map(round => round.lineup) == had.rounds.map(round => round.lineup)
+}
+
+// These are in order of round and board. A result is kept if that round still has it, for the same
+// players on the same sides, on any board.
+fn lost_results(had: Tournament, found: Tournament) -> List<LostResult> {
   identities = identify(had.players, found.players)
-  var lost = List<Loss>()
+  var lost = List<LostResult>()
   for number, round in had.rounds {
     kept = if found.rounds.get(number) is some(other) { outcomes_by_board(other) } else { Map() }
     for at, board in round.lineup.boards {
       outcome = round.outcomes[at] else continue
       if same_game(board, identities) is some(game) and kept.get(game) == outcome { continue }
-      lost.push(Loss { round: number, board, outcome })
+      lost.push(LostResult { round: number, board, outcome })
     }
   }
 

@@ -308,13 +308,6 @@ pub fn Tournament.record(edit self, round: Size, board: Size, outcome: Outcome?)
   @rounds[round].outcomes[board] = outcome
 }
 
-// False if this lacks a player or a pairing that `earlier` had, as an older copy of the file does.
-pub fn Tournament.carries_on(self, earlier: Tournament) -> Bool {
-  kept = @rounds.first_items(earlier.rounds.size)
-  @players.size >= earlier.players.size
-    and kept.map(round => round.lineup) == earlier.rounds.map(round => round.lineup)
-}
-
 // Says what's wrong with a tournament that was read from a file, which someone may have edited.
 pub fn Tournament.damage(self) -> Text? {
   // This asks less than `free_name`, since a saved file may hold names that only look alike.
