@@ -3,9 +3,10 @@ import io
 import ./draft { Draft, Objection }
 import ./explain { Explanation }
 import ./later_rounds { Fault }
-import ./lineup { Board, Lineup, PlayerId, Side }
+import ./lineup { Board, PlayerId, Side }
 import ./losses
 import ./reports { Unsaved }
+import ./sheet { Row, Sheet }
 import ./sign_up { SignUp }
 import ./standings { Standing }
 import ./storage
@@ -37,7 +38,7 @@ pub type App {
   pub picked: PlayerId? = none,
   // The round on the screen, counted from 0. The draft comes after the confirmed ones.
   pub readonly round: Size = 0,
-  // The selected row of that round. The bye comes after the boards, and then those who are away.
+  // The selected row of that round's sheet.
   pub row: Size = 0,
   // The selection in the standings, which stays with the player as they move up or down.
   pub player: PlayerId = 0,
@@ -80,19 +81,13 @@ pub fn App.shown_draft(self) -> read Draft? {
   if @round == @tournament.rounds.size and @draft is some(draft) { draft } else { none }
 }
 
-// The lineup on the screen, or none before the first round.
-pub fn App.lineup(self) -> Lineup? {
-  if @shown_draft() is some(draft) { draft.lineup } else { @tournament.rounds.get(@round)?.lineup }
+// The round on the screen, or none before the first.
+pub fn App.sheet(self) -> Sheet? {
+  if @shown_draft() is some(draft) { return draft.sheet() }
+  (try @tournament.rounds.get(@round)).sheet()
 }
 
-// Those who are away for the round on the screen.
-pub fn App.away(self) -> [PlayerId] {
-  if @shown_draft() is some(draft) { return draft.field.away }
-  if @tournament.rounds.get(@round) is some(round) { round.away } else { [] }
-}
-
-// The player in the selected row, if it's that of someone who's away.
-pub fn App.selected_away(self) -> PlayerId? { @away().get(@row - (try @lineup()).row_count()) }
+pub fn App.selected_row(self) -> Row? { (try @sheet()).row(@row) }
 
 fn App.show_round(edit self, round: Size) {
   @round = round
@@ -176,7 +171,9 @@ fn App.keep_or_redo(edit self, take draft: Draft, round: Size) -> Text {
 }
 
 // The selected game, or none if the bye or someone who's away is selected.
-pub fn App.board(self) -> Board? { (try @lineup()).boards.get(@row) }
+pub fn App.board(self) -> Board? {
+  if @selected_row() is some(:board(board)) { board } else { none }
+}
 
 // Enters, corrects or clears the selected board's result.
 pub fn App.record(edit self, outcome: Outcome?) {
@@ -214,10 +211,10 @@ pub fn App.ask_about_forfeit(edit self) {
 }
 
 fn App.refuse_result(edit self) {
-  worth = if @selected_away() is none {
-    "A bye is worth a point"
-  } else {
+  worth = if @selected_row() is some(:away(_)) {
     "A round away is worth ½"
+  } else {
+    "A bye is worth a point"
   }
 
   @notice = "{worth}, and needs no result."
@@ -335,13 +332,13 @@ pub fn App.discard_draft(edit self) {
 
 // Picks a player in the selected row of the draft. Picking a second one swaps the two.
 pub fn App.pick(edit self, side: Side) {
-  if @selected_away() is some(away) {
-    return @notice.add("{@name_of(away)} is away, and can't be swapped.")
+  player = match @selected_row() else return {
+    :board(board) => board.player(side)
+    :bye(player) => player
+    :away(player) => return @notice.add("{@name_of(player)} is away, and can't be swapped.")
   }
 
   edit draft = @draft else return
-  player =
-    draft.lineup.player_at(if @row < draft.lineup.boards.size { :at(@row, side) } else { :bye })
   earlier = @picked.take() else {
     @picked = player
     return
@@ -430,8 +427,7 @@ pub fn App.take_back(edit self) {
 }
 
 pub fn App.ask_why(edit self) {
-  lineup = @lineup() else return
-  if @row >= lineup.row_count() + @away().size { return }
+  if @selected_row() is none { return }
   @dialog = :why(
     if @shown_draft() is some(draft) {
       explain.in_draft(@tournament, draft, @row)

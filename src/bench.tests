@@ -2,6 +2,7 @@
 import extra/term_ui as ui
 import extra/tui
 import ./app { App }
+import ./lineup { Lineup }
 import ./storage
 import ./tournament { Tournament }
 import ./view
@@ -42,6 +43,9 @@ pub fn Bench.press(edit self, keys: Str) -> Text {
   @rows = @frame.text().replace("\u{a0}", " ").lines().map(line => "{line}")
   @rows.map(row => squeezed(row)).join("\n")
 }
+
+// The lineup of the round on the screen.
+pub fn Bench.lineup(self) -> Lineup { (@desk.sheet() else panic("there's no round")).lineup }
 
 // The lines inside the panel or dialog whose title starts like this, leaving out blank ones.
 pub fn Bench.inside(self, title: Str) -> List<Text>? {

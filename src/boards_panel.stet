@@ -2,19 +2,12 @@
 import extra/term_ui as ui
 import extra/tui { Style }
 import ./app { App }
-import ./lineup { Lineup, Side }
-import ./name_cell
+import ./lineup { Side }
+import ./round_table
 import ./styles { Hint, hint }
 import ./tournament { Outcome }
 
-pub const name = "boards"
-
-const columns = [
-  ui.TableColumn { title: "#", width: :fit, align: :right },
-  ui.TableColumn { title: "First" },
-  ui.TableColumn { title: "Result", width: :fixed(6), align: :center },
-  ui.TableColumn { title: "Second" },
-]
+const result_column = ui.TableColumn { title: "Result", width: :fixed(6), align: :center }
 
 table outcome_text(outcome: Outcome?) -> Str {
   :first_won         => "1–0"
@@ -27,18 +20,16 @@ table outcome_text(outcome: Outcome?) -> Str {
 }
 
 pub fn show(edit desk: App) {
-  lineup = desk.lineup() else return welcome()
+  if desk.sheet() is none { return welcome() }
   ui.panel("Round {desk.round + 1}", width: :weighted(11), () => {
-    rows = lineup.row_count() + desk.away().size
-    desk.row = ui.table_list(name, columns, rows, desk.row, (row, column) => {
-      if row < lineup.boards.size {
-        board_cell(desk, lineup, row, column)
-      } else if row < lineup.row_count() {
-        bye_cell(desk, lineup, column)
-      } else {
-        away_cell(desk, row - lineup.row_count(), column)
-      }
-    })
+    round = desk.tournament.rounds[desk.round]
+    desk.row = round_table.show(
+      desk,
+      round.sheet(),
+      result_column,
+      middle_cell: (row, _) => ui.label(outcome_text(round.outcomes[row]), align: :center),
+      seat_style: (row, side) => name_style(side, round.outcomes[row]),
+    )
 
     if ui.is_pressed(:char('1')) { desk.record(:first_won) }
     if ui.is_pressed(:char('2')) { desk.record(:second_won) }
@@ -72,36 +63,8 @@ fn welcome() {
   })
 }
 
-fn board_cell(desk: App, lineup: Lineup, row: Size, column: Size) {
-  outcome = desk.tournament.rounds[desk.round].outcomes[row]
-  board = lineup.boards[row]
-  match column {
-    0 => ui.label("{row + 1}", align: :right)
-    1 => name_cell.show(desk.name_of(board.first), style: name_style(:first, outcome))
-    2 => ui.label(outcome_text(outcome), align: :center)
-    else => name_cell.show(desk.name_of(board.second), style: name_style(:second, outcome))
-  }
-}
-
 table name_style(side: Side, outcome: Outcome?) -> Style {
   :first  | :first_won or :first_by_forfeit   => styles.good
   :second | :second_won or :second_by_forfeit => styles.good
   _       | _                                 => styles.plain
-}
-
-fn bye_cell(desk: App, lineup: Lineup, column: Size) {
-  match column {
-    1 => name_cell.show(desk.name_of(lineup.player_at(:bye)))
-    2 => ui.label("bye", align: :center)
-    else => ui.label("")
-  }
-}
-
-// `at` counts from the first of those who are away.
-pub fn away_cell(desk: App, at: Size, column: Size) {
-  match column {
-    1 => name_cell.show(desk.name_of(desk.away()[at]))
-    2 => ui.label("away", align: :center)
-    else => ui.label("")
-  }
 }

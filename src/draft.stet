@@ -6,6 +6,7 @@ import ./lineup { Lineup, PlayerId }
 import ./pairing
 import ./penalties { Form }
 import ./rules { is_complete }
+import ./sheet { Sheet }
 import ./tournament { Round, Tournament }
 
 pub type Draft {
@@ -75,6 +76,8 @@ pub fn Draft.is_current(self, tournament: Tournament) -> Bool {
 
   @field == Field.for_next_round(tournament)
 }
+
+pub fn Draft.sheet(self) -> Sheet { Sheet { lineup: @lineup, away: @field.away } }
 
 pub fn Draft.swap(edit self, a: PlayerId, b: PlayerId) {
   require @field.players.has(a) and @field.players.has(b)

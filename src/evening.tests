@@ -126,7 +126,7 @@ fn with_room_for_names(edit bench: Bench) -> Text {
   bench.press("")
 }
 
-fn row_count(round: Round) -> Size { round.lineup.row_count() + round.away.size }
+fn row_count(round: Round) -> Size { model.row_count(round.lineup, round.away) }
 
 // The reasons use the names as they are now, so they're compared with numbers in their place.
 fn numbered(take club: Tournament) -> Tournament {

@@ -2,6 +2,7 @@
 import ./draft { Draft }
 import ./field { Field }
 import ./lineup { Board, Lineup, PlayerId }
+import ./sheet { Sheet }
 import ./standings { points_text }
 import ./swaps
 import ./tournament { Player, Tournament }
@@ -14,7 +15,7 @@ pub data Explanation { title: Text, sections: List<Section> }
 
 type Case { players: [Player], field: Field, proposal: Lineup, lineup: Lineup }
 
-// `row` counts the boards, then the bye, and then those who are away.
+// `row` is one of the round's sheet, here and below.
 pub fn in_draft(tournament: Tournament, draft: Draft, row: Size) -> Explanation {
   case = Case {
     players: tournament.players,
@@ -39,9 +40,12 @@ pub fn in_round(tournament: Tournament, number: Size, row: Size) -> Explanation 
 }
 
 fn Case.explain(self, row: Size) -> Explanation {
-  if @lineup.boards.get(row) is some(board) { return @board(board) }
-  if row < @lineup.row_count() { return @bye(@lineup.player_at(:bye)) }
-  @away(@field.away[row - @lineup.row_count()])
+  sheet = Sheet { lineup: @lineup, away: @field.away }
+  match sheet.row(row) else panic("the round has this row") {
+    :board(board) => @board(board)
+    :bye(player) => @bye(player)
+    :away(player) => @away(player)
+  }
 }
 
 fn Case.name(self, player: PlayerId) -> Str { @players[player].name }

@@ -27,9 +27,6 @@ pub table Side.opposite(self) -> Side {
   :second => :first
 }
 
-// The screen has a row for each board, and then one for the bye. Those who are away follow.
-pub fn Lineup.row_count(self) -> Size { @boards.size + Int(@bye is not none) }
-
 pub fn Lineup.seat_of(self, player: PlayerId) -> Seat? {
   for at, board in @boards {
     if board.first == player { return :at(at, :first) }

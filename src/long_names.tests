@@ -4,6 +4,7 @@ import system { FakeDisk, FakeLog }
 import extra/tui
 import ./bench { Bench, down, escape, left, right, up }
 import ./helpers { club_named, lineup_of }
+import ./model
 import ./reader { Row }
 import ./storage
 import ./tournament { Outcome, Tournament }
@@ -173,21 +174,22 @@ table outcome_for(key: Str) -> Outcome? {
 }
 
 fn row_count(bench: Bench) -> Size {
-  (bench.desk.lineup() else panic("a round is confirmed")).row_count() + bench.desk.away().size
+  sheet = bench.desk.sheet() else panic("a round is confirmed")
+  model.row_count(sheet.lineup, sheet.away)
 }
 
 // Checks the names in both panels, and says which board and which rank they show as selected.
 fn read_selection(bench: Bench) -> (Size, Size) {
   (desk, club) = (bench.desk, bench.desk.tournament)
-  lineup = desk.lineup() else panic("a round is confirmed")
+  sheet = desk.sheet() else panic("a round is confirmed")
   picked = if desk.shown_draft() is none { none } else { desk.picked }
   (
     find_selected(reader.boards(bench.frame), row_count(bench), (row, at) => {
-      if desk.away().get(at - lineup.row_count()) is some(player) {
+      if sheet.away.get(at - model.row_count(sheet.lineup, [])) is some(player) {
         return row.excuses(club.players[player])
       }
 
-      row.seats(club, lineup, at, picked)
+      row.seats(club, sheet.lineup, at, picked)
     }),
     find_selected(reader.standings(bench.frame), club.players.size, (row, at) => {
       player = desk.standings[at].player

@@ -26,6 +26,11 @@ pub fn absent(club: Tournament) -> List<PlayerId> {
   players.filter(id => to_pair(club).has(id))
 }
 
+// A round has a row for each board, and one for each player who isn't on a board.
+pub fn row_count(lineup: Lineup, away: [PlayerId]) -> Size {
+  lineup.boards.size + Int(lineup.bye is not none) + away.size
+}
+
 // Lists every complete lineup, with its boards in order of their lowest ids.
 pub fn every_lineup(players: [PlayerId]) -> List<Lineup> {
   first = players.first() else return [lineup_of([])]

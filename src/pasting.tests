@@ -46,7 +46,7 @@ test "a list pairs a waiting round afresh" {
   _ = bench.press("p12a" + pasted("Ed\rFlo\rGus") + "\r")
   said = (bench.inside("Add players") else []).join(" ")
   expect said.contains("Round 1 is paired afresh, without your swaps.")
-  lineup = bench.desk.lineup() else panic("the round is gone")
+  lineup = bench.lineup()
   expect lineup.boards.size == 3 and lineup.players().sorted() == [0, 1, 2, 3, 4, 5, 6]
 }
 

@@ -151,6 +151,6 @@ test "everyone over the side limit can be read in the question, however many the
   }
 
   expect seen.starts_with("The desk couldn't avoid putting 40 over the side limit:")
-  lineup = bench.desk.lineup() else panic("the round is waiting")
+  lineup = bench.lineup()
   expect lineup.boards.all(board => seen.contains(club.players[board.first].name))
 }

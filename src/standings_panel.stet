@@ -40,7 +40,7 @@ pub fn show(edit desk: App) {
 }
 
 fn way_to_boards(desk: App) -> Str {
-  if desk.lineup() is none { return "There are no boards yet. Press p to pair a round." }
+  if desk.sheet() is none { return "There are no boards yet. Press p to pair a round." }
   "That key works on the boards. Press Tab to get back to them."
 }
 

@@ -6,6 +6,7 @@ import ./history { HalfPoints, History }
 import ./lineup { Lineup, PlayerId, Side }
 import ./rules
 import ./scoring
+import ./sheet { Sheet }
 
 // A forfeit is a result, but its game was never played.
 pub table Outcome   | is_forfeit: Bool {
@@ -353,6 +354,8 @@ pub fn Tournament.damage(self) -> Text? {
 
   none
 }
+
+pub fn Round.sheet(self) -> Sheet { Sheet { lineup: @lineup, away: @away } }
 
 pub fn Round.missing_results(self) -> Size { @outcomes.count(outcome => outcome is none) }
 

@@ -4,6 +4,7 @@ import ./app { App }
 import ./boards_panel
 import ./dialogs
 import ./draft_panel
+import ./round_table
 import ./standings_panel
 import ./styles { hint, hints, notice_line }
 import ./warnings
@@ -40,7 +41,7 @@ pub fn show(edit desk: App) {
   if ui.is_pressed(:right) { desk.show_later_round() }
   if ui.is_pressed(:char('p')) {
     desk.pair()
-    ui.focus(boards_panel.name)
+    ui.focus(round_table.name)
   }
 
   if desk.shown_draft() is not none and ui.is_pressed(:char('c')) { desk.ask_to_confirm() }
@@ -68,12 +69,12 @@ fn footer(desk: App) {
   }
 
   notice_line(desk.notice)
-  is_on_boards = ui.has_focus(boards_panel.name)
+  is_on_boards = ui.has_focus(round_table.name)
   hints(
     if not is_on_boards {
       standings_panel.row_hints(desk)
-    } else if desk.shown_draft() is some(draft) {
-      draft_panel.row_hints(desk, draft)
+    } else if desk.shown_draft() is not none {
+      draft_panel.row_hints(desk)
     } else {
       boards_panel.row_hints(desk)
     }

@@ -119,7 +119,7 @@ test "a withdrawal that the file holds already isn't called unsaved" {
 test "catching up keeps the swaps if it can, and says so if it can't" {
   var bench = Bench.new(two_rounds_in()), elsewhere = two_rounds_in()
   _ = bench.press("p12")
-  swapped = bench.desk.lineup()
+  swapped = bench.lineup()
   (change, sequel) = each(
     ("name", "what's in it."),
     ("result", "Round 3 is paired afresh, without your swaps."),
@@ -134,7 +134,7 @@ test "catching up keeps the swaps if it can, and says so if it can't" {
   storage.save("club.json", two_rounds_in(), elsewhere)
   _ = bench.press("c\r")
   expect (bench.inside("Not saved") else []).join(" ").ends_with("{sequel} Esc close")
-  expect (bench.desk.lineup() == swapped) == (change == "name")
+  expect (bench.lineup() == swapped) == (change == "name")
   expect (bench.desk.shown_draft() is none) == (change == "round")
 }
 
@@ -267,7 +267,7 @@ test "the draft goes when too few players are left for it" {
 test "swaps survive a look at an earlier round, and a failed save" {
   var bench = Bench.new(two_rounds_in())
   _ = bench.press("p12")
-  swapped = bench.desk.lineup()
+  swapped = bench.lineup()
   room = Fs.free_bytes
   Fs.free_bytes = 0
   expect bench.press(left + "pc\r").contains("wasn't saved")
