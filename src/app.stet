@@ -5,6 +5,7 @@ import ./explain { Explanation }
 import ./later_rounds { Fault }
 import ./lineup { Board, PlayerId, Side }
 import ./losses
+import ./names
 import ./reports { Unsaved }
 import ./sheet { Row, Sheet }
 import ./sign_up { SignUp }
@@ -253,7 +254,7 @@ pub fn App.add_list(edit self) {
     old @sign_up is some(list)
       and saved.players
         == old @tournament.players
-          + list.lines.map(line => Player { name: tournament.as_stored(line.name) })
+          + list.lines.map(line => Player { name: names.cleaned(line.name) })
   }
 
   claim @typed == old @typed

@@ -106,3 +106,6 @@ pub fn random_club(edit rng: random.Rng) -> Tournament {
 
   club
 }
+
+pub const direction_marks =
+  "\u{61c}\u{200e}\u{200f}\u{202a}\u{202b}\u{202c}\u{202d}\u{202e}\u{2066}\u{2067}\u{2068}\u{2069}"

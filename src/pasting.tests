@@ -1,9 +1,8 @@
 // These tests paste into the dialogs that ask for a name.
 import system { FakeDisk, FakeLog }
 import ./bench { Bench, down, escape, pasted }
-import ./helpers { club_named, club_of }
+import ./helpers { club_named, club_of, direction_marks }
 import ./storage
-import ./tournament { NameError }
 
 with Fs, Disk, FileInfo, FileControl = FakeDisk.new(), Log = FakeLog.new()
 
@@ -192,9 +191,6 @@ test "no list reaches the field of a name that's being changed" (
   expect count < 2 or bench.desk.typed == "Dee"
 }
 
-const direction_marks =
-  "\u{61c}\u{200e}\u{200f}\u{202a}\u{202b}\u{202c}\u{202d}\u{202e}\u{2066}\u{2067}\u{2068}\u{2069}"
-
 type Way = typing | pasting | listing | renaming
 
 // Enters a name at a desk that has Ann Lee and Dee. Returns the screen, and the names in the file.
@@ -230,18 +226,4 @@ test "with direction marks anywhere in it, a name fares just as it does without 
 test "a name that's only direction marks is blank" {
   (screen, names) = after_entering(direction_marks, each(Way.typing, Way.pasting, Way.renaming))
   expect screen.contains("Type a name first.") and names == ["Dee", "Ann Lee"]
-}
-
-test "each direction mark is dropped, and no character near one is" {
-  for code in 0..0x2100 {
-    char = Char.of(u32(code)) else panic("these are all characters")
-    var club = club_of(0)
-    if direction_marks.contains("{char}") {
-      expect club.add_player("{char} A{char}b {char}") == 0 and club.players[0].name == "Ab"
-    } else if char.is_unsafe_to_print() {
-      expect club.add_player("A{char}b") fails NameError.unprintable
-    } else {
-      expect club.add_player("A{char}b") == 0 and club.players[0].name == "A{char}b"
-    }
-  }
 }

@@ -1,4 +1,5 @@
 // A list of names that has been pasted, one to a line.
+import ./names
 import ./tournament { BadName, Tournament }
 
 // `number` counts from 1, and counts the blank lines too.
@@ -17,8 +18,8 @@ const line_ends = ascii_set("\r\n")
 pub fn SignUp.from_paste(paste: Str) -> SignUp? {
   var lines = List<Line>()
   for at, line in paste.replace("\r\n", "\n").split_in(line_ends) {
-    if not tournament.is_blank(line) {
-      lines.push(Line { number: at + 1, name: tournament.as_stored(line) })
+    if not names.is_blank(line) {
+      lines.push(Line { number: at + 1, name: names.cleaned(line) })
     }
   }
 

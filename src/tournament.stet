@@ -4,6 +4,7 @@ import json { Json }
 import unicode
 import ./history { HalfPoints, History }
 import ./lineup { Lineup, PlayerId, Side }
+import ./names { NameError }
 import ./rules
 import ./scoring
 import ./sheet { Sheet }
@@ -64,12 +65,6 @@ pub type Tournament {
 
 pub Tournament is Json { is_saved = true }
 
-pub table NameError | message: Str {
-  blank             | "Type a name first."
-  unprintable       | "A name can't contain control characters."
-  taken             | "Someone already has that name. Add an initial to tell them apart."
-}
-
 // The first of several names that can't be added, by its position among them.
 pub data BadName { at: Size, problem: NameError }
 
@@ -113,7 +108,7 @@ pub fn Tournament.away_players(self) -> List<PlayerId> {
 
 // A latecomer starts with no points, and is paired from the next round on.
 pub fn Tournament.add_player(edit self, typed: Str) -> PlayerId {
-  @players.push(Player { name: free_name(taken_names(@players), typed) })
+  @players.push(Player { name: names.checked(taken_readings(@players), typed) })
   @players.size - 1
 }
 
@@ -122,13 +117,13 @@ pub fn Tournament.add_players(edit self, typed: [Text]) {
   // Everyone is added, in order, or else nobody is.
   claim if fails { @players == old @players }
   claim if succeeds {
-    @players == old @players + typed.map(name => Player { name: as_stored(name) })
+    @players == old @players + typed.map(name => Player { name: names.cleaned(name) })
   }
 
-  var taken = taken_names(@players), joining = List<Player>()
+  var taken = taken_readings(@players), joining = List<Player>()
   for at, entry in typed {
-    name = free_name(taken, entry) catch problem { fail BadName { at, problem } }
-    taken.add(as_read(name))
+    name = names.checked(taken, entry) catch problem { fail BadName { at, problem } }
+    taken.add(names.reading_of(name))
     joining.push(Player { name })
   }
 
@@ -138,7 +133,7 @@ pub fn Tournament.add_players(edit self, typed: [Text]) {
 pub fn Tournament.rename(edit self, id: PlayerId, typed: Str) {
   require id < @players.size
 
-  name = free_name(taken_names(@players, owner: id), typed)
+  name = names.checked(taken_readings(@players, owner: id), typed)
   @players[id].name = name
 }
 
@@ -311,11 +306,11 @@ pub fn Tournament.record(edit self, round: Size, board: Size, outcome: Outcome?)
 
 // Says what's wrong with a tournament that was read from a file, which someone may have edited.
 pub fn Tournament.damage(self) -> Text? {
-  // This asks less than `free_name`, since a saved file may hold names that only look alike.
+  // This asks less than `names.checked`, since a saved file may hold names that only look alike.
   var keys = Set<Text>()
   for id, player in @players {
     name = unicode.trim(player.name)
-    if name.is_empty() or is_unprintable(name) or not keys.add(unicode.name_key(name)) {
+    if name.is_empty() or names.is_unprintable(name) or not keys.add(unicode.name_key(name)) {
       return "player {id} has a blank, unprintable or repeated name"
     }
   }
@@ -375,49 +370,11 @@ pub fn Round.absentees(self) -> List<PlayerId> {
 }
 
 // How the players' names read, apart from that of `owner`.
-fn taken_names(players: [Player], owner: PlayerId? = none) -> Set<Text> {
+fn taken_readings(players: [Player], owner: PlayerId? = none) -> Set<Text> {
   var taken = Set<Text>()
   for id, player in players {
-    if owner != id { taken.add(as_read(player.name)) }
+    if owner != id { taken.add(names.reading_of(player.name)) }
   }
 
   taken
-}
-
-// Returns the name as it will be stored. Players find their boards by name, so no two may read the
-// same.
-fn free_name(taken: Set<Text>, typed: Str) -> Text {
-  name = as_stored(typed)
-  if is_blank(name) { fail NameError.blank }
-  if is_unprintable(name) { fail NameError.unprintable }
-  if taken.has(as_read(name)) { fail NameError.taken }
-  name
-}
-
-// The name without the spaces around it, or the direction marks that come unseen with copied text.
-pub fn as_stored(typed: Str) -> Text {
-  var name = ""
-  for char in typed.chars {
-    if not is_direction_mark(char) { name.push_char(char) }
-  }
-
-  unicode.trim(name)
-}
-
-fn is_direction_mark(char: Char) -> Bool {
-  char is '\u{61c}' | '\u{200e}' | '\u{200f}' | '\u{202a}'..='\u{202e}' | '\u{2066}'..='\u{2069}'
-}
-
-pub fn is_blank(name: Str) -> Bool { as_read(name).is_empty() }
-
-fn is_unprintable(name: Str) -> Bool { name.char_list().any(char => char.is_unsafe_to_print()) }
-
-// The name's words, apart from their case, the spaces between them and whatever isn't drawn.
-fn as_read(name: Str) -> Text {
-  var drawn = ""
-  for char in unicode.name_key(name).chars {
-    if not unicode.is_default_ignorable(char) { drawn.push_char(char) }
-  }
-
-  unicode.words(drawn).join(" ")
 }
