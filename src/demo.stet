@@ -1,6 +1,7 @@
 // A made-up club to try the desk on. It's played out by the desk's own pairing, so every board has
 // real reasons behind it.
 import random
+import ./damage
 import ./draft { Draft }
 import ./tournament { Outcome, Tournament }
 
@@ -56,7 +57,7 @@ fn result_for(advantage: Int, edit rng: random.Rng) -> Outcome {
 
 test "the club has a latecomer, a withdrawal, a draw and two results to enter" {
   made = club()
-  expect made.damage() is none
+  expect damage.find(made) is none
   expect made.rounds.map(round => round.lineup.players().size) == [13, 14, 13]
   expect made.rounds.map(round => round.missing_results()) == [0, 0, 2]
   expect made.rounds[0].outcomes.has(:draw)

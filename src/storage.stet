@@ -2,6 +2,7 @@
 import file_details
 import io
 import json
+import ./damage
 import ./tournament { Tournament }
 
 pub data Damaged { reason: Text }
@@ -68,6 +69,6 @@ fn encode(tournament: Tournament) -> List<u8> {
 
 fn decode(contents: [u8]) -> Tournament {
   tournament = json.decode_saved<Tournament>(contents) catch e { fail Damaged { reason: "{e}" } }
-  if tournament.damage() is some(reason) { fail Damaged { reason } }
+  if damage.find(tournament) is some(reason) { fail Damaged { reason } }
   tournament
 }

@@ -1,7 +1,6 @@
 // The record of a tournament: its players, and the rounds that have been confirmed. Standings and
 // pairings are worked out from this, and from nothing else.
 import json { Json }
-import unicode
 import ./history { HalfPoints, History }
 import ./lineup { Lineup, PlayerId, Side }
 import ./names { NameError }
@@ -302,52 +301,6 @@ pub fn Tournament.record(edit self, round: Size, board: Size, outcome: Outcome?)
   }
 
   @rounds[round].outcomes[board] = outcome
-}
-
-// Says what's wrong with a tournament that was read from a file, which someone may have edited.
-pub fn Tournament.damage(self) -> Text? {
-  // This asks less than `names.checked`, since a saved file may hold names that only look alike.
-  var keys = Set<Text>()
-  for id, player in @players {
-    name = unicode.trim(player.name)
-    if name.is_empty() or names.is_unprintable(name) or not keys.add(unicode.name_key(name)) {
-      return "player {id} has a blank, unprintable or repeated name"
-    }
-  }
-
-  for mark in @marks {
-    if @players.get(mark.player)?.is_active != true or mark.round < @rounds.size {
-      return "player {mark.player} has an impossible mark for a round away"
-    }
-  }
-
-  for at, round in @rounds {
-    seated = round.lineup.players()
-    listed = seated + round.away
-    if listed.any(id => id >= @players.size) { return "round {at + 1} seats an unknown player" }
-    if Set.of(listed).size < listed.size { return "round {at + 1} seats a player twice" }
-    if round.outcomes.size != round.lineup.boards.size {
-      return "round {at + 1} doesn't have one outcome for each board"
-    }
-
-    has_scores = round.scores.size <= @players.size and seated.all(id => id < round.scores.size)
-    if not has_scores or round.scores.any(score => not 0 <= score <= 2 * at) {
-      return "round {at + 1} has a missing or impossible score"
-    }
-
-    for forfeit in round.earlier_forfeits {
-      is_known = forfeit.round < at and forfeit.board < @rounds[forfeit.round].outcomes.size
-      if not is_known or not forfeit.outcome.is_forfeit {
-        return "round {at + 1} was paired from an impossible forfeit"
-      }
-    }
-
-    if round.proposal is some(proposal) and not proposal.is_complete(seated) {
-      return "round {at + 1} was proposed for other players"
-    }
-  }
-
-  none
 }
 
 pub fn Round.sheet(self) -> Sheet { Sheet { lineup: @lineup, away: @away } }
