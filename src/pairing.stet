@@ -8,6 +8,9 @@ import ./rules { is_complete }
 import ./side_limit
 import ./weights
 
+// The things that a lineup should have less of.
+type Measure = rematches | earlier_byes | over_limit | penalty
+
 // Avoiding every rematch comes first, then sharing out the byes, and then the side limit. But once
 // some rematch is certain, it's no longer a reason to give anyone an extra bye, or to put them over
 // the limit.
@@ -25,10 +28,10 @@ pub fn propose(field: Field) -> Lineup {
     }
   }
 
-  rematches = rematch_costs(field)
-  byes = bye_costs(field)
-  over_limit = limit_costs(field)
-  charges = penalty_costs(field)
+  rematches = costs_by(field, :rematches)
+  byes = costs_by(field, :earlier_byes)
+  over_limit = costs_by(field, :over_limit)
+  charges = costs_by(field, :penalty)
   prove every lineup: Lineup { costs_are_a_floor(field, lineup) } by {
     best_sides_are_best(field, lineup)
   }
@@ -55,104 +58,64 @@ spec fn lineup_cost(field: Field, costs: [List<Int>], lineup: Lineup) -> Int {
   total_cost(costs, as_matching(field, lineup))
 }
 
-fn rematch_costs(field: Field) -> List<List<Int>> {
+// The table that makes a matching cost what its lineup comes to by one measure. A board costs what
+// it would with the better sides, which are chosen after the matching.
+fn costs_by(field: Field, measure: Measure) -> List<List<Int>> {
   proved require is_sound(field)
   claim result.size == field.entrants.size + 1
   claim every lineup: Lineup {
     if is_complete(lineup, field.players) {
-      lineup_cost(field, result, lineup) == field.rematch_count(lineup)
-    }
-  }
-
-  costs = cost_table(field, board => Int(field.is_rematch(board)), _ => 0)
-  prove every lineup: Lineup {
-    if is_complete(lineup, field.players) {
-      lineup_cost(field, costs, lineup) == field.rematch_count(lineup)
+      lineup_cost(field, result, lineup) == measure.of_lineup(field, lineup)
     }
   } by {
     seats_are_known(field, lineup)
-    prove every board in lineup.boards { cost_of(costs, board) == Int(field.has_met(board)) }
+    costs_add_up(field, measure, result, lineup)
   }
 
-  costs
-}
-
-fn bye_costs(field: Field) -> List<List<Int>> {
-  proved require is_sound(field)
-  claim result.size == field.entrants.size + 1
-  claim every lineup: Lineup {
-    if is_complete(lineup, field.players) {
-      lineup_cost(field, result, lineup) == field.bye_count(lineup)
-    }
-  }
-
-  costs = cost_table(field, _ => 0, player => field.byes_of(player))
-  prove every lineup: Lineup {
-    if is_complete(lineup, field.players) {
-      lineup_cost(field, costs, lineup) == field.bye_count(lineup)
-    }
-  } by {
-    seats_are_known(field, lineup)
-    prove every board in lineup.boards { cost_of(costs, board) == 0 }
-  }
-
-  costs
-}
-
-// In this table and the next, a board costs what it would with the better sides, which are chosen
-// after the matching.
-fn limit_costs(field: Field) -> List<List<Int>> {
-  proved require is_sound(field)
-  claim result.size == field.entrants.size + 1
-  claim every lineup: Lineup {
-    if is_complete(lineup, field.players) {
-      lineup_cost(field, result, lineup) == fewest_over(field, lineup.boards)
-    }
-  }
-
-  costs = cost_table(field, board => side_limit.fewest_over(field, board), _ => 0)
-  prove every lineup: Lineup {
-    if is_complete(lineup, field.players) {
-      lineup_cost(field, costs, lineup) == fewest_over(field, lineup.boards)
-    }
-  } by {
-    seats_are_known(field, lineup)
-    prove every board in lineup.boards { cost_of(costs, board) == field.fewest_over(board) }
-  }
-
-  costs
-}
-
-fn penalty_costs(field: Field) -> List<List<Int>> {
-  proved require is_sound(field)
-  claim result.size == field.entrants.size + 1
-  claim every lineup: Lineup {
-    if is_complete(lineup, field.players) {
-      lineup_cost(field, result, lineup) == best_penalty(field, lineup)
-    }
-  }
-
-  costs = cost_table(
+  cost_table(
     field,
-    board => weights.board_penalty(field, weights.with_best_sides(field, board)),
-    player => weights.bye_penalty(field, player),
+    board => board_cost(field, measure, board),
+    player => bye_cost(field, measure, player),
   )
-  prove every lineup: Lineup {
-    if is_complete(lineup, field.players) {
-      lineup_cost(field, costs, lineup) == best_penalty(field, lineup)
-    }
-  } by {
-    seats_are_known(field, lineup)
-    prove every board in lineup.boards { cost_of(costs, board) == field.best_penalty(board) }
-    prove if lineup.bye is some(player) {
-      cost_of(costs, Board { first: player, second: field.entrants.size })
-        == penalties.of_bye(field.forms(), field.players, player)
-    }
+}
 
-    prove total_cost(costs, lineup.boards) == lineup.boards.sum(board => field.best_penalty(board))
+fn board_cost(field: Field, measure: Measure, board: Board) -> Int {
+  claim result == measure.of_board(field, board)
+
+  match measure {
+    :rematches => Int(field.is_rematch(board))
+    :earlier_byes => 0
+    :over_limit => side_limit.fewest_over(field, board)
+    :penalty => weights.board_penalty(field, weights.with_best_sides(field, board))
   }
+}
 
-  costs
+fn bye_cost(field: Field, measure: Measure, player: PlayerId) -> Int {
+  claim result == measure.of_lineup(field, Lineup { boards: [], bye: player })
+
+  match measure {
+    :rematches | :over_limit => 0
+    :earlier_byes => field.byes_of(player)
+    :penalty => weights.bye_penalty(field, player)
+  }
+}
+
+spec fn Measure.of_board(self, field: Field, board: Board) -> Int {
+  match self {
+    :rematches => Int(field.has_met(board))
+    :earlier_byes => 0
+    :over_limit => field.fewest_over(board)
+    :penalty => field.best_penalty(board)
+  }
+}
+
+spec fn Measure.of_lineup(self, field: Field, lineup: Lineup) -> Int {
+  match self {
+    :rematches => field.rematch_count(lineup)
+    :earlier_byes => field.bye_count(lineup)
+    :over_limit => fewest_over(field, lineup.boards)
+    :penalty => best_penalty(field, lineup)
+  }
 }
 
 spec fn fewest_over(field: Field, boards: [Board]) -> Int {
@@ -191,36 +154,37 @@ inline fn cost_table(
 // Each table of costs only decides between lineups that are level on those before it.
 fn best_lineup(
   field: Field,
-  first: [List<Int>],
-  second: [List<Int>],
-  third: [List<Int>],
-  last: [List<Int>],
+  primary: [List<Int>],
+  secondary: [List<Int>],
+  tertiary: [List<Int>],
+  final: [List<Int>],
 ) -> Lineup {
   proved require is_sound(field)
-    and first.size == field.entrants.size + 1
-    and second.size == first.size
-    and third.size == first.size
+    and primary.size == field.entrants.size + 1
+    and secondary.size == primary.size
+    and tertiary.size == primary.size
   claim is_complete(result, field.players) and has_best_sides(field, result)
   claim every other: Lineup {
     if is_complete(other, field.players) {
       (
-        lineup_cost(field, first, result),
-        lineup_cost(field, second, result),
-        lineup_cost(field, third, result),
-        lineup_cost(field, last, result),
+        lineup_cost(field, primary, result),
+        lineup_cost(field, secondary, result),
+        lineup_cost(field, tertiary, result),
+        lineup_cost(field, final, result),
       )
         <= (
-          lineup_cost(field, first, other),
-          lineup_cost(field, second, other),
-          lineup_cost(field, third, other),
-          lineup_cost(field, last, other),
+          lineup_cost(field, primary, other),
+          lineup_cost(field, secondary, other),
+          lineup_cost(field, tertiary, other),
+          lineup_cost(field, final, other),
         )
     }
   }
 
-  best = cheapest_lineup(field, break_ties(first, break_ties(second, break_ties(third, last))))
+  best =
+    cheapest_lineup(field, break_ties(primary, break_ties(secondary, break_ties(tertiary, final))))
   prove every lineup: Lineup {
-    if is_complete(lineup, field.players) { fits(as_matching(field, lineup), first.size) }
+    if is_complete(lineup, field.players) { fits(as_matching(field, lineup), primary.size) }
   } by {
     seats_are_known(field, lineup)
   }
@@ -249,8 +213,8 @@ fn cheapest_lineup(field: Field, costs: [List<Int>]) -> Lineup {
     }
   }
 
-  bye_cost = if lineup.bye is some(player) { costs[player][nobody(field)] } else { 0 }
-  is_same_cost = matching.total(costs, lineup.boards) + bye_cost == matching.total(costs, matched)
+  for_bye = if lineup.bye is some(player) { costs[player][nobody(field)] } else { 0 }
+  is_same_cost = matching.total(costs, lineup.boards) + for_bye == matching.total(costs, matched)
   if not is_same_cost or not lineup.is_complete(field.players) {
     panic("seating spoiled the matching")
   }
@@ -262,6 +226,16 @@ fn cheapest_lineup(field: Field, costs: [List<Int>]) -> Lineup {
   }
 
   lineup
+}
+
+proof fn costs_add_up(field: Field, measure: Measure, costs: [List<Int>], lineup: Lineup) {
+  require every board in lineup.boards { cost_of(costs, board) == measure.of_board(field, board) }
+  require if lineup.bye is some(player) {
+    cost_of(costs, Board { first: player, second: field.entrants.size })
+      == measure.of_lineup(field, Lineup { boards: [], bye: player })
+  }
+
+  claim lineup_cost(field, costs, lineup) == measure.of_lineup(field, lineup) by { cases measure }
 }
 
 proof fn is_a_matching(field: Field, lineup: Lineup, nodes: [Size]) {
