@@ -88,7 +88,7 @@ pub fn Draft.swap(edit self, a: PlayerId, b: PlayerId) {
 }
 
 // True if every complete lineup has a rematch.
-pub fn Draft.needs_rematch(self) -> Bool { @field.rematches(@proposal) > 0 }
+pub fn Draft.needs_rematch(self) -> Bool { @field.count_rematches(@proposal) > 0 }
 
 pub proof fn Draft.knows_of_rematches(self, rounds: [Round]) {
   require @field.follows(rounds)
@@ -103,8 +103,11 @@ pub proof fn Draft.knows_of_rematches(self, rounds: [Round]) {
 }
 
 pub fn Draft.objection(self) -> Objection? {
-  if @field.rematches(@lineup) > 0 and not @needs_rematch() { return :avoidable_rematch }
-  if @field.earlier_byes(@lineup) > @field.earlier_byes(@proposal) { return :avoidable_bye }
+  if @field.count_rematches(@lineup) > 0 and not @needs_rematch() { return :avoidable_rematch }
+  if @field.count_earlier_byes(@lineup) > @field.count_earlier_byes(@proposal) {
+    return :avoidable_bye
+  }
+
   none
 }
 
@@ -144,7 +147,7 @@ pub fn Draft.confirm(self, edit tournament: Tournament) {
 spec fn agrees(field: Field, rounds: [Round], lineup: Lineup) -> Bool {
   (field.rematch_count(lineup) > 0) == rules.has_rematch(rounds, lineup)
     and field.rematch_count(lineup) == rules.rematch_count(rounds, lineup)
-    and field.bye_count(lineup) == rules.earlier_byes(rounds, lineup)
+    and field.bye_count(lineup) == rules.bye_count(rounds, lineup)
 }
 
 proof fn field_agrees(field: Field, rounds: [Round], lineup: Lineup) {

@@ -53,8 +53,8 @@ fn Case.score(self, player: PlayerId) -> Int { @field.entrants[player].score }
 
 fn Case.board(self, board: Board) -> Explanation {
   facts: List<Text> = [
-    @record(board.first),
-    @record(board.second),
+    @past_of(board.first),
+    @past_of(board.second),
     @meeting(board),
     @penalty(weights.board_charges(@field, board), is_repeat: @field.is_rematch(board)),
   ]
@@ -75,9 +75,9 @@ fn Case.bye(self, player: PlayerId) -> Explanation {
     "You gave this bye by swapping. The desk had {@as_proposed(player)}."
   }
 
-  byes = @field.byes_of(player)
+  byes = @field.count_byes(player)
   facts: List<Text> = [
-    @record(player),
+    @past_of(player),
     if byes == 0 { "It's their first bye." } else { "They'd had {byes.with_noun("bye", "byes")}." },
     @penalty(weights.bye_charges(@field, player), is_repeat: byes > 0),
   ]
@@ -119,11 +119,11 @@ fn Case.as_proposed(self, player: PlayerId) -> Text {
   }
 }
 
-fn Case.record(self, player: PlayerId) -> Text {
+fn Case.past_of(self, player: PlayerId) -> Text {
   entrant = @field.entrants[player]
   start = "{@name(player)} had {points_text(entrant.score)}"
-  last = entrant.last_side() else return "{start}, and hadn't played."
-  counts = "{entrant.times_on(:first)} first, {entrant.times_on(:second)} second"
+  last = entrant.history.last_side() else return "{start}, and hadn't played."
+  counts = "{entrant.history.times_on(:first)} first, {entrant.history.times_on(:second)} second"
   "{start}. Sides: {counts}, and {last.name} last time."
 }
 
@@ -135,7 +135,7 @@ fn Case.last_met(self, board: Board) -> Size? {
 
 fn Case.meeting(self, board: Board) -> Text {
   round = @last_met(board) else return "They hadn't met."
-  if @field.rematches(@proposal) == 0 {
+  if @field.count_rematches(@proposal) == 0 {
     return "They met in round {round}, and needn't meet again."
   }
 

@@ -98,34 +98,24 @@ pub fn Field.is_rematch(self, board: Board) -> Bool {
   @meetings(board) > 0
 }
 
-pub fn Field.rematches(self, lineup: Lineup) -> Size {
+pub fn Field.count_rematches(self, lineup: Lineup) -> Size {
   claim result == @rematch_count(lineup)
 
   lineup.boards.count(board => @is_rematch(board))
 }
 
-pub fn Field.byes_of(self, player: PlayerId) -> Size { @entrants[player].history.byes }
+pub fn Field.count_byes(self, player: PlayerId) -> Size { @entrants[player].history.byes }
 
 // How many byes the player who sits this lineup out has had already, or 0 if nobody does.
-pub fn Field.earlier_byes(self, lineup: Lineup) -> Size {
+pub fn Field.count_earlier_byes(self, lineup: Lineup) -> Size {
   claim result == @bye_count(lineup)
 
-  if lineup.bye is some(player) { @byes_of(player) } else { 0 }
+  if lineup.bye is some(player) { @count_byes(player) } else { 0 }
 }
 
-pub fn Entrant.times_on(self, side: Side) -> Size {
-  claim result == @form().sides.count(had => had == side)
-
-  @history.games.count(game => game.side == side)
-}
-
-pub fn Entrant.last_side(self) -> Side? {
-  claim result == @form().sides.last()
-
-  @history.games.last()?.side
-}
-
-// For claims, these have an answer even for an id that the field doesn't know.
+// The rest are for claims, and have an answer even for an id that the field doesn't know. Here and
+// in rules.stet, a noun such as `rematch_count` is a spec, and a verb such as `count_rematches` is
+// the code for it.
 
 pub spec fn Field.has_met(self, board: Board) -> Bool {
   @entrants.get(board.first) is some(entrant) and entrant.history.has_met(board.second)

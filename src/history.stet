@@ -107,3 +107,15 @@ pub fn History.score(self) -> HalfPoints {
 pub fn History.count_of(self, verdict: Verdict) -> Size {
   @games.count(game => game.verdict == verdict)
 }
+
+pub fn History.times_on(self, side: Side) -> Size {
+  claim result == @appearances().map(game => game.side).count(had => had == side)
+
+  @games.count(game => game.side == side)
+}
+
+pub fn History.last_side(self) -> Side? {
+  claim result == @appearances().map(game => game.side).last()
+
+  @games.last()?.side
+}

@@ -2,7 +2,6 @@
 // meeting and no side, so one that comes or goes can spoil a board that was sound.
 part proofs/later_rounds
 
-import ./field { Entrant }
 import ./history { History }
 import ./lineup { Board, PlayerId, Side }
 import ./penalties
@@ -82,9 +81,6 @@ fn has_fault(rounds: [Round], fault: Fault) -> Bool {
   earlier = rounds[..fault.round]
   match fault.flaw {
     :rematch => History.of(board.first, earlier).games.any(game => game.opponent == board.second)
-    :over_limit(side) => {
-      history = History.of(board.player(side), earlier)
-      side_limit.goes_over(Entrant { history, score: history.score() }, side)
-    }
+    :over_limit(side) => side_limit.goes_over(History.of(board.player(side), earlier), side)
   }
 }

@@ -37,7 +37,7 @@ pub fn propose(field: Field) -> Lineup {
   }
 
   best = best_lineup(field, rematches, byes, over_limit, charges)
-  if field.rematches(best) == 0 { return best }
+  if field.count_rematches(best) == 0 { return best }
   best_lineup(field, byes, over_limit, rematches, charges)
 }
 
@@ -95,7 +95,7 @@ fn bye_cost(field: Field, measure: Measure, player: PlayerId) -> Int {
 
   match measure {
     :rematches | :over_limit => 0
-    :earlier_byes => field.byes_of(player)
+    :earlier_byes => field.count_byes(player)
     :penalty => weights.bye_penalty(field, player)
   }
 }

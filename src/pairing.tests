@@ -33,7 +33,7 @@ test "two players haven't met by a forfeit, and neither had a side" {
   play(edit club, [(0, 1, each(:first_by_forfeit, :second_by_forfeit, :both_absent))])
   field = Field.for_next_round(club)
   expect not field.is_rematch(Board { first: 0, second: 1 })
-  expect field.entrants.all(entrant => entrant.last_side() is none)
+  expect field.entrants.all(entrant => entrant.history.last_side() is none)
 
   club.record(0, 0, none)
   expect Field.for_next_round(club).is_rematch(Board { first: 0, second: 1 })

@@ -70,8 +70,8 @@ fn Audit.board(edit self, why: Explanation, board: Board) {
   expect why.title == "Why {@name(board.first)} and {@name(board.second)}?"
   expect facts.heading == @origin(board)
   expect facts.lines == [
-    @record(board.first),
-    @record(board.second),
+    @past_of(board.first),
+    @past_of(board.second),
     @meeting(board),
     @penalty(model.board_penalties(@forms, board), "No penalty, so it couldn't be better."),
   ]
@@ -109,7 +109,7 @@ fn Audit.bye(edit self, why: Explanation, player: PlayerId) {
 
   if_free = if byes == 0 { "No penalty, so it couldn't be better." } else { "No penalty." }
   expect facts.lines
-    == [@record(player), count, @penalty(model.bye_penalties(@forms, @lineup), if_free)]
+    == [@past_of(player), count, @penalty(model.bye_penalties(@forms, @lineup), if_free)]
 
   others = model.to_pair(@club).filter(id => id != player)
   @alternatives(rest.lines, player, others.sorted_by(id => @forms[id].score))
@@ -132,7 +132,7 @@ fn Audit.as_proposed(self, player: PlayerId) -> Text {
   "{@name(player)} with {@name(opponent)}"
 }
 
-fn Audit.record(self, player: PlayerId) -> Text {
+fn Audit.past_of(self, player: PlayerId) -> Text {
   form = @forms[player]
   start = "{@name(player)} had {points(form.score)}"
   last = form.sides.last() else return "{start}, and hadn't played."

@@ -102,7 +102,7 @@ pub spec fn byes_of(rounds: [Round], player: PlayerId) -> Int {
   rounds.count(round => round.lineup.bye == player)
 }
 
-pub spec fn earlier_byes(rounds: [Round], lineup: Lineup) -> Int {
+pub spec fn bye_count(rounds: [Round], lineup: Lineup) -> Int {
   if lineup.bye is some(player) { byes_of(rounds, player) } else { 0 }
 }
 
@@ -116,5 +116,5 @@ pub spec fn is_fair(rounds: [Round], players: [PlayerId], lineup: Lineup) -> Boo
 
 pub spec fn is_as_fair(rounds: [Round], lineup: Lineup, other: Lineup) -> Bool {
   if has_rematch(rounds, lineup) != has_rematch(rounds, other) { return has_rematch(rounds, other) }
-  earlier_byes(rounds, lineup) <= earlier_byes(rounds, other)
+  bye_count(rounds, lineup) <= bye_count(rounds, other)
 }

@@ -1,6 +1,7 @@
 // The firm limit on sides: nobody should get one side three games running, or go three games out
 // of balance.
-import ./field { Entrant, Field }
+import ./field { Field }
+import ./history { History }
 import ./lineup { Board, Lineup, PlayerId, Side }
 
 // True if a seat on this side would put the player over the limit.
@@ -15,13 +16,13 @@ fn is_over(field: Field, player: PlayerId, side: Side) -> Bool {
       and 2 * sides.count(had => had == side) - sides.size < 3
   }
 
-  field.has_side_limit and goes_over(field.entrants[player], side)
+  field.has_side_limit and goes_over(field.entrants[player].history, side)
 }
 
 // The limit itself, whether or not a round was paired under it.
-pub fn goes_over(entrant: Entrant, side: Side) -> Bool {
-  is_run = entrant.history.games.last_items(2).count(game => game.side == side) == 2
-  is_run or entrant.times_on(side) - entrant.times_on(side.opposite()) >= 2
+pub fn goes_over(history: History, side: Side) -> Bool {
+  is_run = history.games.last_items(2).count(game => game.side == side) == 2
+  is_run or history.times_on(side) - history.times_on(side.opposite()) >= 2
 }
 
 pub fn over_on(field: Field, board: Board) -> Size {

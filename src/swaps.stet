@@ -41,8 +41,8 @@ pub fn effect(field: Field, lineup: Lineup, leaving: PlayerId, arriving: PlayerI
   }
 
   swapped = lineup.swapped(leaving, arriving)
-  (had, has) = (field.rematches(lineup), field.rematches(swapped))
-  more_byes = field.earlier_byes(swapped) - field.earlier_byes(lineup)
+  (had, has) = (field.count_rematches(lineup), field.count_rematches(swapped))
+  more_byes = field.count_earlier_byes(swapped) - field.count_earlier_byes(lineup)
 
   over_now = side_limit.players_over(field, lineup).size
   more_over = swapped.boards.sum(board => {

@@ -53,7 +53,7 @@ fn rematch_warning(draft: Draft, tournament: Tournament) -> Text? {
   list = "{found} {numbers.join(", ")}."
   if not draft.needs_rematch() { return "{list} A pairing without one exists, so swap again." }
 
-  extra = numbers.size - draft.field.rematches(draft.proposal)
+  extra = numbers.size - draft.field.count_rematches(draft.proposal)
   added = if extra > 0 { " Your swaps added {extra}." } else { "" }
   "{announcement} {list}{added}"
 }
@@ -61,13 +61,13 @@ fn rematch_warning(draft: Draft, tournament: Tournament) -> Text? {
 fn bye_warning(draft: Draft, tournament: Tournament) -> Text? {
   player = try draft.lineup.bye
   field = draft.field
-  byes = field.byes_of(player)
+  byes = field.count_byes(player)
   if byes == 0 { return none }
 
   again = "{tournament.players[player].name} has had {byes.with_noun("bye", "byes")} already."
-  if byes > field.earlier_byes(draft.proposal) {
+  if byes > field.count_earlier_byes(draft.proposal) {
     "{again} Someone with fewer can take this one, so swap again."
-  } else if field.players.any(other => field.byes_of(other) < byes) {
+  } else if field.players.any(other => field.count_byes(other) < byes) {
     "{again} Giving this one to anyone with fewer would force a rematch."
   } else {
     "{again} Nobody has had fewer."

@@ -1,12 +1,14 @@
 // The penalties that make one pairing better than another. The rules on rematches, byes and the
 // side limit come before all of these, and are in pairing.stet.
-import ./field { Entrant, Field }
+import ./field { Field }
+import ./history { History }
 import ./lineup { Board, Lineup, PlayerId, Side }
 import ./penalties
 import ./side_limit
 
-// Two boards that are each half a point apart cost 200. That's more than two players going one
-// game further out of balance (160), and less than one going from two games out to three (260).
+// Two boards that are each half a point apart cost 200. That's more than two players going from one
+// game out of balance to two (160). Going three out is over the side limit, so these only choose
+// among the pairings that put equally few over it.
 pub table Factor | weight: Int | title: Str           | unit: Str {
   score_gap      | 100         | "Score gap"          | "× (gap in half points)²"
   uneven_sides   | 60          | "Uneven sides"       | "× (surplus of games on that side)²"
@@ -24,8 +26,8 @@ pub fn Charge.penalty(self) -> Int { @factor.weight * @units }
 pub fn board_charges(field: Field, board: Board) -> [Charge; 4] {
   first = field.entrants[board.first]
   second = field.entrants[board.second]
-  uneven = surplus(first, :first).pow(2) + surplus(second, :second).pow(2)
-  repeated = Int(first.last_side() == :first) + Int(second.last_side() == :second)
+  uneven = surplus(first.history, :first).pow(2) + surplus(second.history, :second).pow(2)
+  repeated = Int(first.history.last_side() == :first) + Int(second.history.last_side() == :second)
   [
     Charge { factor: :score_gap, units: (first.score - second.score).pow(2) },
     Charge { factor: :uneven_sides, units: uneven },
@@ -53,8 +55,8 @@ fn lead_over_lowest(field: Field, score: Int) -> Int {
 }
 
 // How many more games the player has had on this side than on the other, if any.
-fn surplus(entrant: Entrant, side: Side) -> Int {
-  max(entrant.times_on(side) - entrant.times_on(side.opposite()), 0)
+fn surplus(history: History, side: Side) -> Int {
+  max(history.times_on(side) - history.times_on(side.opposite()), 0)
 }
 
 pub fn board_penalty(field: Field, board: Board) -> Int {
@@ -90,7 +92,7 @@ pub fn with_best_sides(field: Field, board: Board) -> Board {
   }
 
   saving = board_penalty(field, board) - board_penalty(field, turned)
-  if saving > 0 or (saving == 0 and field.entrants[board.first].last_side() == :first) {
+  if saving > 0 or (saving == 0 and field.entrants[board.first].history.last_side() == :first) {
     turned
   } else {
     board

@@ -43,7 +43,7 @@ test "each forfeit win adds to the penalty for a bye, but isn't a bye" {
   play(edit club, [(1, 0, :second_by_forfeit)])
   field = Field.for_next_round(club)
   expect bye_charges(field, 0).map(charge => charge.penalty()) == [400, 0, 4000]
-  expect bye_penalty(field, 1) == 0 and field.byes_of(0) == 0
+  expect bye_penalty(field, 1) == 0 and field.count_byes(0) == 0
 }
 
 test "the player who is further out of balance gets the side that they're due" {
