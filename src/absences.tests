@@ -111,8 +111,7 @@ test "two absent players score nothing, and are named before the next round is c
   expect bench.press("p").contains("Absent in round 1: Ann, Bo.")
   expect why(edit bench).contains("of the round's 200")
   _ = bench.press("c")
-  expect (bench.inside("Confirm round 2?") else []).join(" ")
-    .contains("Absent in round 1: Ann, Bo.")
+  expect bench.words_in("Confirm round 2?").contains("Absent in round 1: Ann, Bo.")
   expect bench.press("\r").contains("Saved: round 2 is confirmed.")
 }
 
@@ -252,7 +251,7 @@ test "a long list of absent players doesn't crowd the missing results out of the
   for board in 1..100 { club.record(0, board, :both_absent) }
   var bench = Bench.new(club)
   _ = bench.press("pc")
-  question = (bench.inside("Confirm round 2?") else []).join(" ")
+  question = bench.words_in("Confirm round 2?")
   expect question.contains("Results are missing (1 in round 1).")
-  expect question.contains("Absent in round 1: Cy, Di, Ed,")
+  expect question.contains("Absent in round 1: Cy, Dee, Ed,")
 }

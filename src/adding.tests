@@ -1,18 +1,11 @@
 // These tests type into "Add players", where nothing may act as a command.
 import system { FakeDisk, FakeLog }
 import extra/term_ui as ui
-import ./bench { Bench, down, escape, left, pasted }
+import ./bench { Bench, after_a_win, down, escape, left, pasted }
 import ./helpers { club_named }
 import ./storage
 
 with Fs, Disk, FileInfo, FileControl = FakeDisk.new(), Log = FakeLog.new()
-
-// Ann has beaten Bo, and their board is selected.
-fn after_a_win() -> Bench {
-  var bench = Bench.new(club_named(["Ann", "Bo", "Cy", "Dee"]))
-  expect bench.press("pc\r1").contains("Saved: Ann beat Bo.")
-  bench
-}
 
 test "a file with an empty JSON object is a new tournament, which takes its first player" {
   Fs.files["club.json"] = copy `{}`.bytes

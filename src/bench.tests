@@ -2,9 +2,10 @@
 import extra/term_ui as ui
 import extra/tui
 import ./app { App }
+import ./helpers { club_of }
 import ./lineup { Lineup }
 import ./storage
-import ./tournament { Tournament }
+import ./tournament { Outcome, Tournament }
 import ./view
 
 pub const escape = "\x1b"
@@ -16,6 +17,14 @@ pub const page_down = "\x1b[6~"
 
 // What a terminal sends for a paste.
 pub fn pasted(text: Str) -> Text { "\x1b[200~{text}\x1b[201~" }
+
+// The result that a key enters on the boards.
+pub table outcome_for(key: Str) -> Outcome? {
+  "1"  => :first_won
+  "2"  => :second_won
+  "d"  => :draw
+  else => none
+}
 
 pub data Bench {
   desk: App,
@@ -32,6 +41,13 @@ pub fn Bench.new(club: Tournament, size: (Int, Int) = (80, 24)) -> Bench {
 // A new desk on the same file, as after the old one was killed.
 pub fn Bench.reopened() -> Bench {
   Bench { desk: App.new("club.json", storage.load("club.json")), session: ui.Session.new((80, 24)) }
+}
+
+// Ann–Bo and Cy–Dee are confirmed. Ann has won, and her board is selected.
+pub fn after_a_win() -> Bench {
+  var bench = Bench.new(club_of(4))
+  expect bench.press("pc\r1").contains("Saved: Ann beat Bo.")
+  bench
 }
 
 // Types the keys, and returns the screen with each run of spaces squeezed to one. An Esc is
@@ -62,6 +78,11 @@ pub fn Bench.inside(self, title: Str) -> List<Text>? {
   }
 
   lines
+}
+
+// The same lines as one text, so that it doesn't matter where they break.
+pub fn Bench.words_in(self, title: Str) -> Text {
+  (@inside(title) else panic("{title} isn't on the screen")).join(" ")
 }
 
 // Each different line of a dialog, in the order that paging down to its end shows them. Its keys
@@ -100,7 +121,7 @@ pub fn choose(edit bench: Bench, name: Str) {
 // What w says about the selected row.
 pub fn why(edit bench: Bench) -> Text {
   _ = bench.press("w")
-  words = (bench.inside("Why") else panic("w didn't answer")).join(" ")
+  words = bench.words_in("Why")
   _ = bench.press(escape)
   words
 }

@@ -1,8 +1,10 @@
 // These tests change the file under an open desk, and read what it says was lost, at 80 by 24.
 import random
 import system { FakeDisk, FakeLog }
-import ./bench { Bench, boards, choose, down, escape, left }
-import ./helpers { club_named, drop_last_round, play, play_at_random, random_club, random_outcome }
+import ./bench { Bench, after_a_win, boards, choose, down, escape, left }
+import ./helpers {
+  club_named, club_of, drop_last_round, play, play_at_random, random_club, random_outcome,
+}
 import ./lineup { PlayerId }
 import ./storage
 import ./tournament { Outcome, Tournament }
@@ -11,7 +13,7 @@ with Fs, Disk, FileInfo, FileControl = FakeDisk.new(), Log = FakeLog.new()
 
 // Ann–Bo, Cy–Dee and Ed–Flo are confirmed.
 fn three_boards() -> Bench {
-  var bench = Bench.new(club_named(["Ann", "Bo", "Cy", "Dee", "Ed", "Flo"]))
+  var bench = Bench.new(club_of(6))
   _ = bench.press("pc\r")
   bench
 }
@@ -49,13 +51,6 @@ test "a result that another desk has corrected is listed, and one that it added 
   expect storage.load("club.json") == other.desk.tournament
 }
 
-// Ann has beaten Bo, and their board is selected.
-fn after_a_win() -> Bench {
-  var bench = Bench.new(club_named(["Ann", "Bo", "Cy", "Dee"]))
-  expect bench.press("pc\r1").contains("Saved: Ann beat Bo.")
-  bench
-}
-
 test "a file that's no longer a tournament is left alone, until its contents are put back" {
   var bench = after_a_win()
   good = Fs.files["club.json"]
@@ -72,7 +67,7 @@ test "a file that's no longer a tournament is left alone, until its contents are
 }
 
 test "a correction at another desk is listed, and the round that it spoils opens no box" {
-  var bench = Bench.new(club_named(["Ann", "Bo"]))
+  var bench = Bench.new(club_of(2))
   _ = bench.press("pc\rfbpc\r")
   var other = Bench.reopened()
   _ = other.press("{left}1")

@@ -2,7 +2,9 @@
 import random
 import system { FakeDisk, FakeLog }
 import ./bench { Bench, boards, down, escape, left }
-import ./helpers { before_side_limit, club_named, drop_last_round, play, random_club }
+import ./helpers {
+  before_side_limit, club_of, drop_last_round, play, random_club, six_at_the_side_limit,
+}
 import ./lineup { Lineup }
 import ./model
 import ./storage
@@ -13,7 +15,7 @@ with Fs, Disk, FileInfo, FileControl = FakeDisk.new(), Log = FakeLog.new()
 const title = "Check the later rounds"
 
 test "the desk says so when a forfeit that's corrected makes a later board a rematch" {
-  var bench = Bench.new(club_named(["Ann", "Bo", "Cy", "Dee"]))
+  var bench = Bench.new(club_of(4))
   _ = bench.press("pc\rfb{down}fbpc\r")
   expect boards(edit bench) == ["1 Ann · Bo", "2 Cy · Dee"]
   expect bench.press("{left}1").contains("is now a rematch")
@@ -28,10 +30,7 @@ test "the desk says so when a forfeit that's corrected makes a later board a rem
 }
 
 test "the desk says so when a late forfeit puts someone over the side limit in a game to come" {
-  var club = club_named(["Ann", "Bo", "Cy", "Dee", "Ed", "Flo"])
-  play(edit club, [(0, 1, :draw), (2, 3, :draw), (4, 5, :first_won)])
-  play(edit club, [(5, 3, :first_won), (4, 1, :first_won), (2, 0, :first_won)])
-  var bench = Bench.new(club)
+  var bench = Bench.new(six_at_the_side_limit())
   _ = bench.press("pc\rpc\r")
   expect boards(edit bench) == ["1 Ed · Cy", "2 Flo · Bo", "3 Dee · Ann"]
 
@@ -106,7 +105,7 @@ test "whatever is entered, corrected or cleared, the desk says just what has gon
 }
 
 test "every spoiled round can be scrolled to, and the box says what came of a waiting round" {
-  var club = club_named(["Ann", "Bo"])
+  var club = club_of(2)
   play(edit club, [(0, 1, :both_absent)])
   play(edit club, [(0, 1, :draw)])
   for _ in 0..30 {
@@ -129,7 +128,7 @@ test "every spoiled round can be scrolled to, and the box says what came of a wa
 }
 
 test "a change that isn't saved spoils nothing" {
-  var club = club_named(["Ann", "Bo"])
+  var club = club_of(2)
   play(edit club, [(0, 1, :both_absent)])
   play(edit club, [(0, 1, none)])
   var bench = Bench.new(club)

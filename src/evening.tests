@@ -1,7 +1,7 @@
 // Types random keys, and compares the screen and the saved file with the model after each one.
 import random
 import system { FakeDisk, FakeLog }
-import ./bench { Bench, escape }
+import ./bench { Bench, escape, outcome_for }
 import ./explain { Explanation }
 import ./helpers { club_of }
 import ./lineup { Lineup, PlayerId }
@@ -66,7 +66,7 @@ fn evening(choices: Str, seed: Int) -> Set<Event> {
 
     for keys in presses {
       before = bench.desk.tournament
-      question = bench.inside("Confirm round")
+      question = bench.inside("Confirm round")?.join(" ")
       expected = outcomes_after(keys, bench, screen)
       is_taken_back = bench.inside("Take back round") is not none and keys.contains("\r")
       toggled = if keys == "h" { player_to_mark(screen, before) } else { none }
@@ -95,8 +95,7 @@ fn evening(choices: Str, seed: Int) -> Set<Event> {
       for round in after.rounds[kept..] {
         expect_fair(before, round.lineup)
         expect round.away == model.away(before)
-        expect question is not none
-        words = (question else []).join(" ")
+        words = question else panic("a round is only confirmed after the question")
         expect words.contains(announcement) == is_rematch_forced(before)
         expect_absent_named(words, before)
         expect_over_limit_named(words, before, round.lineup)
@@ -213,13 +212,6 @@ fn is_rematch_forced(club: Tournament) -> Bool {
   every_lineup(model.to_pair(club)).all(lineup => repeated_games(club, lineup) > 0)
 }
 
-table outcome_for(key: Str) -> Outcome? {
-  "1"  => :first_won
-  "2"  => :second_won
-  "d"  => :draw
-  else => none
-}
-
 table forfeit_for(key: Str) -> Outcome? {
   "1"  => :first_by_forfeit
   "2"  => :second_by_forfeit
@@ -240,7 +232,7 @@ fn outcomes_after(keys: Str, bench: Bench, screen: Str) -> List<List<Outcome?>> 
         outcomes[number][at] = outcome_for(keys)
       }
 
-      choices = (bench.inside("Forfeit on board {at + 1} ") else []).join(" ")
+      choices = bench.inside("Forfeit on board {at + 1} ")?.join(" ") else ""
       if choices.starts_with("1 {first} wins by forfeit 2 {second} wins")
           and forfeit_for(keys) is some(forfeit) {
         outcomes[number][at] = forfeit

@@ -1,13 +1,14 @@
 import random
 import ./helpers {
-  before_side_limit, club_of, club_with_forced_bye, play, random_club, random_outcome,
+  before_side_limit, club_of, club_with_forced_bye, club_with_forced_rematch, play, random_club,
+  random_outcome, six_at_the_side_limit,
 }
 
 fn lines_of(explanation: Explanation) -> List<Text> {
   [explanation.title] + explanation.sections.flat_map(section => [section.heading] + section.lines)
 }
 
-// The desk pairs Ed with Ann and Bo with Cy, and gives Di the bye.
+// The desk pairs Ed with Ann and Bo with Cy, and gives Dee the bye.
 fn after_one_round() -> Tournament {
   var club = club_of(5)
   play(edit club, [(0, 1, :first_won), (2, 3, :draw)], bye: 4)
@@ -24,11 +25,11 @@ test "a board's reasons cover scores, sides, the penalty and the nearest alterna
     "They hadn't met.",
     "Penalty 100 of the round's 200: score gap 100.",
     "Why didn't Bo get…",
-    "Di (½): that swap adds at least 80 to the penalty.",
+    "Dee (½): that swap adds at least 80 to the penalty.",
     "Ann (1): rematch from round 1.",
     "Ed (1): that swap adds at least 480 to the penalty.",
     "Why didn't Cy get…",
-    "Di (½): rematch from round 1.",
+    "Dee (½): rematch from round 1.",
     "Ann (1): that swap adds at least 480 to the penalty.",
     "Ed (1): leaves Bo and Ann a rematch.",
   ]
@@ -55,8 +56,8 @@ test "the desk doesn't take the credit for a swap" {
   draft.confirm(edit club)
   expect [0, 1, 2].map(row => in_round(club, 0, Size(row)).sections[0].heading) == [
     "The desk matched these two, and you swapped their sides.",
-    "You made this board by swapping. The desk had Cy with Di, and Ed on the bye.",
-    "You gave this bye by swapping. The desk had Di with Cy.",
+    "You made this board by swapping. The desk had Cy with Dee, and Ed on the bye.",
+    "You gave this bye by swapping. The desk had Dee with Cy.",
   ]
 }
 
@@ -77,7 +78,7 @@ test "a swap that would undo the organizer's rematch says so" {
   play(edit club, [(0, 1, :first_won), (2, 3, :second_won)])
   var draft = Draft.new(club)
   draft.swap(3, 1)
-  expect lines_of(in_draft(club, draft, 0)).has("Di (1): that swap avoids a rematch.")
+  expect lines_of(in_draft(club, draft, 0)).has("Dee (1): that swap avoids a rematch.")
 }
 
 test "a swap that mends a rematch isn't put down for the second bye that it gives" {
@@ -88,12 +89,7 @@ test "a swap that mends a rematch isn't put down for the second bye that it give
 }
 
 test "a swap from two rematches down to one isn't put down as a rematch" {
-  var club = club_of(4)
-  play(edit club, [(0, 1, :draw), (2, 3, :draw)])
-  play(edit club, [(0, 2, :draw), (1, 3, :draw)])
-  club.set_active(3, false)
-  play(edit club, [(1, 2, :draw)], bye: 0)
-  club.set_active(3, true)
+  club = club_with_forced_rematch()
   var draft = Draft.new(club)
   draft.swap(3, 1)
   expect lines_of(in_draft(club, draft, 0)).has("Cy (1½): that swap avoids a rematch.")
@@ -154,9 +150,7 @@ test "the reasons stay as they were, whatever is corrected afterward" {
 }
 
 test "the side limit isn't a reason in a round that was paired before there was one" {
-  var club = club_of(6)
-  play(edit club, [(0, 1, :draw), (2, 3, :draw), (4, 5, :first_won)])
-  play(edit club, [(5, 3, :first_won), (4, 1, :first_won), (2, 0, :first_won)])
+  var club = six_at_the_side_limit()
   play(edit club, [(2, 4, none), (1, 3, none), (0, 5, none)])
   expect lines_of(in_round(club, 2, 0))
     .has("Bo (½): that swap puts 2 fewer over the side limit, if you change sides too.")

@@ -4,7 +4,7 @@ import random
 import ./lineup { Board, Lineup, PlayerId }
 import ./tournament { Outcome, Tournament }
 
-const names: List<Text> = ["Ann", "Bo", "Cy", "Di", "Ed", "Flo", "Gus", "Hal"]
+const names: List<Text> = ["Ann", "Bo", "Cy", "Dee", "Ed", "Flo", "Gus", "Hal"]
 
 // The players have those names, with ids from 0 in that order.
 pub fn club_of(count: Size) -> Tournament {
@@ -73,6 +73,25 @@ pub fn club_with_forced_bye() -> Tournament {
   play(edit club, [(0, 3, :draw), (4, 2, :draw)], bye: 1)
   club.set_active(3, false)
   club.set_active(4, false)
+  club
+}
+
+// Cy and Ed have been first twice, and Bo and Dee second twice.
+pub fn six_at_the_side_limit() -> Tournament {
+  var club = club_of(6)
+  play(edit club, [(0, 1, :draw), (2, 3, :draw), (4, 5, :first_won)])
+  play(edit club, [(5, 3, :first_won), (4, 1, :first_won), (2, 0, :first_won)])
+  club
+}
+
+// Ann and Dee haven't met, but Bo and Cy have, so every pairing has one rematch or two.
+pub fn club_with_forced_rematch() -> Tournament {
+  var club = club_of(4)
+  play(edit club, [(0, 1, :draw), (2, 3, :draw)])
+  play(edit club, [(0, 2, :draw), (1, 3, :draw)])
+  club.set_active(3, false)
+  play(edit club, [(1, 2, :draw)], bye: 0)
+  club.set_active(3, true)
   club
 }
 

@@ -2,12 +2,11 @@
 import random
 import system { FakeDisk, FakeLog }
 import extra/tui
-import ./bench { Bench, down, escape, left, right, up }
+import ./bench { Bench, down, escape, left, outcome_for, right, up }
 import ./helpers { club_named, lineup_of }
 import ./model
 import ./reader { Row }
 import ./storage
-import ./tournament { Outcome, Tournament }
 
 with Fs, Disk, FileInfo, FileControl = FakeDisk.new(), Log = FakeLog.new()
 
@@ -164,13 +163,6 @@ test "whatever the names, the screen and the keys, names are in full and keys ac
       _ = bench.press("")
     }
   }
-}
-
-table outcome_for(key: Str) -> Outcome? {
-  "1"  => :first_won
-  "2"  => :second_won
-  "d"  => :draw
-  else => none
 }
 
 fn row_count(bench: Bench) -> Size {

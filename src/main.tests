@@ -3,7 +3,7 @@ import sockets { FakeSignals }
 import system { FakeDisk, FakeEnv, FakeLog, FakeStdin, FakeStdout }
 import unix { FakeTerminal }
 import ./bench { Bench, boards, down }
-import ./helpers { club_named, two_rounds_in }
+import ./helpers { club_of, two_rounds_in }
 
 with Env = FakeEnv { vars: Map(), arguments: ["club.json"] },
   Fs, Disk, FileInfo, FileControl = FakeDisk.new(),
@@ -23,7 +23,7 @@ test "q quits, and the terminal is put back" {
 
 test "q doesn't save a round that's waiting, or its swaps" {
   run_as_written()
-  storage.create("club.json", club_named(["Ann", "Bo", "Cy", "Dee"]))
+  storage.create("club.json", club_of(4))
   Stdin.after(1s, "p2{down}1")
   Stdin.after(2s, "q")
   expect main() == 0 and Stdout.out.contains("Swapped")

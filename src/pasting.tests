@@ -11,7 +11,7 @@ fn saved_names() -> List<Text> { storage.load("club.json").players.map(player =>
 test "a pasted list is shown, and Enter adds it or Esc doesn't, leaving what was typed" {
   var bench = Bench.new(club_of(0))
   _ = bench.press("aDee" + pasted("Ann Lee\r\n\r\n  Bo Chen  \r\nCy Diaz\r\n"))
-  shown = (bench.inside("Add 3 players?") else []).join(" ")
+  shown = bench.words_in("Add 3 players?")
   expect shown.contains("3 names") and shown.contains("1 Ann Lee 3 Bo Chen 4 Cy Diaz")
   expect saved_names().is_empty()
 
@@ -43,7 +43,7 @@ test "a list's direction marks are dropped, and the rules on names then apply" {
 test "a list pairs a waiting round afresh" {
   var bench = Bench.new(club_of(4))
   _ = bench.press("p12a" + pasted("Ed\rFlo\rGus") + "\r")
-  said = (bench.inside("Add players") else []).join(" ")
+  said = bench.words_in("Add players")
   expect said.contains("Round 1 is paired afresh, without your swaps.")
   lineup = bench.lineup()
   expect lineup.boards.size == 3 and lineup.players().sorted() == [0, 1, 2, 3, 4, 5, 6]
@@ -76,7 +76,7 @@ test "a long list can be read to its end, and the cursor is where it was afterwa
 
 test "a list that's waiting is replaced by another, and takes no other text" {
   var bench = Bench.new(club_of(0))
-  _ = bench.press("a" + pasted("Ann\nann") + pasted("Bo\nCy") + pasted("Di") + "q\r")
+  _ = bench.press("a" + pasted("Ann\nann") + pasted("Bo\nCy") + pasted("Dee") + "q\r")
   expect saved_names() == ["Bo", "Cy"] and bench.desk.typed.is_empty()
   expect bench.press(escape).contains("x withdraw Cy")
 }
@@ -166,12 +166,12 @@ test "any list adds a player for each name, or nobody, and never reaches the fie
   var bench = Bench.new(club_named(before))
   _ = bench.press("aDee" + paste_of(lines, has_last_break))
   expect saved_names() == before
-  question = bench.inside("Add {names.size} players?")
-  expect (question is not none) == (names.size >= 2)
+  title = "Add {names.size} players?"
+  expect (bench.inside(title) is not none) == (names.size >= 2)
   if names.size < 2 { return }
 
   fault = first_fault(lines, has_ann)
-  said = (question else []).join(" ")
+  said = bench.words_in(title)
   expect if fault is some(reason) { said.contains(reason) } else { not said.contains("Line ") }
 
   _ = bench.press(if is_accepted { "\r" } else { escape })

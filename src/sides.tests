@@ -1,24 +1,14 @@
 // These tests pair rounds under the side limit, and read the screen at 80 by 24.
 import system { FakeDisk, FakeLog }
 import ./bench { Bench, boards, choose, down, left, page_down, up, why }
-import ./helpers { club_named, lineup_of, play }
+import ./helpers { club_named, club_of, lineup_of, play, six_at_the_side_limit }
 import ./storage
 
 with Fs, Disk, FileInfo, FileControl = FakeDisk.new(), Log = FakeLog.new()
 
-const names: List<Text> = ["Ann", "Bo", "Cy", "Dee", "Ed", "Flo", "Gus", "Hal"]
-
-// Cy and Ed have been first twice, and Bo and Dee second twice.
-fn six_players() -> Bench {
-  var club = club_named(names[..6])
-  play(edit club, [(0, 1, :draw), (2, 3, :draw), (4, 5, :first_won)])
-  play(edit club, [(5, 3, :first_won), (4, 1, :first_won), (2, 0, :first_won)])
-  Bench.new(club)
-}
-
 // Ann and Ed have each been first, first, second and first.
 fn eight_players() -> Bench {
-  var club = club_named(names)
+  var club = club_of(8)
   play(edit club, [(0, 1, :draw), (2, 3, :draw), (4, 5, :second_won), (6, 7, :first_won)])
   play(edit club, [(4, 2, :draw), (3, 6, :first_won), (1, 7, :second_won), (0, 5, :first_won)])
   play(edit club, [(5, 2, :second_won), (7, 3, :first_won), (1, 4, :first_won), (6, 0, :first_won)])
@@ -37,13 +27,13 @@ fn games(edit bench: Bench) -> List<Text> {
 // Confirms the round, and returns the question that was asked.
 fn confirm(edit bench: Bench) -> Text {
   _ = bench.press("c")
-  question = (bench.inside("Confirm round") else panic("c didn't ask")).join(" ")
+  question = bench.words_in("Confirm round")
   expect bench.press("\r").contains("is confirmed.")
   question
 }
 
 test "nobody is first three games running, even if that means wider score gaps" {
-  var bench = six_players()
+  var bench = Bench.new(six_at_the_side_limit())
   expect not bench.press("p").contains("side limit")
   expect games(edit bench) == ["Dee–Ed", "Bo–Cy", "Ann–Flo"]
   expect why(edit bench).contains("of the round's 1400")
@@ -51,7 +41,7 @@ test "nobody is first three games running, even if that means wider score gaps" 
 }
 
 test "the side limit is the reason against a swap, with no saving, and stays so once it's confirmed" {
-  var bench = six_players()
+  var bench = Bench.new(six_at_the_side_limit())
   _ = bench.press("p")
   reasons = why(edit bench)
   expect reasons.contains("Why didn't Ed get… Cy (1½): that swap puts 2 more over the side limit.")
@@ -64,7 +54,7 @@ test "the side limit is the reason against a swap, with no saving, and stays so 
 }
 
 test "swaps can go over the side limit, and the desk says that they did" {
-  var bench = six_players()
+  var bench = Bench.new(six_at_the_side_limit())
   warning = "Your swaps put 2 over the side limit, 2 more than the desk did: Cy, Dee."
   expect bench.press("p1" + down + "2" + up).contains(warning)
   expect games(edit bench) == ["Cy–Ed", "Bo–Dee", "Ann–Flo"]
@@ -76,7 +66,7 @@ test "swaps can go over the side limit, and the desk says that they did" {
 }
 
 test "why says when its count takes a change of sides too, and following it gives that count" {
-  var bench = six_players()
+  var bench = Bench.new(six_at_the_side_limit())
   _ = bench.press("p1{down}2")
   expect why(edit bench).contains("Cy (1½): that swap puts 2 fewer over the side limit.")
   _ = bench.press(up)
@@ -88,7 +78,7 @@ test "why says when its count takes a change of sides too, and following it give
 }
 
 test "a game that's changed to a forfeit no longer counts toward the side limit" {
-  var bench = six_players()
+  var bench = Bench.new(six_at_the_side_limit())
   expect not bench.press(down + down + "f1p").contains("side limit")
   expect games(edit bench) == ["Cy–Ed", "Bo–Flo", "Dee–Ann"]
   expect why(edit bench).contains("of the round's 280")
@@ -96,7 +86,7 @@ test "a game that's changed to a forfeit no longer counts toward the side limit"
 }
 
 test "a round is still paired when someone has to go over the side limit" {
-  var bench = six_players()
+  var bench = Bench.new(six_at_the_side_limit())
   for name in ["Ann", "Bo", "Dee", "Flo"] {
     choose(edit bench, name)
     _ = bench.press("x")
@@ -146,7 +136,7 @@ test "everyone over the side limit can be read in the question, however many the
   var bench = Bench.new(club), seen = ""
   _ = bench.press("pc")
   for _ in 0..3 {
-    seen.add((bench.inside("Confirm round 3?") else []).join(" "))
+    seen.add(bench.words_in("Confirm round 3?"))
     _ = bench.press(page_down)
   }
 

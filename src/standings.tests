@@ -34,7 +34,7 @@ test "Sonneborn-Berger breaks a tie on Buchholz" {
   play(edit club, [(0, 1, :second_won), (2, 3, :second_won)])
   play(edit club, [(2, 0, :second_won), (1, 3, :second_won)])
   play(edit club, [(0, 3, :first_won), (1, 2, :second_won)])
-  expect table_of(club) == ["1 Ann 2 4 3", "2 Di 2 4 2", "3 Bo 1 5 2", "4 Cy 1 5 1"]
+  expect table_of(club) == ["1 Ann 2 4 3", "2 Dee 2 4 2", "3 Bo 1 5 2", "4 Cy 1 5 1"]
 }
 
 test "a game won counts for more than a bye when all else is level" {
@@ -47,17 +47,17 @@ test "correcting an old result moves the scores and the tiebreaks" {
   var club = club_of(4)
   play(edit club, [(0, 1, :first_won), (2, 3, :first_won)])
   play(edit club, [(2, 0, :second_won), (1, 3, :draw)])
-  expect table_of(club) == ["1 Ann 2 1½ 1½", "2 Cy 1 2½ ½", "3 Bo ½ 2½ ¼", "4 Di ½ 1½ ¼"]
+  expect table_of(club) == ["1 Ann 2 1½ 1½", "2 Cy 1 2½ ½", "3 Bo ½ 2½ ¼", "4 Dee ½ 1½ ¼"]
 
   club.record(0, 0, :second_won)
-  expect table_of(club) == ["1 Bo 1½ 1½ 1¼", "2 Ann 1 2½ 1", "3 Cy 1 1½ ½", "4 Di ½ 2½ ¾"]
+  expect table_of(club) == ["1 Bo 1½ 1½ 1¼", "2 Ann 1 2½ 1", "3 Cy 1 1½ ½", "4 Dee ½ 2½ ¾"]
 }
 
 test "a forfeit's point counts for the winner's other opponents, and its game for nobody" {
   var club = club_of(4)
   play(edit club, [(0, 1, :second_by_forfeit), (2, 3, :draw)])
   play(edit club, [(2, 1, :first_won), (0, 3, :both_absent)])
-  expect table_of(club) == ["1 Cy 1½ 1½ 1¼", "2 Bo 1 1½ 0", "3 Di ½ 1½ ¾", "4 Ann 0 0 0"]
+  expect table_of(club) == ["1 Cy 1½ 1½ 1¼", "2 Bo 1 1½ 0", "3 Dee ½ 1½ ¾", "4 Ann 0 0 0"]
   expect rank(club).map(row => row.history.count_of(:won)) == [1, 0, 0, 0]
 }
 

@@ -86,7 +86,7 @@ test "a file can't have someone away who's unknown, seated or withdrawn, or a ma
 }
 
 test "a file from before there were absences opens as the same tournament" {
-  players = `{"name":"Ann"},{"name":"Bo"},{"name":"Cy"},{"name":"Di"},{"name":"Ed"}`
+  players = `{"name":"Ann"},{"name":"Bo"},{"name":"Cy"},{"name":"Dee"},{"name":"Ed"}`
   first = `{"lineup":{"boards":[{"first":0,"second":1},{"first":2,"second":3}],"bye":4},`
     + `"outcomes":["first_won","draw"],"scores":[0,0,0,0,0]}`
   second = `{"lineup":{"boards":[{"first":4,"second":0},{"first":1,"second":2}],"bye":3},`

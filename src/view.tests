@@ -13,14 +13,14 @@ test "the desk opens on the latest round, beside the standings" {
   expect screen.contains("Round 2 of 2: 1 result to come")
   expect screen.contains("1 Ed 0–1 Ann")
     and screen.contains("2 Bo · Cy")
-    and screen.contains("Di bye")
-  expect screen.contains("1 Ann 2 1 1 2") and screen.contains("2 Di 1½ ½ ¼ 0")
+    and screen.contains("Dee bye")
+  expect screen.contains("1 Ann 2 1 1 2") and screen.contains("2 Dee 1½ ½ ¼ 0")
 }
 
 test "the arrows go through the rounds, and stop at each end" {
   var bench = Bench.new(two_rounds_in())
   expect bench.press(left + left).contains("Round 1 of 2: all results in")
-  expect bench.press("").contains("2 Cy ½–½ Di")
+  expect bench.press("").contains("2 Cy ½–½ Dee")
   expect bench.press(right + right).contains("Round 2 of 2")
 }
 
@@ -101,7 +101,7 @@ test "a withdrawal that's made again after catching up is of the same player" {
   elsewhere.record(1, 1, :draw)
   storage.save("club.json", two_rounds_in(), elsewhere)
   expect not bench.press("\t" + down + "x").contains("gone")
-  expect bench.press(escape + "x").contains("Saved: Di is withdrawn")
+  expect bench.press(escape + "x").contains("Saved: Dee is withdrawn")
 }
 
 test "a withdrawal that the file holds already isn't called unsaved" {
@@ -133,7 +133,7 @@ test "catching up keeps the swaps if it can, and says so if it can't" {
 
   storage.save("club.json", two_rounds_in(), elsewhere)
   _ = bench.press("c\r")
-  expect (bench.inside("Not saved") else []).join(" ").ends_with("{sequel} Esc close")
+  expect bench.words_in("Not saved").ends_with("{sequel} Esc close")
   expect (bench.lineup() == swapped) == (change == "name")
   expect (bench.desk.shown_draft() is none) == (change == "round")
 }
@@ -152,7 +152,7 @@ test "the desk says so if its file has lost a round or a player" {
     each(club_of(0), club_of(6), other_pairings, two_rounds_in()),
   )
   _ = bench.press("xx")
-  expect (bench.inside("Not saved") else []).join(" ").contains("are gone from it")
+  expect bench.words_in("Not saved").contains("are gone from it")
   expect bench.press(escape).contains("Standings") and bench.desk.dialog is none
 }
 
@@ -174,10 +174,10 @@ test "a latecomer joins the standings, and not the round that's being played" {
 test "x withdraws the chosen player, and brings them back" {
   var bench = Bench.new(two_rounds_in())
   expect bench.press("x").contains("Choose the player")
-  expect bench.press(down).contains("x withdraw Di")
-  expect bench.press("x").contains("(out) Di 1½")
+  expect bench.press(down).contains("x withdraw Dee")
+  expect bench.press("x").contains("(out) Dee 1½")
   expect storage.load("club.json").active_players() == [0, 1, 2, 4]
-  expect bench.press("x").contains("Saved: Di is back from round 3.")
+  expect bench.press("x").contains("Saved: Dee is back from round 3.")
   expect storage.load("club.json") == two_rounds_in()
 }
 
@@ -279,7 +279,7 @@ test "swaps survive a look at an earlier round, and a failed save" {
 test "w explains the selected board or bye, in a played round or a draft" {
   var bench = Bench.new(two_rounds_in())
   expect bench.press("w").contains("Why Ed and Ann?") and bench.press("").contains("Ann had 1.")
-  expect bench.press(escape + down + down + "w").contains("Why does Di have the bye?")
+  expect bench.press(escape + down + down + "w").contains("Why does Dee have the bye?")
   expect bench.press(escape + "pw").contains("Ann had 2.")
   expect not bench.press("w").contains("Why")
 }

@@ -1,4 +1,4 @@
-import ./helpers { club_of, club_with_forced_bye, play }
+import ./helpers { club_of, club_with_forced_bye, club_with_forced_rematch, play }
 
 fn warnings_for(club: Tournament) -> List<Text> { about(Draft.new(club), club) }
 
@@ -9,13 +9,7 @@ test "a round with nothing wrong has no warnings" {
 }
 
 test "it says when a rematch can't be avoided, and when swaps add another" {
-  var club = club_of(4)
-  play(edit club, [(0, 1, :draw), (2, 3, :draw)])
-  play(edit club, [(0, 2, :draw), (1, 3, :draw)])
-  club.set_active(3, false)
-  play(edit club, [(1, 2, :draw)], bye: 0)
-  club.set_active(3, true)
-
+  club = club_with_forced_rematch()
   var draft = Draft.new(club)
   expect about(draft, club) == ["No complete pairing without a rematch exists. Rematch on board 2."]
   draft.swap(3, 1)
@@ -62,17 +56,17 @@ test "it names those to be paired who were absent in the round before, and in no
 }
 
 test "it names those over the side limit, and says whether swaps put more over it" {
-  // Ann and Cy were first twice, and can only play each other. So can Bo and Di, who were second.
+  // Ann and Cy were first twice, and can only play each other. So can Bo and Dee, who were second.
   var club = club_of(4)
   play(edit club, [(0, 1, :draw), (2, 3, :draw)])
   play(edit club, [(0, 3, :draw), (2, 1, :draw)])
   var draft = Draft.new(club)
   cause = "The desk couldn't avoid putting 2 over the side limit"
-  expect about(draft, club) == ["{cause}: Cy, Di."]
+  expect about(draft, club) == ["{cause}: Cy, Dee."]
   draft.swap(0, 2)
-  expect about(draft, club) == ["{cause}. After your swaps: Ann, Di."]
+  expect about(draft, club) == ["{cause}. After your swaps: Ann, Dee."]
   draft.swap(2, 3)
   draft.swap(1, 2)
   expect about(draft, club)[1]
-    == "Your swaps put 4 over the side limit, 2 more than the desk did: Ann, Di, Cy, Bo."
+    == "Your swaps put 4 over the side limit, 2 more than the desk did: Ann, Dee, Cy, Bo."
 }

@@ -3,7 +3,7 @@ import ./helpers { club_of, lineup_of, play, random_club }
 import ./model
 
 // Ann has 2 points and went first twice. Bo has ½ and went second twice. Cy has 1 and went first
-// and then second, and Di has ½ and did the opposite. Ed has just arrived.
+// and then second, and Dee has ½ and did the opposite. Ed has just arrived.
 fn after_two_rounds() -> Field {
   var club = club_of(4)
   play(edit club, [(0, 1, :first_won), (2, 3, :first_won)])

@@ -47,5 +47,5 @@ print(f"{len(many)} names: {time.monotonic() - start:.2f} s")
 
 # Left to itself, term_ui hands over a paste of more than 16 MiB in pieces.
 padding = (" " * 1023 + "\r") * 17 * 1024
-assert names_saved_from(f"Ann\rBo\r{padding}Cy\rDi", "padded.json") == ["Ann", "Bo", "Cy", "Di"]
+assert names_saved_from(f"Ann\rBo\r{padding}Cy\rDee", "padded.json") == ["Ann", "Bo", "Cy", "Dee"]
 print(f"and a paste of 17 MiB: {time.monotonic() - start:.2f} s")
