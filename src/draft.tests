@@ -1,6 +1,6 @@
 import random
 import ./helpers { club_of, lineup_of, play, random_club }
-import ./model { byes_taken, every_lineup, repeated_games }
+import ./model
 
 fn after_one_round() -> Tournament {
   var club = club_of(5)
@@ -58,12 +58,8 @@ test "after any swaps, a round is confirmed exactly when it keeps the spec's rul
       draft.swap(rng.choice(active) else break, rng.choice(active) else break)
     }
 
-    all = every_lineup(active)
-    fresh = all.filter(lineup => repeated_games(club, lineup) == 0)
-    rivals = if fresh.is_empty() { all } else { fresh }
-    is_fair = (fresh.is_empty() or repeated_games(club, draft.lineup) == 0)
-      and rivals.all(rival => byes_taken(club, draft.lineup) <= byes_taken(club, rival))
-    expect draft.needs_rematch() == fresh.is_empty()
+    is_fair = model.is_fair(club, draft.lineup)
+    expect draft.needs_rematch() == model.is_rematch_forced(club)
     expect draft.lineup.is_complete(active)
 
     played = club.rounds.size

@@ -5,7 +5,7 @@ import ./bench { Bench, escape, outcome_for }
 import ./explain { Explanation }
 import ./helpers { club_of }
 import ./lineup { Lineup, PlayerId }
-import ./model { byes_taken, every_lineup, points, repeated_games }
+import ./model { is_rematch_forced, points, repeated_games }
 import ./standings
 import ./storage
 import ./tournament { Mark, Outcome, Round, Tournament }
@@ -93,7 +93,7 @@ fn evening(choices: Str, seed: Int) -> Set<Event> {
       }
 
       for round in after.rounds[kept..] {
-        expect_fair(before, round.lineup)
+        expect model.is_fair(before, round.lineup)
         expect round.away == model.away(before)
         words = question else panic("a round is only confirmed after the question")
         expect words.contains(announcement) == is_rematch_forced(before)
@@ -158,11 +158,8 @@ fn expect_over_limit_named(words: Str, club: Tournament, lineup: Lineup) {
     return
   }
 
-  ranks = every_lineup(model.to_pair(club)).map(other => {
-    (repeated_games(club, other) > 0, byes_taken(club, other), model.over_limit(forms, other).size)
-  })
-
-  (_, _, fewest) = ranks.min() else panic("there's a lineup")
+  counts = model.fair_lineups(club).map(other => model.over_limit(forms, other).size)
+  fewest = counts.min() else panic("there's a lineup")
   cause = if names.size > fewest {
     "Your swaps put {names.size} over the side limit, {names.size - fewest} more than the desk did"
   } else {
@@ -196,20 +193,6 @@ fn expect_taken_back(before: Tournament, after: Tournament) {
   last = before.rounds.size - 1
   expect before.rounds[last].outcomes.all(outcome => outcome is none)
   expect after.rounds == before.rounds[..last] and after.players == before.players
-}
-
-fn expect_fair(club: Tournament, lineup: Lineup) {
-  expect lineup.players().sorted() == model.to_pair(club)
-  all = every_lineup(model.to_pair(club))
-  fresh = all.filter(other => repeated_games(club, other) == 0)
-  expect fresh.is_empty() or repeated_games(club, lineup) == 0
-  for other in if fresh.is_empty() { all } else { fresh } {
-    expect byes_taken(club, lineup) <= byes_taken(club, other)
-  }
-}
-
-fn is_rematch_forced(club: Tournament) -> Bool {
-  every_lineup(model.to_pair(club)).all(lineup => repeated_games(club, lineup) > 0)
 }
 
 table forfeit_for(key: Str) -> Outcome? {

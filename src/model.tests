@@ -75,6 +75,29 @@ pub fn byes_taken(club: Tournament, lineup: Lineup) -> Int {
   club.rounds.count(round => lineup.bye is not none and round.lineup.bye == lineup.bye)
 }
 
+pub fn is_rematch_forced(club: Tournament) -> Bool {
+  every_lineup(to_pair(club)).all(lineup => repeated_games(club, lineup) > 0)
+}
+
+// The lineups that may be confirmed. They have no rematch if any lineup has none, and of those they
+// give the bye to someone who has had the fewest.
+pub fn fair_lineups(club: Tournament) -> List<Lineup> {
+  all = every_lineup(to_pair(club))
+  fresh = all.filter(lineup => repeated_games(club, lineup) == 0)
+  rivals = if fresh.is_empty() { all } else { fresh }
+  fewest_byes = rivals.map(lineup => byes_taken(club, lineup)).min()
+  rivals.filter(lineup => byes_taken(club, lineup) == fewest_byes)
+}
+
+// The lineup as `every_lineup` and `fair_lineups` would list it.
+pub fn in_id_order(lineup: Lineup) -> Lineup {
+  Lineup { ..lineup, boards: lineup.boards.sorted_by(board => min(board.first, board.second)) }
+}
+
+pub fn is_fair(club: Tournament, lineup: Lineup) -> Bool {
+  fair_lineups(club).has(in_id_order(lineup))
+}
+
 // The half points that the first and the second player get.
 table shares(outcome: Outcome) -> (Int, Int) {
   :first_won         => (2, 0)

@@ -1,6 +1,6 @@
 import random
 import ./helpers { club_of, lineup_of, play, random_club }
-import ./model { Form, byes_taken, every_lineup, repeated_games }
+import ./model { Form, byes_taken, repeated_games }
 import ./tournament { Tournament }
 
 fn next_lineup(club: Tournament) -> Lineup { propose(Field.for_next_round(club)) }
@@ -115,17 +115,14 @@ test "the proposal is the best of all the lineups, by the spec's rules and then 
   for _ in 0..1200 {
     club = random_club(edit rng)
     forms = model.forms(club)
-    all = every_lineup(model.to_pair(club))
-    fresh = all.filter(lineup => repeated_games(club, lineup) == 0)
-    allowed = if fresh.is_empty() { all } else { fresh }
-    ranks = allowed.map(lineup => rank_of(club, forms, lineup))
-
+    fair = model.fair_lineups(club)
     proposal = next_lineup(club)
-    expect allowed.has(Lineup { ..proposal, boards: in_id_order(proposal.boards) })
-    expect rank_of(club, forms, proposal) == ranks.min()
+    expect fair.has(model.in_id_order(proposal))
+    expect rank_of(club, forms, proposal) == fair.map(lineup => rank_of(club, forms, lineup)).min()
 
-    forced_rematches += Int(fresh.is_empty())
-    forced_byes += Int(all.any(lineup => byes_taken(club, lineup) < byes_taken(club, proposal)))
+    byes = byes_taken(club, proposal)
+    forced_rematches += Int(repeated_games(club, proposal) > 0)
+    forced_byes += Int(model.to_pair(club).any(id => byes_taken(club, lineup_of([], id)) < byes))
     forced_over += Int(not model.over_limit(forms, proposal).is_empty())
   }
 
@@ -133,13 +130,10 @@ test "the proposal is the best of all the lineups, by the spec's rules and then 
   expect forced_rematches >= 20 and forced_byes >= 3 and forced_over >= 20
 }
 
-fn rank_of(club: Tournament, forms: [Form], lineup: Lineup) -> (Int, Int, Int, Int) {
+// How the guide ranks the fair lineups. Less is better.
+fn rank_of(club: Tournament, forms: [Form], lineup: Lineup) -> (Int, Int, Int) {
   over = model.over_limit(forms, lineup).size
-  (byes_taken(club, lineup), over, repeated_games(club, lineup), model.penalty(forms, lineup))
-}
-
-fn in_id_order(boards: [Board]) -> List<Board> {
-  boards.sorted_by(board => min(board.first, board.second))
+  (over, repeated_games(club, lineup), model.penalty(forms, lineup))
 }
 
 test "over nine rounds of forty players, nobody is more than two games out of balance" {

@@ -4,7 +4,7 @@ import ./draft { Draft }
 import ./explain { Explanation }
 import ./helpers { before_side_limit, random_club }
 import ./lineup { Board, Lineup, PlayerId }
-import ./model { Form, byes_taken, every_lineup, points, repeated_games }
+import ./model { Form, byes_taken, points, repeated_games }
 import ./tournament { Tournament }
 
 // `kinds` collects the kinds of answer that have been checked.
@@ -151,7 +151,7 @@ fn Audit.last_met(self, a: PlayerId, b: PlayerId?) -> Int? {
 
 fn Audit.meeting(self, board: Board) -> Text {
   round = @last_met(board.first, board.second) else return "They hadn't met."
-  if every_lineup(model.to_pair(@club)).any(lineup => repeated_games(@club, lineup) == 0) {
+  if not model.is_rematch_forced(@club) {
     "They met in round {round}, and needn't meet again."
   } else {
     "They met in round {round}, but no complete pairing was free of rematches."
