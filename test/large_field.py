@@ -4,44 +4,18 @@
 Each round is checked against the spec's rules and the side limit, from the saved file alone. The last
 few have forfeits and players who are away, and each of those is taken back and confirmed again.
 """
-import fcntl
 import json
 import os
-import pty
 import random
-import struct
-import subprocess
-import termios
 import time
+
+from desk import Desk
 
 PLAYERS = int(os.environ.get("PLAYERS", 501))
 ROUNDS = int(os.environ.get("ROUNDS", 9))
 ROUNDS_WITH_ABSENCES = 4
 PLAYED = ["first_won", "draw", "second_won"]
 FORFEITS = ["first_by_forfeit", "second_by_forfeit", "both_absent"]
-
-
-def run_desk(keys):
-    """Types the keys once the desk is on the screen, and waits for it to quit."""
-    keyboard, terminal = pty.openpty()
-    fcntl.ioctl(terminal, termios.TIOCSWINSZ, struct.pack("4H", 24, 80, 0, 0))
-    desk = subprocess.Popen([os.environ["PROGRAM"], "club.json"], stdin=terminal, stdout=terminal)
-    os.close(terminal)
-
-    screen = b""
-    while b"Standings" not in screen:
-        screen += os.read(keyboard, 4096)
-
-    os.write(keyboard, keys)
-    try:
-        while os.read(keyboard, 4096):
-            pass
-    except OSError:
-        pass  # On Linux, this is how a read says that the program has closed the terminal.
-
-    os.close(keyboard)
-    assert desk.wait() == 0
-
 
 rng = random.Random(1)
 club = {"players": [{"name": f"Player {number}"} for number in range(PLAYERS)], "rounds": []}
@@ -55,7 +29,9 @@ for number in range(ROUNDS + ROUNDS_WITH_ABSENCES):
         json.dump(club, file)
 
     start = time.monotonic()
-    run_desk(b"pwwc\ru\rpc\rwwq" if has_absences else b"pwwc\rq")
+    with Desk("club.json") as desk:
+        desk.type(b"pwwc\ru\rpc\rwwq" if has_absences else b"pwwc\rq")
+        assert desk.exit_code() == 0
     print(f"round {number + 1}: {time.monotonic() - start:.2f} s")
 
     with open("club.json") as file:
