@@ -1,8 +1,8 @@
 // These tests paste into the dialogs that ask for a name.
 import system { FakeDisk, FakeLog }
-import ./bench { Bench, down, escape, pasted }
-import ./helpers { club_named, club_of, direction_marks }
-import ./storage
+import /src/bench { Bench, down, escape, pasted }
+import /src/helpers { club_named, club_of, direction_marks }
+import /src/storage
 
 with Fs, Disk, FileInfo, FileControl = FakeDisk.new(), Log = FakeLog.new()
 

@@ -1,8 +1,8 @@
 // These tests pair rounds under the side limit, and read the screen at 80 by 24.
 import system { FakeDisk, FakeLog }
-import ./bench { Bench, boards, choose, down, left, page_down, up, why }
-import ./helpers { club_named, club_of, lineup_of, play, six_at_the_side_limit }
-import ./storage
+import /src/bench { Bench, boards, choose, down, left, page_down, up, why }
+import /src/helpers { club_named, club_of, lineup_of, play, six_at_the_side_limit }
+import /src/storage
 
 with Fs, Disk, FileInfo, FileControl = FakeDisk.new(), Log = FakeLog.new()
 

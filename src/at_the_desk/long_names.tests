@@ -2,11 +2,11 @@
 import random
 import system { FakeDisk, FakeLog }
 import extra/tui
-import ./bench { Bench, down, escape, left, outcome_for, right, up }
-import ./helpers { club_named, lineup_of }
-import ./model
-import ./reader { Row }
-import ./storage
+import /src/bench { Bench, down, escape, left, outcome_for, right, up }
+import /src/helpers { club_named, lineup_of }
+import /src/model
+import /src/reader { Row }
+import /src/storage
 
 with Fs, Disk, FileInfo, FileControl = FakeDisk.new(), Log = FakeLog.new()
 

@@ -1,13 +1,13 @@
 // These tests change the file under an open desk, and read what it says was lost, at 80 by 24.
 import random
 import system { FakeDisk, FakeLog }
-import ./bench { Bench, after_a_win, boards, choose, down, escape, left }
-import ./helpers {
+import /src/bench { Bench, after_a_win, boards, choose, down, escape, left }
+import /src/helpers {
   club_named, club_of, drop_last_round, play, play_at_random, random_club, random_outcome,
 }
-import ./lineup { PlayerId }
-import ./storage
-import ./tournament { Outcome, Tournament }
+import /src/lineup { PlayerId }
+import /src/storage
+import /src/tournament { Outcome, Tournament }
 
 with Fs, Disk, FileInfo, FileControl = FakeDisk.new(), Log = FakeLog.new()
 

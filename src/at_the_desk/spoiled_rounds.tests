@@ -1,14 +1,14 @@
 // These tests change an earlier round's result, and read what the desk says of the later rounds.
 import random
 import system { FakeDisk, FakeLog }
-import ./bench { Bench, boards, down, escape, left }
-import ./helpers {
+import /src/bench { Bench, boards, down, escape, left }
+import /src/helpers {
   before_side_limit, club_of, drop_last_round, play, random_club, six_at_the_side_limit,
 }
-import ./lineup { Lineup }
-import ./model
-import ./storage
-import ./tournament { Tournament }
+import /src/lineup { Lineup }
+import /src/model
+import /src/storage
+import /src/tournament { Tournament }
 
 with Fs, Disk, FileInfo, FileControl = FakeDisk.new(), Log = FakeLog.new()
 

@@ -1,9 +1,9 @@
 // These tests type into "Add players", where nothing may act as a command.
 import system { FakeDisk, FakeLog }
 import extra/term_ui as ui
-import ./bench { Bench, after_a_win, down, escape, left, pasted }
-import ./helpers { club_named }
-import ./storage
+import /src/bench { Bench, after_a_win, down, escape, left, pasted }
+import /src/helpers { club_named }
+import /src/storage
 
 with Fs, Disk, FileInfo, FileControl = FakeDisk.new(), Log = FakeLog.new()
 

@@ -1,10 +1,10 @@
 // These tests type in forfeits and rounds away, and take rounds back, at 80 by 24 and on a new
 // file.
 import system { FakeDisk, FakeLog }
-import ./bench { Bench, boards, choose, down, escape, left, right, standings, up, why }
-import ./draft { Draft }
-import ./helpers { club_of }
-import ./storage
+import /src/bench { Bench, boards, choose, down, escape, left, right, standings, up, why }
+import /src/draft { Draft }
+import /src/helpers { club_of }
+import /src/storage
 
 with Fs, Disk, FileInfo, FileControl = FakeDisk.new(), Log = FakeLog.new()
 

@@ -1,14 +1,14 @@
 // Types random keys, and compares the screen and the saved file with the model after each one.
 import random
 import system { FakeDisk, FakeLog }
-import ./bench { Bench, escape, outcome_for }
-import ./explain { Explanation }
-import ./helpers { club_of }
-import ./lineup { Lineup, PlayerId }
-import ./model { is_rematch_forced, points, repeated_games }
-import ./standings
-import ./storage
-import ./tournament { Mark, Outcome, Round, Tournament }
+import /src/bench { Bench, escape, outcome_for }
+import /src/explain { Explanation }
+import /src/helpers { club_of }
+import /src/lineup { Lineup, PlayerId }
+import /src/model { is_rematch_forced, points, repeated_games }
+import /src/standings
+import /src/storage
+import /src/tournament { Mark, Outcome, Round, Tournament }
 
 with Fs, Disk, FileInfo, FileControl = FakeDisk.new(), Log = FakeLog.new()
 
