@@ -43,6 +43,13 @@ pub fn Bench.reopened() -> Bench {
   Bench { desk: App.new("club.json", storage.load("club.json")), session: ui.Session.new((80, 24)) }
 }
 
+// A desk on a new file, into which these players have been typed.
+pub fn desk_with(names: Str) -> Bench {
+  var bench = Bench.new(club_of(0))
+  _ = bench.press("a{names.replace(" ", "\r")}\r" + escape)
+  bench
+}
+
 // Ann–Bo and Cy–Dee are confirmed. Ann has won, and her board is selected.
 pub fn after_a_win() -> Bench {
   var bench = Bench.new(club_of(4))
@@ -109,6 +116,14 @@ fn rows_in(edit bench: Bench, title: Str) -> List<Text> {
 
 pub fn standings(edit bench: Bench) -> List<Text> { rows_in(edit bench, "Standings") }
 pub fn boards(edit bench: Bench) -> List<Text> { rows_in(edit bench, "Round") }
+
+pub fn standings_on_reopening() -> List<Text> {
+  var bench = Bench.reopened()
+  standings(edit bench)
+}
+
+// The rows of the standings whose players are marked as away.
+pub fn marked(rows: [Text]) -> List<Text> { rows.filter(row => row.contains("(away)")) }
 
 // Goes to the standings, and selects this player there.
 pub fn choose(edit bench: Bench, name: Str) {

@@ -1,3 +1,4 @@
+// Fixed examples of "why". explain_against_model.tests checks every line for random clubs.
 import random
 import ./helpers {
   before_side_limit, club_of, club_with_forced_bye, club_with_forced_rematch, play, random_club,

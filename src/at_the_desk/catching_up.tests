@@ -1,9 +1,10 @@
-// These tests change the file under an open desk, and read what it says was lost, at 80 by 24.
+// These tests change the file under an open desk, and read how it catches up, at 80 by 24.
 import random
 import system { FakeDisk, FakeLog }
 import /src/bench { Bench, after_a_win, boards, choose, down, escape, left }
 import /src/helpers {
   club_named, club_of, drop_last_round, play, play_at_random, random_club, random_outcome,
+  two_rounds_in,
 }
 import /src/lineup { PlayerId }
 import /src/storage
@@ -28,6 +29,83 @@ fn expect_lost(edit bench: Bench, lost: [Text]) {
   } else {
     expect words.contains("The desk had {lost.size.with_noun("result", "results")} that")
   }
+}
+
+test "a desk that's behind its file catches up, and overwrites nothing" {
+  var bench = Bench.new(two_rounds_in()), elsewhere = two_rounds_in()
+  elsewhere.record(1, 1, :draw)
+  storage.save("club.json", two_rounds_in(), elsewhere)
+  expect bench.press("1").contains("The file had changed")
+  expect bench.press(escape).contains("2 Bo ½–½ Cy") and storage.load("club.json") == elsewhere
+}
+
+test "a result that's entered again after catching up goes to the same game" {
+  var bench = Bench.new(two_rounds_in()), elsewhere = two_rounds_in()
+  elsewhere.record(1, 0, :first_won)
+  storage.save("club.json", two_rounds_in(), elsewhere)
+  expect bench.press(down + "d").contains("The file had changed")
+  _ = bench.press(escape + "d")
+  expect storage.load("club.json").rounds[1].outcomes == [:first_won, :draw]
+}
+
+test "a withdrawal that's made again after catching up is of the same player" {
+  var bench = Bench.new(two_rounds_in()), elsewhere = two_rounds_in()
+  elsewhere.record(1, 1, :draw)
+  storage.save("club.json", two_rounds_in(), elsewhere)
+  expect not bench.press("\t" + down + "x").contains("gone")
+  expect bench.press(escape + "x").contains("Saved: Dee is withdrawn")
+}
+
+test "a withdrawal that the file holds already isn't called unsaved" {
+  var bench = Bench.new(two_rounds_in())
+  _ = bench.press("\t")
+
+  // The disk fails at the last step of the save, and is then put right.
+  Fs.syncs_before_failure = 1
+  expect bench.press("x").contains("the system reported an error")
+  Fs.syncs_before_failure = none
+  expect bench.press(escape + "x").contains("Saved: Ann is withdrawn")
+  expect storage.load("club.json").active_players() == [1, 2, 3, 4]
+}
+
+test "catching up keeps the swaps if it can, and says so if it can't" {
+  var bench = Bench.new(two_rounds_in()), elsewhere = two_rounds_in()
+  _ = bench.press("p12")
+  swapped = bench.lineup()
+  (change, sequel) = each(
+    ("name", "what's in it."),
+    ("result", "Round 3 is paired afresh, without your swaps."),
+    ("round", "Your pairing of round 3 is dropped."),
+  )
+  match change {
+    "name" => elsewhere.rename(0, "Annabel")
+    "result" => elsewhere.record(1, 1, :draw)
+    else => play(edit elsewhere, [(0, 2, none), (3, 4, none)], bye: 1)
+  }
+
+  storage.save("club.json", two_rounds_in(), elsewhere)
+  _ = bench.press("c\r")
+  expect bench.words_in("Not saved").ends_with("{sequel} Esc close")
+  expect (bench.lineup() == swapped) == (change == "name")
+  expect (bench.desk.shown_draft() is none) == (change == "round")
+}
+
+test "the desk says so if its file has lost a round or a player" {
+  var bench = Bench.new(two_rounds_in()), other_pairings = club_of(5)
+  for _ in 0..2 {
+    play(edit other_pairings, [(0, 2, none), (1, 3, none)], bye: 4)
+  }
+
+  _ = bench.press("aFlo\r" + escape + down + down)
+  _ = other_pairings.add_player("Flo")
+  storage.save(
+    "club.json",
+    bench.desk.tournament,
+    each(club_of(0), club_of(6), other_pairings, two_rounds_in()),
+  )
+  _ = bench.press("xx")
+  expect bench.words_in("Not saved").contains("are gone from it")
+  expect bench.press(escape).contains("Standings") and bench.desk.dialog is none
 }
 
 test "the results that an older copy of the file takes away are listed" {

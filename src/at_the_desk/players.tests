@@ -1,11 +1,42 @@
-// These tests type into "Add players", where nothing may act as a command.
+// These tests add, rename and withdraw players. In "Add players", nothing may act as a command.
 import system { FakeDisk, FakeLog }
 import extra/term_ui as ui
 import /src/bench { Bench, after_a_win, down, escape, left, pasted }
-import /src/helpers { club_named }
+import /src/helpers { club_named, club_of, two_rounds_in }
 import /src/storage
 
 with Fs, Disk, FileInfo, FileControl = FakeDisk.new(), Log = FakeLog.new()
+
+test "players are added one after another, and a name's letters aren't commands" {
+  var bench = Bench.new(club_of(0))
+  expect bench.press("xn1").contains("Press a to add the players")
+  expect bench.press("aQuinn 1\rxaq\r").contains("Saved: xaq plays from round 1.")
+  expect bench.press("XAQ\r").contains("Someone already has that name.")
+  expect bench.press(escape).contains("2 players")
+  expect storage.load("club.json").players.map(player => player.name) == ["Quinn 1", "xaq"]
+}
+
+test "a latecomer joins the standings, and not the round that's being played" {
+  var bench = Bench.new(two_rounds_in())
+  expect bench.press("aFlo\r" + escape).contains("Flo 0 0 0 0") and bench.desk.dialog is none
+  expect storage.load("club.json").rounds == two_rounds_in().rounds
+}
+
+test "x withdraws the chosen player, and brings them back" {
+  var bench = Bench.new(two_rounds_in())
+  expect bench.press("x").contains("Choose the player")
+  expect bench.press(down).contains("x withdraw Dee")
+  expect bench.press("x").contains("(out) Dee 1½")
+  expect storage.load("club.json").active_players() == [0, 1, 2, 4]
+  expect bench.press("x").contains("Saved: Dee is back from round 3.")
+  expect storage.load("club.json") == two_rounds_in()
+}
+
+test "a misspelled name can be changed" {
+  var bench = Bench.new(two_rounds_in())
+  expect bench.press("\tnabel\r").contains("1 Ed 0–1 Annabel")
+  expect storage.load("club.json").players[0].name == "Annabel"
+}
 
 test "a file with an empty JSON object is a new tournament, which takes its first player" {
   Fs.files["club.json"] = copy `{}`.bytes
