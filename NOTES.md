@@ -22,9 +22,9 @@
 
 ### Pairing
 - **When.** Pairing needs at least two active players who aren't away, and there's no set number of rounds. A game with no result doesn't hold it up. That game scores nothing yet, but counts as a meeting and a side.
-- **Rematches and byes.** Avoiding a rematch outranks sharing out the byes, and the desk says so before the round is confirmed if that costs someone a repeated bye. Once a rematch is certain, the bye rule has no exception. It goes on past the second bye: nobody gets a third while someone else could take a second.
-- **The side limit.** A seat puts a player over it if their last two games were both on that side, or if they've had at least two more games on it than on the other. A bye, a forfeit or a round away is skipped, and doesn't break a run, and the bye puts nobody over. A round from before the desk had the limit counts toward it, but its own reasons never mention it.
-- **Swaps.** A swap exchanges two seats, and doesn't choose sides again. One that breaks rule 1 or 3 is shown, since it may be a step toward a good pairing, but can't be confirmed. Swaps may move or add rematches once one is certain, and may put players over the side limit. The desk says how many more of each there are than in its own pairing, and otherwise how many it couldn't avoid putting over.
+- **Rematches and byes.** A repeated bye that avoids a rematch is explained before the round is confirmed. Once a rematch is certain, the bye rule has no exception. It goes on past the second bye: nobody gets a third while someone else could take a second.
+- **The side limit.** A seat puts a player over it if their last two games were both on that side, or if they've had at least two more games on it than on the other. A bye, a forfeit or a round away is skipped, and doesn't break a run, and the bye puts nobody over. It goes by the results as they stand when the round is confirmed. A round from before the desk had the limit counts toward it, but its own reasons never mention it.
+- **Swaps.** A swap exchanges two seats, and doesn't choose sides again. One that breaks rule 1 or 3 is still shown, since it may be a step toward a good pairing. Swaps may move or add rematches once one is certain, and may put players over the side limit. The desk says how many more of each there are than in its own pairing, and otherwise how many it couldn't avoid putting over.
 - **Warnings.** After those on rematches, byes and missing results, the desk counts and names the players over the side limit, in the order of their seats. It then names those to be paired who were absent for a forfeit in the round before, which doesn't stop the round being confirmed. If they don't all fit, Page Down scrolls the question.
 - **A waiting round** is paired afresh, without its swaps, after a new result, a latecomer or a pasted list, a withdrawal or a change in who's away. It's dropped if fewer than two players are left to pair, or if the file now has another number of rounds. The desk says so each time.
 - **"Why"** judges a swap with the better sides on the boards that it changes: those that put fewer over the side limit, and then those with the lower penalty. A change in rematches, repeated byes or players over the limit is given as the reason before any penalty. Of several, it's the first in the guide, except that a rematch is given in place of the limit when both point the same way. A swap that only trades one rematch for another says so, with its figure.
@@ -33,7 +33,7 @@
 ### Results and absences
 - **A forfeit** can be corrected or cleared like any result. The winner's point counts in their other opponents' tiebreaks, and an absent player gets none. A forfeit win isn't a bye, but each one adds 2000 to the penalty for that player's bye. Someone whose only games were forfeited hasn't played yet.
 - **A result that spoils a later board** (rule 16) opens a box that only Esc closes, with each new fault in order of round and board, even in a round from before the side limit. It leaves out a board that was a rematch already, and a player who was already over the limit there, for either reason. Results that the desk finds in a changed file open no such box.
-- **A round away** can be taken any number of times. The player can't be swapped, and is listed after the boards and the bye, in order of entry. The ½ comes when the round is confirmed. It isn't a bye, a game or a side, and counts only in the opponents' tiebreaks.
+- **A round away** can be taken any number of times. The player is back for the round after, can't be swapped, and is listed after the boards and the bye, in order of entry. The ½ comes when the round is confirmed. It isn't a bye, a game or a side, and counts only in the opponents' tiebreaks.
 - **A withdrawn player** keeps any board or round away that's already confirmed, and scores nothing for the rounds that they miss. Withdrawing cancels all their marks, and they can't be marked until they're back. Nobody can be deleted.
 - **Taking back a round** removes its meetings, sides, bye and half points, in one save, or else the desk says why it can't. Changes since then to the players or to earlier results stay. Those who were away are marked again, unless they're withdrawn. A mark stays with the round that it was made for, and isn't shown or changed by `h` until that round is the next.
 
@@ -48,7 +48,7 @@
 - **A file** is only opened once the desk has made sure that it's on the disk. One that isn't a sound tournament is never overwritten, and `--demo` refuses any file that exists.
 
 ### The screen and the keys
-- **Rows.** A board or a player whose names fit takes one line. "(out)", "(away)" and the mark of a picked player don't count toward a name's 40 columns. Up and Down move by one board or player, and the selected one is wholly in view. Another may be partly out of sight, and its bracket is then open at that end.
+- **Rows.** A board or a player whose names fit takes one line. A name that doesn't fit goes on to further lines, which a bracket joins, and one of over 40 columns may be cut, with "…". "(out)", "(away)" and the mark of a picked player don't count toward a name's 40 columns. Up and Down move by one board or player, and the selected one is wholly in view. Another may be partly out of sight, and its bracket is then open at that end.
 - **Messages.** At 24 rows or more, the text below the lists leaves them at least nine lines, and the longest messages are cut, with "…", to allow that. The lists of lost results and of spoiled boards scroll, and their keys stay in view at 80 by 24.
 - **Keys.** `f` and `u` work on the boards, and `h` in the standings, where a result key or `f` only says how to get to the boards. A key with Alt is never a command, and one within 50 ms of Esc counts as having Alt, since a terminal sends the two alike. In a name, Alt-B, Alt-F and Alt-D work on words.
 - **The exit code** is 0 after `q`, 130 after Ctrl-C, 1 if the file or the terminal can't be used, and 2 for a wrong command line.
