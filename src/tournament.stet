@@ -265,6 +265,7 @@ pub fn Tournament.rounds_before(self, number: Size) -> List<Round> {
 
   forfeits = @rounds[number].earlier_forfeits
   for done, forfeit in forfeits {
+    // Only results change here, and each is one of the forfeits that the round has kept.
     invariant rules.have_same_boards(@rounds[..number], earlier)
     invariant every at, round in earlier {
       every board, entered in round.outcomes {
